@@ -1,0 +1,66 @@
+// The charges that apply together to one kind of thing.
+
+import json
+import ./charge { Base, Charge }
+
+// Charges in the order in which they're levied. A copy is cheap, since it shares them.
+pub type Schedule {
+  pub readonly charges: Frozen<List<Charge>>,
+  // Spells out every charge, so that schedules can be sorted.
+  internal readonly sort_key: Frozen<Text>,
+}
+
+pub Schedule is Equal
+
+// Names the first charge that's wrong.
+pub data ScheduleError { charge: Text, reason: ScheduleFault }
+
+pub type ScheduleFault =
+  | repeated_name
+  | negative
+  | empty_base
+  | unknown_base(Text)
+  | repeated_base(Text)
+
+pub ScheduleError is Shown {
+  fn text(self) -> Text {
+    fault = match @reason {
+      :repeated_name => "is defined twice"
+      :negative => "is negative"
+      :empty_base => "is levied on nothing"
+      :unknown_base(name) => "is levied on \"{name}\", which isn't an earlier charge"
+      :repeated_base(name) => "is levied on \"{name}\" twice"
+    }
+
+    "the charge \"{@charge}\" {fault}"
+  }
+}
+
+// A charge can only be levied on those before it, which rules out a circle. The list may be empty.
+pub fn Schedule.new(take charges: List<Charge>) -> Schedule fails ScheduleError {
+  for at, charge in charges {
+    if fault_in(charge, charges[..at]) is some(reason) {
+      fail ScheduleError { charge: charge.name, reason }
+    }
+  }
+
+  Schedule { sort_key: Frozen.of(json.encode(charges)), charges: Frozen.of(charges) }
+}
+
+fn fault_in(charge: Charge, earlier: [Charge]) -> ScheduleFault? {
+  if earlier.any(other => other.name == charge.name) { return :repeated_name }
+  if charge.is_negative() { return :negative }
+  if charge.rule is :percent(percentage) { fault_in_base(percentage.on, earlier) } else { none }
+}
+
+fn fault_in_base(base: Base, earlier: [Charge]) -> ScheduleFault? {
+  if base is :charges([]) { return :empty_base }
+
+  names = base.names()
+  for at, name in names {
+    if not earlier.any(charge => charge.name == name) { return :unknown_base(name) }
+    if names[..at].has(name) { return :repeated_base(name) }
+  }
+
+  none
+}
