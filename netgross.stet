@@ -2,8 +2,11 @@
 
 pub module
 
+import ./core/amount
 import ./core/charge
+import ./core/problem
 import ./core/schedule
+import ./core/subtotal
 
 // A flat or percentage charge. Make one with `Charge.flat` or `Charge.percent`.
 pub type Charge = charge.Charge
@@ -16,3 +19,8 @@ pub type Base = charge.Base
 pub type Schedule = schedule.Schedule
 pub type ScheduleError = schedule.ScheduleError
 pub type ScheduleFault = schedule.ScheduleFault
+
+// A net, its charges and their gross, in whole minor units.
+pub type Amount = amount.Amount
+pub type Figure = subtotal.Figure
+pub type Problem = problem.Problem

@@ -47,6 +47,10 @@ pub fn Schedule.new(take charges: List<Charge>) -> Schedule fails ScheduleError 
   Schedule { sort_key: Frozen.of(json.encode(charges)), charges: Frozen.of(charges) }
 }
 
+internal fn Schedule.position(self, name: Str) -> Int? {
+  @charges.find_where(charge => charge.name == name)
+}
+
 fn fault_in(charge: Charge, earlier: [Charge]) -> ScheduleFault? {
   if earlier.any(other => other.name == charge.name) { return :repeated_name }
   if charge.is_negative() { return :negative }

@@ -1,0 +1,64 @@
+// A net, its charges and their gross, in whole minor units.
+
+import ./pricing
+import ./problem { Problem }
+import ./schedule { Schedule }
+import ./subtotal { Figure, Subtotal }
+
+pub type Amount {
+  // The figure that never absorbs rounding.
+  pub readonly fixed: Figure,
+  pub readonly net: Int,
+  pub readonly gross: Int,
+  subtotals: List<Subtotal>,
+}
+  claim @net == @subtotals.sum(subtotal => subtotal.net)
+  claim @gross == @subtotals.sum(subtotal => subtotal.gross)
+
+pub Amount is Equal
+
+// Adds a schedule's charges to a net, which stays fixed. A negative net makes a credit.
+pub fn Amount.from_net(net: Int, schedule: Schedule) -> Amount fails Problem {
+  claim if succeeds { result.fixed == :net and result.net == net }
+
+  Amount.of(:net, [pricing.price(schedule, net)])
+}
+
+fn Amount.of(fixed: Figure, take subtotals: List<Subtotal>) -> Amount fails Problem {
+  // Within this limit, any sum of components fits in an Int, even where credits hide large sales.
+  if subtotals.sum(subtotal => subtotal.magnitude()) > Int.max_value() { fail :too_large }
+
+  net = subtotals.sum(subtotal => subtotal.net)
+  gross = subtotals.sum(subtotal => subtotal.gross)
+  Amount { fixed, net, gross, subtotals }
+}
+
+// Returns the total of the charges that have this name, which is 0 if there are none.
+pub fn Amount.charge(self, name: Str) -> Int { @subtotals.sum(subtotal => subtotal.charge(name)) }
+
+// Returns every charge by its name, including those that come to 0.
+pub fn Amount.charges(self) -> Map<Text, Int> {
+  claim @net + result.values().sum() == @gross
+
+  var totals = Map<Text, Int>()
+  for done, subtotal in @subtotals {
+    invariant totals.values().sum() == @subtotals[..done].sum(each => each.gross - each.net)
+
+    spec before = totals.values().sum()
+    for at, units in subtotal.charges {
+      invariant totals.values().sum() == before + subtotal.charges[..at].sum()
+
+      totals.get_or_insert(subtotal.schedule.charges[at].name, 0) += units
+    }
+  }
+
+  totals
+}
+
+// An amount prints as "1000 net + 200 VAT = 1200 gross".
+pub Amount is Shown {
+  fn text(self) -> Text {
+    charges = @charges().map((name, units) => " + {units} {name}").join("")
+    "{@net} net{charges} = {@gross} gross"
+  }
+}

@@ -1,0 +1,45 @@
+// Exact fractions, for a figure that hasn't been rounded yet. They're of any size, because each
+// percentage in a chain adds eight digits.
+
+import big { Integer }
+import ./charge { Percent }
+
+// It isn't kept in its lowest terms.
+internal type Fraction { numerator: Integer, denominator: Integer } where denominator.sign() > 0
+
+const hundred_percent: Percent = 100
+
+internal fn Fraction.whole(number: Int) -> Fraction {
+  Fraction { numerator: Integer.from_int(number), denominator: Integer.from_int(1) }
+}
+
+internal fn Fraction.plus(self, other: Fraction) -> Fraction {
+  if @denominator == other.denominator {
+    return Fraction { numerator: @numerator.add(other.numerator), denominator: other.denominator }
+  }
+
+  // The least common denominator keeps a long sum from growing with every term.
+  common = @denominator.magnitude.gcd(other.denominator.magnitude).to_integer()
+  own_factor = quotient(other.denominator, common, :down)
+  other_factor = quotient(@denominator, common, :down)
+  Fraction {
+    numerator: @numerator.mul(own_factor).add(other.numerator.mul(other_factor)),
+    denominator: @denominator.mul(own_factor),
+  }
+}
+
+internal fn Fraction.percent(self, rate: Percent) -> Fraction {
+  Fraction {
+    numerator: @numerator.mul_int(rate.units),
+    denominator: @denominator.mul_int(hundred_percent.units),
+  }
+}
+
+// Returns none if the result doesn't fit in an Int.
+internal fn Fraction.rounded(self, rounding: Round) -> Int? {
+  quotient(@numerator, @denominator, rounding).to_int()
+}
+
+fn quotient(dividend: Integer, divisor: Integer, rounding: Round) -> Integer {
+  dividend.div_rounded(divisor, rounding) else panic("a denominator is never zero")
+}

@@ -1,0 +1,13 @@
+// Why a call on an amount was refused.
+
+pub type Problem =
+  // The components, taken without their signs, would add up to more than an Int holds.
+  | too_large
+
+pub Problem is Shown {
+  fn text(self) -> Text {
+    match self {
+      :too_large => "the amount is too large to hold in 64 bits"
+    }
+  }
+}

@@ -1,0 +1,53 @@
+// Schedules for the other tests. Their rates are made up.
+
+import netgross { Base, Charge, Percent, Schedule }
+
+pub fn vat(rate: Percent, rounding: Round = :half_up) -> Schedule {
+  Schedule.new([Charge.percent("VAT", rate, rounding: rounding)])
+}
+
+// A flat charge that's taxed.
+pub fn wine() -> Schedule {
+  Schedule.new([Charge.flat("Duty", 267), Charge.percent("VAT", 20, on: :net_and(["Duty"]))])
+}
+
+// A tax on a taxed price, and a surcharge on that tax alone.
+pub fn stacked() -> Schedule {
+  Schedule.new([
+    Charge.percent("Federal", 5),
+    Charge.percent("Local", 9.5, on: :net_and(["Federal"])),
+    Charge.percent("Surcharge", 4, on: :charges(["Local"])),
+  ])
+}
+
+pub type Price = Int where 0 <= it <= 1_000_000
+pub type SignedPrice = Int where -1_000_000 <= it <= 1_000_000
+pub type PerMille = Int where 0 <= it <= 1500
+
+// A charge to generate. `on` picks the earlier charges that are in its base.
+pub type Draft = flat(u8) | percent(rate: PerMille, on_net: Bool, on: [Bool; 4], rounding: Round)
+pub type Drafts = List<Draft> where it.size <= 5
+
+pub fn schedule_of(drafts: Drafts) -> Schedule {
+  var charges = List<Charge>()
+  for at, draft in drafts {
+    charges.push(match draft {
+      :flat(units) => Charge.flat("flat {at}", units)
+      :percent(rate, on_net, on, rounding) => {
+        percent = Percent.units(rate * 100_000)
+        Charge.percent("percent {at}", percent, base_of(charges, on_net, on), rounding)
+      }
+    })
+  }
+
+  Schedule.new(charges)
+}
+
+fn base_of(earlier: [Charge], on_net: Bool, picks: [Bool]) -> Base {
+  var names = List<Text>()
+  for at, charge in earlier {
+    if picks[at] { names.push(charge.name) }
+  }
+
+  if names.is_empty() { :net } else if on_net { :net_and(names) } else { :charges(names) }
+}
