@@ -21,7 +21,14 @@ pub Amount is Equal
 pub fn Amount.from_net(net: Int, schedule: Schedule) -> Amount fails Problem {
   claim if succeeds { result.fixed == :net and result.net == net }
 
-  Amount.of(:net, [pricing.price(schedule, net)])
+  Amount.of(:net, [pricing.price(schedule, :net, net)])
+}
+
+// Takes a schedule's charges out of a gross, which stays fixed. A negative gross makes a credit.
+pub fn Amount.from_gross(gross: Int, schedule: Schedule) -> Amount fails Problem {
+  claim if succeeds { result.fixed == :gross and result.gross == gross }
+
+  Amount.of(:gross, [pricing.price(schedule, :gross, gross)])
 }
 
 fn Amount.of(fixed: Figure, take subtotals: List<Subtotal>) -> Amount fails Problem {

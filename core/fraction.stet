@@ -13,6 +13,8 @@ internal fn Fraction.whole(number: Int) -> Fraction {
   Fraction { numerator: Integer.from_int(number), denominator: Integer.from_int(1) }
 }
 
+internal fn Fraction.sign(self) -> Int { @numerator.sign() }
+
 internal fn Fraction.plus(self, other: Fraction) -> Fraction {
   if @denominator == other.denominator {
     return Fraction { numerator: @numerator.add(other.numerator), denominator: other.denominator }
@@ -25,6 +27,19 @@ internal fn Fraction.plus(self, other: Fraction) -> Fraction {
   Fraction {
     numerator: @numerator.mul(own_factor).add(other.numerator.mul(other_factor)),
     denominator: @denominator.mul(own_factor),
+  }
+}
+
+internal fn Fraction.minus(self, other: Fraction) -> Fraction {
+  @plus(Fraction { numerator: other.numerator.neg(), denominator: other.denominator })
+}
+
+internal fn Fraction.over(self, divisor: Fraction) -> Fraction {
+  require divisor.sign() > 0
+
+  Fraction {
+    numerator: @numerator.mul(divisor.denominator),
+    denominator: @denominator.mul(divisor.numerator),
   }
 }
 

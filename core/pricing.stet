@@ -4,25 +4,75 @@ import ./charge { Percentage }
 import ./fraction { Fraction }
 import ./problem { Problem }
 import ./schedule { Schedule }
-import ./subtotal { Subtotal }
+import ./subtotal { Figure, Subtotal }
 
 // Prices one thing. A negative figure is a credit, so its flat charges are negative too.
-internal fn price(schedule: Schedule, net: Int) -> Subtotal fails Problem {
-  claim if succeeds { result.net == net }
+internal fn price(schedule: Schedule, fixed: Figure, units: Int) -> Subtotal fails Problem {
+  claim if succeeds { result.figure(fixed) == units }
 
-  sign = if net < 0 { -1 } else { 1 }
+  sign = if units < 0 { -1 } else { 1 }
+  flats = schedule.charges.map(charge => if charge.rule is :flat(flat) { sign * flat } else { 0 })
+  if fixed == :gross and sign * (units - least_gross(schedule, flats)) < 0 { fail :gross_too_small }
+
+  charges = charges_on(exact_net(schedule, flats, fixed, units), schedule, flats)
+  subtotal = Subtotal.new(schedule, fixed, units, charges)
+
+  // Several charges that are all rounded up can overrun a tiny gross.
+  if subtotal.net.sign() == -sign { fail :gross_too_small }
+  subtotal
+}
+
+// Returns each charge, rounded. One that's levied on others takes their rounded figures, so that
+// it can be checked from an invoice.
+//
+// Here and below, `flats` has each flat charge at its position. Its other items are ignored.
+fn charges_on(net: Fraction, schedule: Schedule, flats: [Int]) -> List<Int> fails Problem {
   var charges = List<Int>()
-  for charge in schedule.charges.value {
+  for at, charge in schedule.charges.value {
     charges.push(match charge.rule {
-      :flat(units) => sign * units
+      :flat(_) => flats[at]
       :percent(percentage) => {
-        exact = levy(percentage, schedule, Fraction.whole(net), at => Fraction.whole(charges[at]))
+        exact = levy(percentage, schedule, net, earlier => Fraction.whole(charges[earlier]))
         exact.rounded(mirrored(percentage.rounding)) else fail :too_large
       }
     })
   }
 
-  Subtotal.new(schedule, :net, net, charges)
+  charges
+}
+
+// Returns the gross at a net of zero, which is the flat charges and what's levied on them.
+fn least_gross(schedule: Schedule, flats: [Int]) -> i128 fails Problem {
+  charges_on(Fraction.whole(0), schedule, flats).sum(charge => i128(charge))
+}
+
+// Returns the net that the fixed figure would have if nothing were rounded.
+fn exact_net(schedule: Schedule, flats: [Int], fixed: Figure, units: Int) -> Fraction
+    fails Problem {
+  if fixed == :net { return Fraction.whole(units) }
+
+  // Without rounding, the gross is a straight line in the net, so two points give its inverse.
+  at_zero = exact_gross(Fraction.whole(0), schedule, flats)
+  slope = exact_gross(Fraction.whole(1), schedule, flats).minus(at_zero)
+  net = Fraction.whole(units).minus(at_zero).over(slope)
+
+  // A gross between a free thing's exact gross and its rounded one is that of a free thing.
+  if net.sign() == (units - least_gross(schedule, flats)).sign() { net } else { Fraction.whole(0) }
+}
+
+fn exact_gross(net: Fraction, schedule: Schedule, flats: [Int]) -> Fraction {
+  var charges = List<Fraction>(), gross = copy net
+  for at, charge in schedule.charges.value {
+    exact = match charge.rule {
+      :flat(_) => Fraction.whole(flats[at])
+      :percent(percentage) => levy(percentage, schedule, net, earlier => charges[earlier])
+    }
+
+    gross = gross.plus(exact)
+    charges.push(exact)
+  }
+
+  gross
 }
 
 // Returns a percentage charge before it's rounded. `earlier` gives a charge by its position.

@@ -1,5 +1,5 @@
-import netgross { Amount, Charge, Schedule }
-import ./samples { Drafts, Price, schedule_of, stacked, vat, wine }
+import netgross { Amount, Charge, Percent, Schedule }
+import ./samples { Drafts, PerMille, Price, SignedPrice, schedule_of, stacked, vat, wine }
 
 test "charges are added to a net" {
   expect "{Amount.from_net(1999, vat(20))}" == "1999 net + 400 VAT = 2399 gross"
@@ -62,4 +62,84 @@ test "a net is refused only if its amount doesn't fit" {
   expect Amount.from_net(Int.max_value() / 2 + 1, vat(100)) fails :too_large
   expect Amount.from_net(Int.max_value(), vat(200)) fails :too_large
   expect Amount.from_net(Int.min_value(), vat(0)) fails :too_large
+}
+
+test "charges are taken out of a gross" {
+  expect "{Amount.from_gross(920, wine())}" == "500 net + 267 Duty + 153 VAT = 920 gross"
+  expect "{Amount.from_gross(-920, wine())}" == "-500 net + -267 Duty + -153 VAT = -920 gross"
+  expect "{Amount.from_gross(11_538, stacked())}"
+    == "10000 net + 500 Federal + 998 Local + 40 Surcharge = 11538 gross"
+}
+
+test "a gross that no net leads to stays as it is" {
+  expect Amount.from_net(832, vat(20)).gross == 998 and Amount.from_net(833, vat(20)).gross == 1000
+  expect "{Amount.from_gross(999, vat(20))}" == "832 net + 167 VAT = 999 gross"
+}
+
+test "charges side by side are each rate / (1 + rates) of a gross" (
+  gross: SignedPrice,
+  a: PerMille,
+  b: PerMille,
+) {
+  schedule = Schedule.new([
+    Charge.percent("A", Percent.units(a * 100_000)),
+    Charge.percent("B", Percent.units(b * 100_000)),
+  ])
+
+  amount = Amount.from_gross(gross, schedule)
+  expect amount.charge("A") == gross.mul_div(a, 1000 + a + b, :half_up)
+  expect amount.charge("B") == gross.mul_div(b, 1000 + a + b, :half_up)
+}
+
+test "with one percentage, a net's gross leads back to it" (
+  net: SignedPrice,
+  duty: u8,
+  rate: PerMille,
+  rounding: Round,
+) {
+  schedule = Schedule.new([
+    Charge.flat("Duty", duty),
+    Charge.percent("VAT", Percent.units(rate * 100_000), :net_and(["Duty"]), rounding),
+  ])
+
+  expect Amount.from_gross(Amount.from_net(net, schedule).gross, schedule).net == net
+}
+
+test "where nothing needs rounding, any net's gross leads back to it" (drafts: Drafts) {
+  // Four rates in thousandths make whole charges of any multiple of this.
+  unit = 1000.pow(4)
+  charges = schedule_of(drafts).charges.first_items(4).map(charge => {
+    if charge.rule is :flat(units) { Charge.flat(charge.name, units * unit) } else { charge }
+  })
+
+  there = Amount.from_net(7 * unit, Schedule.new(charges))
+  back = Amount.from_gross(there.gross, Schedule.new(charges))
+  expect back.net == there.net and back.charges() == there.charges()
+}
+
+test "a free thing's gross is the least that's accepted" (drafts: Drafts) {
+  schedule = schedule_of(drafts)
+  free = Amount.from_net(0, schedule)
+  expect Amount.from_gross(free.gross, schedule).charges() == free.charges()
+  if free.gross > 0 {
+    expect Amount.from_gross(free.gross - 1, schedule) fails :gross_too_small
+  }
+}
+
+test "a tiny gross is refused before any component goes negative" (extra: u8, drafts: Drafts) {
+  schedule = schedule_of(drafts)
+  gross = Amount.from_net(0, schedule).gross + extra
+  amount = Amount.from_gross(gross, schedule) catch :gross_too_small { return }
+  expect amount.net >= 0 and amount.charges().all((_, units) => units >= 0)
+}
+
+test "two charges that are rounded up don't fit in one minor unit" {
+  schedule = Schedule.new(["A", "B"].map(name => Charge.percent(name, 1, rounding: :up)))
+  expect Amount.from_gross(1, schedule) fails :gross_too_small
+  expect "{Amount.from_gross(2, schedule)}" == "0 net + 1 A + 1 B = 2 gross"
+}
+
+test "the largest gross is split exactly" {
+  amount = Amount.from_gross(Int.max_value(), vat(20))
+  expect amount.charge("VAT") == 1_537_228_672_809_129_301
 }
