@@ -3,13 +3,14 @@
 import ./pricing
 import ./problem { Problem }
 import ./schedule { Schedule }
-import ./subtotal { Figure, Subtotal }
+import ./subtotal { Figure, Subtotal, merged }
 
 pub type Amount {
   // The figure that never absorbs rounding.
   pub readonly fixed: Figure,
   pub readonly net: Int,
   pub readonly gross: Int,
+  // One for each schedule, however many lines were added up.
   subtotals: List<Subtotal>,
 }
   claim @net == @subtotals.sum(subtotal => subtotal.net)
@@ -41,7 +42,14 @@ fn Amount.of(fixed: Figure, take subtotals: List<Subtotal>) -> Amount fails Prob
 }
 
 // Returns the total of the charges that have this name, which is 0 if there are none.
-pub fn Amount.charge(self, name: Str) -> Int { @subtotals.sum(subtotal => subtotal.charge(name)) }
+pub fn Amount.charge(self, name: Str) -> Int {
+  claim result == @charged(name)
+
+  @subtotals.sum(subtotal => subtotal.charge(name))
+}
+
+// What `charge` returns, for claims that add it up.
+pub spec fn Amount.charged(self, name: Str) -> Int { @subtotals.sum(each => each.charge(name)) }
 
 // Returns every charge by its name, including those that come to 0.
 pub fn Amount.charges(self) -> Map<Text, Int> {
@@ -60,6 +68,52 @@ pub fn Amount.charges(self) -> Map<Text, Int> {
   }
 
   totals
+}
+
+// Returns the same figures, with `fixed` as the one that stays fixed from now on.
+pub fn Amount.with_fixed(take self, fixed: Figure) -> Amount { Amount { ..self, fixed } }
+
+// Adds the nets, and the charges of each name. Nothing is rounded. The schedules may differ, but
+// both amounts must have the same figure fixed.
+pub fn Amount.plus(self, other: Amount) -> Amount fails Problem {
+  claim if succeeds { result.fixed == @fixed and result.fixed == other.fixed }
+  claim if succeeds {
+    result.net == @net + other.net and result.gross == @gross + other.gross
+  }
+
+  claim if succeeds {
+    every name: Text { result.charge(name) == @charge(name) + other.charge(name) }
+  }
+
+  if other.fixed != @fixed { fail :mixed_fixed }
+  Amount.of(@fixed, merged(@subtotals + other.subtotals))
+}
+
+// Adds any number of amounts, as `plus` does. Each must have the figure `fixed` fixed.
+pub fn Amount.sum(fixed: Figure, amounts: [Amount]) -> Amount fails Problem {
+  claim if succeeds {
+    result.fixed == fixed and amounts.all(amount => amount.fixed == fixed)
+  }
+
+  claim if succeeds { result.net == amounts.sum(amount => amount.net) }
+  claim if succeeds { result.gross == amounts.sum(amount => amount.gross) }
+  claim if succeeds {
+    every name: Text {
+      result.charge(name) == amounts.sum(amount => amount.charged(name))
+    }
+  }
+
+  var subtotals = List<Subtotal>()
+  for done, amount in amounts {
+    invariant every name: Text {
+      subtotals.sum(each => each.charge(name)) == amounts[..done].sum(each => each.charged(name))
+    }
+
+    if amount.fixed != fixed { fail :mixed_fixed }
+    subtotals.extend(amount.subtotals)
+  }
+
+  Amount.of(fixed, merged(subtotals))
 }
 
 // An amount prints as "1000 net + 200 VAT = 1200 gross".

@@ -5,12 +5,15 @@ pub type Problem =
   | too_large
   // A fixed gross wouldn't cover its charges, so the seller would pay to give the thing away.
   | gross_too_small
+  // One amount has a fixed net and another a fixed gross, so their sum would have to drop one.
+  | mixed_fixed
 
 pub Problem is Shown {
   fn text(self) -> Text {
     match self {
       :too_large => "the amount is too large to hold in 64 bits"
       :gross_too_small => "the gross is too small to cover its charges"
+      :mixed_fixed => "a fixed net and a fixed gross can't be added until with_fixed chooses one"
     }
   }
 }

@@ -50,4 +50,46 @@ internal fn Subtotal.magnitude(self) -> i128 {
   i128(@net).abs() + @charges.sum(charge => i128(charge).abs())
 }
 
+// Adds up the subtotals that share a schedule. The result is sorted by schedule, so it doesn't
+// depend on the order in which amounts were added.
+internal fn merged(take subtotals: List<Subtotal>) -> List<Subtotal> fails Problem {
+  claim if succeeds { have_same_totals(result, old subtotals) }
+
+  subtotals.sort_with((a, b) => a.schedule.sort_key.value < b.schedule.sort_key.value)
+  var totals = List<Subtotal>()
+  for done, subtotal in subtotals {
+    invariant have_same_totals(totals, subtotals[..done])
+
+    if totals.last() is some(last) and last.schedule == subtotal.schedule {
+      totals[totals.size - 1] = last.plus(subtotal)
+    } else {
+      totals.push(subtotal)
+    }
+  }
+
+  totals
+}
+
+internal spec fn have_same_totals(a: [Subtotal], b: [Subtotal]) -> Bool {
+  a.sum(each => each.net) == b.sum(each => each.net)
+    and a.sum(each => each.gross) == b.sum(each => each.gross)
+    and every name: Text {
+      a.sum(each => each.charge(name)) == b.sum(each => each.charge(name))
+    }
+}
+
+fn Subtotal.plus(self, other: Subtotal) -> Subtotal fails Problem {
+  proved require @schedule == other.schedule
+  claim if succeeds {
+    result.net == @net + other.net and result.gross == @gross + other.gross
+  }
+
+  claim if succeeds {
+    every name: Text { result.charge(name) == @charge(name) + other.charge(name) }
+  }
+
+  charges = List.filled_by(@charges.size, at => narrow(i128(@charges[at]) + other.charges[at]))
+  Subtotal.new(@schedule, :net, narrow(i128(@net) + other.net), charges)
+}
+
 internal fn narrow(units: i128) -> Int fails Problem { Int.of(units) else fail :too_large }

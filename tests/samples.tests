@@ -1,6 +1,6 @@
-// Schedules for the other tests. Their rates are made up.
+// Schedules and amounts for the other tests. Their rates are made up.
 
-import netgross { Base, Charge, Percent, Schedule }
+import netgross { Amount, Base, Charge, Figure, Percent, Schedule }
 
 pub fn vat(rate: Percent, rounding: Round = :half_up) -> Schedule {
   Schedule.new([Charge.percent("VAT", rate, rounding: rounding)])
@@ -50,4 +50,44 @@ fn base_of(earlier: [Charge], on_net: Bool, picks: [Bool]) -> Base {
   }
 
   if names.is_empty() { :net } else if on_net { :net_and(names) } else { :charges(names) }
+}
+
+// With only a few kinds, generated lines often share a schedule.
+pub type Kind = standard | reduced | wine | stacked | other(Drafts)
+
+// `extra` is how far the fixed figure is above a free thing's.
+pub data Line { kind: Kind, extra: Price, is_credit: Bool }
+
+pub fn Line.schedule(self) -> Schedule {
+  match @kind {
+    :standard => vat(20)
+    :reduced => vat(5)
+    :wine => wine()
+    :stacked => stacked()
+    :other(drafts) => schedule_of(drafts)
+  }
+}
+
+// A gross that its charges overrun has no amount, so a free thing stands in for it.
+pub fn Line.sale(self, fixed: Figure) -> Amount {
+  if fixed == :net { return Amount.from_net(@extra, @schedule()) }
+
+  free = Amount.from_net(0, @schedule())
+  Amount.from_gross(free.gross + @extra, @schedule()) catch :gross_too_small {
+    free.with_fixed(:gross)
+  }
+}
+
+pub fn Line.amount(self, fixed: Figure) -> Amount {
+  sale = @sale(fixed)
+  if not @is_credit { return sale }
+
+  match fixed {
+    :net => Amount.from_net(-sale.net, @schedule())
+    :gross => Amount.from_gross(-sale.gross, @schedule())
+  }
+}
+
+pub fn basket(fixed: Figure, lines: [Line]) -> Amount {
+  Amount.sum(fixed, lines.map(line => line.amount(fixed)))
 }
