@@ -2,6 +2,7 @@
 
 import ./pricing
 import ./problem { Problem }
+import ./scaling { Ratio, scaled }
 import ./schedule { Schedule }
 import ./subtotal { Figure, Subtotal, merged }
 
@@ -115,6 +116,48 @@ pub fn Amount.sum(fixed: Figure, amounts: [Amount]) -> Amount fails Problem {
 
   Amount.of(fixed, merged(subtotals))
 }
+
+// Multiplies every component, just as adding `count` copies would. Nothing is rounded.
+pub fn Amount.times(self, count: Int) -> Amount fails Problem {
+  claim if succeeds { result.fixed == @fixed }
+  claim if succeeds {
+    result.net == @net * count and result.gross == @gross * count
+  }
+
+  claim if succeeds {
+    every name: Text { result.charge(name) == @charge(name) * count }
+  }
+
+  Amount.of(@fixed, scaled(@subtotals, Ratio { numerator: count, denominator: 1 }))
+}
+
+// Multiplies by a fraction, as in `times_ratio(5, 2)` for two and a half hours. The net and the
+// gross each go to the nearest minor unit, and the charges share what lies between them.
+pub fn Amount.times_ratio(self, numerator: Int, denominator: Int) -> Amount fails Problem {
+  require denominator > 0
+  spec ratio = Ratio { numerator, denominator }
+
+  claim if succeeds { result.fixed == @fixed }
+  claim if succeeds {
+    result.net == ratio.nearest(@net) and result.gross == ratio.nearest(@gross)
+  }
+
+  Amount.of(@fixed, scaled(@subtotals, Ratio { numerator, denominator }))
+}
+
+// Returns the amount that cancels this one.
+pub fn Amount.negated(self) -> Amount {
+  claim result.fixed == @fixed and result.net == -@net and result.gross == -@gross
+  claim every name: Text { result.charged(name) == -@charged(name) }
+
+  @times(-1) catch _ { panic("the limit on an amount ignores signs") }
+}
+
+// Subtracts each component of `other`. Both amounts must have the same figure fixed.
+pub fn Amount.minus(self, other: Amount) -> Amount fails Problem { @plus(other.negated()) }
+
+// Returns true if the net and every charge are 0.
+pub fn Amount.is_zero(self) -> Bool { @net == 0 and @charges().all((_, units) => units == 0) }
 
 // An amount prints as "1000 net + 200 VAT = 1200 gross".
 pub Amount is Shown {

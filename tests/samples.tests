@@ -79,13 +79,7 @@ pub fn Line.sale(self, fixed: Figure) -> Amount {
 }
 
 pub fn Line.amount(self, fixed: Figure) -> Amount {
-  sale = @sale(fixed)
-  if not @is_credit { return sale }
-
-  match fixed {
-    :net => Amount.from_net(-sale.net, @schedule())
-    :gross => Amount.from_gross(-sale.gross, @schedule())
-  }
+  if @is_credit { @sale(fixed).negated() } else { @sale(fixed) }
 }
 
 pub fn basket(fixed: Figure, lines: [Line]) -> Amount {

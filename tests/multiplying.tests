@@ -1,0 +1,48 @@
+import netgross { Amount, Figure }
+import ./samples { Line, basket, vat, wine }
+
+test "a multiple has a flat charge for each item" {
+  expect "{Amount.from_net(500, wine()).times(6)}" == "3000 net + 1602 Duty + 918 VAT = 5520 gross"
+}
+
+test "multiplying is repeated adding" (fixed: Figure, lines: [Line]) {
+  amount = basket(fixed, lines)
+  expect amount.times(3) == amount.plus(amount).plus(amount)
+  expect amount.times(0).is_zero()
+}
+
+test "an amount's negation cancels it" (fixed: Figure, lines: [Line]) {
+  amount = basket(fixed, lines)
+  expect amount.minus(amount).is_zero() and amount.negated().negated() == amount
+}
+
+test "an amount with only charges isn't zero" {
+  expect not Amount.from_net(0, wine()).is_zero() and not Amount.from_net(1, vat(0)).is_zero()
+}
+
+test "a fractional quantity rounds the net and the gross once each" {
+  hour = Amount.from_net(4501, vat(20))
+  expect "{hour.times_ratio(5, 2)}" == "11253 net + 2250 VAT = 13503 gross"
+  expect hour.times_ratio(-5, 2) == hour.times_ratio(5, 2).negated()
+}
+
+test "a scaled charge is less than a unit from its exact share" (
+  fixed: Figure,
+  line: Line,
+  numerator: i16,
+  below: u16,
+) {
+  amount = line.amount(fixed)
+  denominator = Int(below) + 1
+  share = amount.times_ratio(numerator, denominator)
+  for name, units in amount.charges() {
+    expect (share.charge(name) * denominator - units * numerator).abs() < denominator
+  }
+}
+
+test "a product is refused only if it doesn't fit" {
+  largest = Amount.from_gross(Int.max_value(), vat(20))
+  expect largest.negated().gross == -Int.max_value()
+  expect largest.times_ratio(Int.max_value(), Int.max_value()) == largest
+  expect largest.times(each(2, Int.max_value(), Int.min_value())) fails :too_large
+}
