@@ -3,6 +3,7 @@
 pub module
 
 import ./core/amount
+import ./core/balance
 import ./core/charge
 import ./core/problem
 import ./core/schedule
@@ -24,3 +25,6 @@ pub type ScheduleFault = schedule.ScheduleFault
 pub type Amount = amount.Amount
 pub type Figure = subtotal.Figure
 pub type Problem = problem.Problem
+
+// What's left of an amount that's being reversed a part at a time.
+pub type Balance = balance.Balance

@@ -42,6 +42,14 @@ fn Amount.of(fixed: Figure, take subtotals: List<Subtotal>) -> Amount fails Prob
   Amount { fixed, net, gross, subtotals }
 }
 
+// Returns the net or the gross.
+pub fn Amount.figure(self, which: Figure) -> Int {
+  match which {
+    :net => @net
+    :gross => @gross
+  }
+}
+
 // Returns the total of the charges that have this name, which is 0 if there are none.
 pub fn Amount.charge(self, name: Str) -> Int {
   claim result == @charged(name)
@@ -49,7 +57,7 @@ pub fn Amount.charge(self, name: Str) -> Int {
   @subtotals.sum(subtotal => subtotal.charge(name))
 }
 
-// What `charge` returns, for claims that add it up.
+// What `charge` returns, for use in claims.
 pub spec fn Amount.charged(self, name: Str) -> Int { @subtotals.sum(each => each.charge(name)) }
 
 // Returns every charge by its name, including those that come to 0.
@@ -83,11 +91,11 @@ pub fn Amount.plus(self, other: Amount) -> Amount fails Problem {
   }
 
   claim if succeeds {
-    every name: Text { result.charge(name) == @charge(name) + other.charge(name) }
+    every name: Text { result.charged(name) == @charged(name) + other.charged(name) }
   }
 
   if other.fixed != @fixed { fail :mixed_fixed }
-  Amount.of(@fixed, merged(@subtotals + other.subtotals))
+  Amount.of(@fixed, merged(copy @subtotals + other.subtotals))
 }
 
 // Adds any number of amounts, as `plus` does. Each must have the figure `fixed` fixed.
@@ -100,7 +108,7 @@ pub fn Amount.sum(fixed: Figure, amounts: [Amount]) -> Amount fails Problem {
   claim if succeeds { result.gross == amounts.sum(amount => amount.gross) }
   claim if succeeds {
     every name: Text {
-      result.charge(name) == amounts.sum(amount => amount.charged(name))
+      result.charged(name) == amounts.sum(amount => amount.charged(name))
     }
   }
 
@@ -125,7 +133,7 @@ pub fn Amount.times(self, count: Int) -> Amount fails Problem {
   }
 
   claim if succeeds {
-    every name: Text { result.charge(name) == @charge(name) * count }
+    every name: Text { result.charged(name) == @charged(name) * count }
   }
 
   Amount.of(@fixed, scaled(@subtotals, Ratio { numerator: count, denominator: 1 }))

@@ -7,6 +7,8 @@ pub type Problem =
   | gross_too_small
   // One amount has a fixed net and another a fixed gross, so their sum would have to drop one.
   | mixed_fixed
+  // A reversal has to be between 0 and `limit`, which is all that there is to take.
+  | out_of_range(limit: Int)
 
 pub Problem is Shown {
   fn text(self) -> Text {
@@ -14,6 +16,7 @@ pub Problem is Shown {
       :too_large => "the amount is too large to hold in 64 bits"
       :gross_too_small => "the gross is too small to cover its charges"
       :mixed_fixed => "a fixed net and a fixed gross can't be added until with_fixed chooses one"
+      :out_of_range(limit) => "only between 0 and {limit} can be taken off"
     }
   }
 }

@@ -1,5 +1,7 @@
 import netgross { Amount, Charge, Percent, Schedule }
-import ./samples { Drafts, PerMille, Price, SignedPrice, schedule_of, stacked, vat, wine }
+import ./samples {
+  Drafts, PerMille, Price, SignedPrice, has_nothing_negative, schedule_of, stacked, vat, wine,
+}
 
 test "charges are added to a net" {
   expect "{Amount.from_net(1999, vat(20))}" == "1999 net + 400 VAT = 2399 gross"
@@ -130,7 +132,7 @@ test "a tiny gross is refused before any component goes negative" (extra: u8, dr
   schedule = schedule_of(drafts)
   gross = Amount.from_net(0, schedule).gross + extra
   amount = Amount.from_gross(gross, schedule) catch :gross_too_small { return }
-  expect amount.net >= 0 and amount.charges().all((_, units) => units >= 0)
+  expect has_nothing_negative(amount)
 }
 
 test "two charges that are rounded up don't fit in one minor unit" {

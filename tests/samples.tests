@@ -85,3 +85,7 @@ pub fn Line.amount(self, fixed: Figure) -> Amount {
 pub fn basket(fixed: Figure, lines: [Line]) -> Amount {
   Amount.sum(fixed, lines.map(line => line.amount(fixed)))
 }
+
+pub fn has_nothing_negative(amount: Amount) -> Bool {
+  amount.net >= 0 and amount.charges().all((_, units) => units >= 0)
+}

@@ -1,0 +1,82 @@
+// Reverses an amount a part at a time.
+
+import ./amount { Amount }
+import ./problem { Problem }
+import ./subtotal { Figure }
+
+// What's left of an amount after its reversals so far. Each reversal is a share of what's left, and
+// not of the original, so the last one takes up whatever rounding left behind.
+pub type Balance { pub readonly remaining: Amount, pub readonly items: Int } where items >= 0
+
+pub Balance is Equal
+
+// `items` is how many equal things the amount paid for. Only `reverse_items` uses it.
+pub fn Balance.new(take amount: Amount, items: Int = 1) -> Balance {
+  require items >= 1
+
+  Balance { remaining: amount, items }
+}
+
+// Takes back `count` of the items that are left. Returns the reversal, which for a sale is
+// negative.
+pub fn Balance.reverse_items(edit self, count: Int) -> Amount fails Problem {
+  claim succeeds == (0 <= count <= old @items)
+  claim if fails { self == old self }
+  claim if succeeds {
+    @items == old @items - count and add_up(old @remaining, result, @remaining)
+  }
+
+  claim if succeeds and @items == 0 { is_canceled(@remaining) }
+
+  if count < 0 or count > @items { fail :out_of_range(@items) }
+  reversal = @reverse_share(count, @items)
+  @items -= count
+  reversal
+}
+
+// Reverses exactly `units` of the net or of the gross, and the other components in proportion.
+// `units` has the sign of what's left, and the reversal that's returned has the opposite sign. The
+// count of items stays, so each is then worth less.
+pub fn Balance.reverse(edit self, figure: Figure, units: Int) -> Amount fails Problem {
+  spec before = (old @remaining).figure(figure)
+
+  claim succeeds == (min(before, 0) <= units <= max(before, 0))
+  claim if fails { self == old self }
+  claim if succeeds {
+    result.figure(figure) == -units and add_up(old @remaining, result, @remaining)
+  }
+
+  claim if succeeds and units == before { is_canceled(@remaining) }
+
+  left = @remaining.figure(figure)
+  if units < min(left, 0) or units > max(left, 0) { fail :out_of_range(left) }
+  @reverse_share(units.abs(), left.abs())
+}
+
+fn Balance.reverse_share(edit self, part: Int, whole: Int) -> Amount {
+  proved require 0 <= part <= whole
+
+  {
+    // The whole includes 0 of 0, as when a free thing with a deposit is reversed by its net.
+    reversal = if part == whole {
+      @remaining.negated()
+    } else {
+      @remaining.times_ratio(-part, whole)
+    }
+
+    @remaining = @remaining.plus(reversal)
+    reversal
+  } catch _ {
+    panic("no part of an amount is larger than the whole")
+  }
+}
+
+pub spec fn add_up(a: Amount, b: Amount, total: Amount) -> Bool {
+  a.net + b.net == total.net
+    and a.gross + b.gross == total.gross
+    and every name: Text { a.charged(name) + b.charged(name) == total.charged(name) }
+}
+
+pub spec fn is_canceled(amount: Amount) -> Bool {
+  amount.net == 0 and amount.gross == 0 and every name: Text { amount.charged(name) == 0 }
+}

@@ -1,0 +1,88 @@
+import netgross { Amount, Balance, Figure }
+import ./samples { Line, basket, has_nothing_negative, vat, wine }
+
+test "three returns cancel an amount that doesn't divide by three" {
+  var balance = Balance.new(Amount.from_gross(1000, vat(20)), items: 3)
+  expect "{balance.reverse_items(1)}" == "-278 net + -55 VAT = -333 gross"
+  expect "{balance.reverse_items(1)}" == "-278 net + -56 VAT = -334 gross"
+  expect "{balance.reverse_items(1)}" == "-277 net + -56 VAT = -333 gross"
+  expect balance.remaining.is_zero() and balance.reverse_items(0).is_zero()
+  expect balance.reverse_items(1) fails :out_of_range(0)
+}
+
+test "an item comes back at the price that it was sold for" (fixed: Figure, lines: [Line]) {
+  item = basket(fixed, lines)
+  var balance = Balance.new(item.times(7), items: 7)
+  for count in [1, 4, 2] { expect balance.reverse_items(count) == item.times(-count) }
+}
+
+test "a refund is exact in the figure that it names" {
+  var balance = Balance.new(Amount.from_net(500, wine()))
+  expect "{balance.reverse(:gross, 100)}" == "-54 net + -29 Duty + -17 VAT = -100 gross"
+  expect "{balance.reverse(:net, 223)}" == "-223 net + -119 Duty + -68 VAT = -410 gross"
+}
+
+test "a refund lowers what a later return is worth" {
+  var balance = Balance.new(Amount.from_gross(600, vat(20)).times(2), items: 2)
+  _ = balance.reverse(:gross, 240)
+  expect balance.reverse_items(1).gross == -480
+}
+
+test "a reversal of more than is left, or less than nothing, changes nothing" {
+  var balance = Balance.new(Amount.from_gross(120, vat(20)), items: 2)
+  before = balance
+  expect balance.reverse(:gross, each(121, -1, Int.min_value())) fails :out_of_range(120)
+  expect balance.reverse(:net, 101) fails :out_of_range(100)
+  expect balance.reverse_items(each(3, -1)) fails :out_of_range(2)
+  expect balance == before
+}
+
+test "a credit can be reversed too" {
+  var balance = Balance.new(Amount.from_gross(-120, vat(20)))
+  expect balance.reverse(:gross, 60) fails :out_of_range(-120)
+  expect "{balance.reverse(:gross, -60)}" == "50 net + 10 VAT = 60 gross"
+}
+
+test "the whole net of a free thing covers its charges" {
+  var balance = Balance.new(Amount.from_net(0, wine()))
+  expect balance.reverse(:net, 0).gross == -320
+}
+
+test "the largest amount can be reversed" {
+  var balance = Balance.new(Amount.from_gross(Int.max_value(), wine()), items: Int.max_value())
+  expect balance.reverse_items(Int.max_value() - 1).gross == 1 - Int.max_value()
+}
+
+// Each number is a share of what's left, in 255ths.
+type Step = items(u8) | units(Figure, u8)
+
+fn take_step(edit balance: Balance, step: Step) -> Amount {
+  match step {
+    :items(share) => balance.reverse_items(balance.items * share / 255)
+    :units(figure, share) => balance.reverse(figure, balance.remaining.figure(figure) * share / 255)
+  }
+}
+
+test "any mix of reversals cancels once all the items are back" (
+  fixed: Figure,
+  lines: [Line],
+  steps: [Step],
+) {
+  var total = basket(fixed, lines)
+  var balance = Balance.new(total, items: 100)
+  for step in steps { total = total.plus(take_step(edit balance, step)) }
+
+  expect total.plus(balance.reverse_items(balance.items)).is_zero()
+}
+
+test "a refund never charges, or gives back more of a component than was paid" (
+  fixed: Figure,
+  lines: [Line],
+  steps: [Step],
+) {
+  var balance = Balance.new(Amount.sum(fixed, lines.map(line => line.sale(fixed))), items: 100)
+  for step in steps {
+    refund = take_step(edit balance, step).negated()
+    expect has_nothing_negative(refund) and has_nothing_negative(balance.remaining)
+  }
+}
