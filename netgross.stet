@@ -26,5 +26,8 @@ pub type Amount = amount.Amount
 pub type Figure = subtotal.Figure
 pub type Problem = problem.Problem
 
+// How rounding each line differs from rounding the total.
+pub type RoundingReport = amount.RoundingReport
+
 // What's left of an amount that's being reversed a part at a time.
 pub type Balance = balance.Balance

@@ -86,16 +86,16 @@ pub fn Amount.with_fixed(take self, fixed: Figure) -> Amount { Amount { ..self, 
 // both amounts must have the same figure fixed.
 pub fn Amount.plus(self, other: Amount) -> Amount fails Problem {
   claim if succeeds { result.fixed == @fixed and result.fixed == other.fixed }
-  claim if succeeds {
-    result.net == @net + other.net and result.gross == @gross + other.gross
-  }
-
-  claim if succeeds {
-    every name: Text { result.charged(name) == @charged(name) + other.charged(name) }
-  }
+  claim if succeeds { add_up(self, other, result) }
 
   if other.fixed != @fixed { fail :mixed_fixed }
   Amount.of(@fixed, merged(copy @subtotals + other.subtotals))
+}
+
+pub spec fn add_up(a: Amount, b: Amount, total: Amount) -> Bool {
+  a.net + b.net == total.net
+    and a.gross + b.gross == total.gross
+    and every name: Text { a.charged(name) + b.charged(name) == total.charged(name) }
 }
 
 // Adds any number of amounts, as `plus` does. Each must have the figure `fixed` fixed.
@@ -166,6 +166,32 @@ pub fn Amount.minus(self, other: Amount) -> Amount fails Problem { @plus(other.n
 
 // Returns true if the net and every charge are 0.
 pub fn Amount.is_zero(self) -> Bool { @net == 0 and @charges().all((_, units) => units == 0) }
+
+// Returns what this amount comes to if its percentage charges are rounded on the total, and not
+// line by line. The fixed figure and the flat charges stay as they are. Charges that share a name,
+// a rate and a way of rounding are rounded together, even if they're from different schedules.
+pub fn Amount.rounded_once(self) -> Amount fails Problem {
+  claim if succeeds {
+    result.fixed == @fixed and result.figure(@fixed) == @figure(@fixed)
+  }
+
+  Amount.of(@fixed, pricing.rounded_once(@subtotals, @fixed))
+}
+
+// `difference` is `by_line` minus `on_total`, in the net, each charge and the gross.
+pub data RoundingReport { by_line: Amount, on_total: Amount, difference: Amount }
+
+// Compares this amount, whose lines were each rounded, with `rounded_once`.
+pub fn Amount.rounding_report(self) -> RoundingReport fails Problem {
+  claim if succeeds {
+    result.by_line == self and add_up(result.on_total, result.difference, self)
+  }
+
+  claim if succeeds { result.difference.figure(@fixed) == 0 }
+
+  on_total = @rounded_once()
+  RoundingReport { by_line: self, difference: @minus(on_total), on_total }
+}
 
 // An amount prints as "1000 net + 200 VAT = 1200 gross".
 pub Amount is Shown {

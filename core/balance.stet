@@ -1,6 +1,6 @@
 // Reverses an amount a part at a time.
 
-import ./amount { Amount }
+import ./amount { Amount, add_up }
 import ./problem { Problem }
 import ./subtotal { Figure }
 
@@ -69,12 +69,6 @@ fn Balance.reverse_share(edit self, part: Int, whole: Int) -> Amount {
   } catch _ {
     panic("no part of an amount is larger than the whole")
   }
-}
-
-pub spec fn add_up(a: Amount, b: Amount, total: Amount) -> Bool {
-  a.net + b.net == total.net
-    and a.gross + b.gross == total.gross
-    and every name: Text { a.charged(name) + b.charged(name) == total.charged(name) }
 }
 
 pub spec fn is_canceled(amount: Amount) -> Bool {

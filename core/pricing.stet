@@ -3,6 +3,7 @@
 import ./charge { Percentage }
 import ./fraction { Fraction }
 import ./problem { Problem }
+import ./rounding { RunningTotals, round_charge }
 import ./schedule { Schedule }
 import ./subtotal { Figure, Subtotal }
 
@@ -22,18 +23,54 @@ internal fn price(schedule: Schedule, fixed: Figure, units: Int) -> Subtotal fai
   subtotal
 }
 
-// Returns each charge, rounded. One that's levied on others takes their rounded figures, so that
-// it can be checked from an invoice.
+// Works out the percentage charges afresh from the fixed figures, and rounds each one's total once.
+internal fn rounded_once(subtotals: [Subtotal], fixed: Figure) -> List<Subtotal> fails Problem {
+  claim if succeeds {
+    result.sum(each => each.figure(fixed)) == subtotals.sum(each => each.figure(fixed))
+  }
+
+  var totals = RunningTotals.new(), repriced = List<Subtotal>()
+  for subtotal in subtotals {
+    schedule = subtotal.schedule
+    units = subtotal.figure(fixed)
+    net = exact_net(schedule, subtotal.charges, fixed, units)
+    charges = charges_rounded_by(net, schedule, subtotal.charges, (name, percentage, exact) => {
+      totals.add(name, percentage, exact)
+    })
+
+    repriced.push(Subtotal.new(schedule, fixed, units, charges))
+  }
+
+  repriced
+}
+
+// Returns each charge, rounded by itself.
 //
 // Here and below, `flats` has each flat charge at its position. Its other items are ignored.
 fn charges_on(net: Fraction, schedule: Schedule, flats: [Int]) -> List<Int> fails Problem {
+  charges_rounded_by(
+    net,
+    schedule,
+    flats,
+    (_, percentage, exact) => round_charge(percentage, exact),
+  )
+}
+
+// A charge that's levied on others takes their rounded figures, so that it can be checked from an
+// invoice.
+fn charges_rounded_by(
+  net: Fraction,
+  schedule: Schedule,
+  flats: [Int],
+  round: fn(Str, Percentage, Fraction) -> Int fails Problem,
+) -> List<Int> fails Problem {
   var charges = List<Int>()
   for at, charge in schedule.charges.value {
     charges.push(match charge.rule {
       :flat(_) => flats[at]
       :percent(percentage) => {
         exact = levy(percentage, schedule, net, earlier => Fraction.whole(charges[earlier]))
-        exact.rounded(mirrored(percentage.rounding)) else fail :too_large
+        round(charge.name, percentage, exact)
       }
     })
   }
@@ -89,13 +126,4 @@ fn levy(
   }
 
   base.percent(percentage.rate)
-}
-
-// A credit has to cancel the sale of the same size, so it's rounded as that sale's mirror image.
-fn mirrored(rounding: Round) -> Round {
-  match rounding {
-    :floor => :down
-    :ceiling => :up
-    :up | :down | :half_up | :half_down | :half_even => rounding
-  }
 }

@@ -1,0 +1,75 @@
+import netgross { Amount, Charge, Figure, Schedule }
+import ./samples { Drafts, Line, Price, SignedPrice, basket, schedule_of, vat }
+
+test "with a fixed net, the difference shows in the gross" {
+  report = Amount.from_net(333, vat(20)).times(3).rounding_report()
+  expect "{report.by_line}" == "999 net + 201 VAT = 1200 gross"
+  expect "{report.on_total}" == "999 net + 200 VAT = 1199 gross"
+  expect "{report.difference}" == "0 net + 1 VAT = 1 gross"
+}
+
+test "with a fixed gross, the difference shows in the net" {
+  report = Amount.from_gross(99, vat(20)).times(10).rounding_report()
+  expect "{report.on_total}" == "825 net + 165 VAT = 990 gross"
+  expect "{report.difference}" == "-5 net + 5 VAT = 0 gross"
+}
+
+expect Amount.sum(:net, []).rounding_report().difference.is_zero()
+
+test "a single line has no difference" (fixed: Figure, line: Line) {
+  expect line.amount(fixed).rounding_report().difference.is_zero()
+}
+
+test "a total that was rounded once has no difference" (fixed: Figure, lines: [Line]) {
+  expect basket(fixed, lines).rounded_once().rounding_report().difference.is_zero()
+}
+
+test "under one schedule, the total is priced as one large line" (
+  fixed: Figure,
+  drafts: Drafts,
+  extras: [Price],
+) {
+  lines = extras.map(extra => Line { kind: :other(drafts), extra, is_credit: false })
+  total = basket(fixed, lines)
+  schedule = Schedule.new(schedule_of(drafts).charges.map(charge => {
+    if charge.rule is :flat(units) { Charge.flat(charge.name, units * lines.size) } else { charge }
+  }))
+
+  rounded = total.rounded_once()
+  expected = match fixed {
+    :net => Amount.from_net(total.net, schedule)
+    :gross => Amount.from_gross(total.gross, schedule) catch :gross_too_small { return }
+  }
+
+  expect rounded.minus(expected).is_zero()
+}
+
+fn with_duty(duty: Int) -> Schedule {
+  Schedule.new([Charge.flat("Duty", duty), Charge.percent("VAT", 20, on: :net_and(["Duty"]))])
+}
+
+test "a tax that several schedules share is rounded once" (lines: [(SignedPrice, u8)]) {
+  total = Amount.sum(:net, lines.map(((net, duty)) => Amount.from_net(net, with_duty(duty))))
+  rounded = total.rounded_once()
+  expect rounded.charge("Duty") == total.charge("Duty")
+  expect rounded.charge("VAT") == (total.net + total.charge("Duty")).mul_div(1, 5, :half_up)
+}
+
+test "so is one that's taken out of fixed grosses" (lines: [(Price, u8)]) {
+  total = Amount.sum(
+    :gross,
+    lines.map(((extra, duty)) => Amount.from_gross(400 + extra, with_duty(duty))),
+  )
+  expect total.rounded_once().charge("VAT") == total.gross.mul_div(1, 6, :half_up)
+}
+
+test "two rates of one tax are rounded apart" {
+  total = Amount.from_net(2, vat(20)).plus(Amount.from_net(8, vat(5)))
+  expect total.rounded_once().charge("VAT") == 0
+}
+
+test "a tax that every line rounded away comes out of the net, even if there's none" {
+  report = Amount.from_gross(2, with_duty(2)).times(300).rounding_report()
+  expect "{report.by_line}" == "0 net + 600 Duty + 0 VAT = 600 gross"
+  expect "{report.on_total}" == "-100 net + 600 Duty + 100 VAT = 600 gross"
+}
