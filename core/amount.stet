@@ -1,7 +1,11 @@
 // A net, its charges and their gross, in whole minor units.
 
+import ./charge { Percent }
+import ./discount
+import ./fraction { Fraction }
 import ./pricing
-import ./problem { Problem }
+import ./problem { Problem, check_part }
+import ./rounding { to_units }
 import ./scaling { Ratio, scaled }
 import ./schedule { Schedule }
 import ./subtotal { Figure, Subtotal, merged }
@@ -166,6 +170,35 @@ pub fn Amount.minus(self, other: Amount) -> Amount fails Problem { @plus(other.n
 
 // Returns true if the net and every charge are 0.
 pub fn Amount.is_zero(self) -> Bool { @net == 0 and @charges().all((_, units) => units == 0) }
+
+// Takes exactly `units` off the fixed figure. Flat charges stay. Percentage charges are worked out
+// afresh on what's left under each schedule, but never rise. For a credit, `units` is negative too.
+pub fn Amount.discounted(self, units: Int) -> Amount fails Problem {
+  claim if succeeds {
+    result.fixed == @fixed and result.figure(@fixed) == @figure(@fixed) - units
+  }
+
+  claim if succeeds and @figure(@fixed) >= 0 {
+    result.figure(@fixed) >= 0
+      and result.gross <= @gross
+      and every name: Text { result.charged(name) <= @charged(name) }
+  }
+
+  check_part(units, @figure(@fixed))
+  if units == 0 { return self }
+  if units > 0 {
+    return Amount.of(@fixed, discount.spread(@subtotals, @fixed, units))
+  }
+
+  Amount.of(@fixed, discount.spread(@negated().subtotals, @fixed, -units)).negated()
+}
+
+// Takes `rate` percent off the fixed figure, as `discounted` does. `rounding` is for the discount.
+pub fn Amount.discounted_percent(self, rate: Percent, rounding: Round = :half_up) -> Amount
+    fails Problem {
+  if rate < 0 or rate > 100 { fail :percent_out_of_range }
+  @discounted(to_units(Fraction.whole(@figure(@fixed)).percent(rate), rounding))
+}
 
 // Returns what this amount comes to if its percentage charges are rounded on the total, and not
 // line by line. The fixed figure and the flat charges stay as they are. Charges that share a name,

@@ -1,7 +1,7 @@
 // Reverses an amount a part at a time.
 
 import ./amount { Amount, add_up }
-import ./problem { Problem }
+import ./problem { Problem, check_part }
 import ./subtotal { Figure }
 
 // What's left of an amount after its reversals so far. Each reversal is a share of what's left, and
@@ -28,7 +28,7 @@ pub fn Balance.reverse_items(edit self, count: Int) -> Amount fails Problem {
 
   claim if succeeds and @items == 0 { is_canceled(@remaining) }
 
-  if count < 0 or count > @items { fail :out_of_range(@items) }
+  check_part(count, @items)
   reversal = @reverse_share(count, @items)
   @items -= count
   reversal
@@ -49,7 +49,7 @@ pub fn Balance.reverse(edit self, figure: Figure, units: Int) -> Amount fails Pr
   claim if succeeds and units == before { is_canceled(@remaining) }
 
   left = @remaining.figure(figure)
-  if units < min(left, 0) or units > max(left, 0) { fail :out_of_range(left) }
+  check_part(units, left)
   @reverse_share(units.abs(), left.abs())
 }
 

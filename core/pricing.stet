@@ -3,7 +3,7 @@
 import ./charge { Percentage }
 import ./fraction { Fraction }
 import ./problem { Problem }
-import ./rounding { RunningTotals, round_charge }
+import ./rounding { RunningTotals, to_units }
 import ./schedule { Schedule }
 import ./subtotal { Figure, Subtotal }
 
@@ -15,7 +15,7 @@ internal fn price(schedule: Schedule, fixed: Figure, units: Int) -> Subtotal fai
   flats = schedule.charges.map(charge => if charge.rule is :flat(flat) { sign * flat } else { 0 })
   if fixed == :gross and sign * (units - least_gross(schedule, flats)) < 0 { fail :gross_too_small }
 
-  charges = charges_on(exact_net(schedule, flats, fixed, units), schedule, flats)
+  charges = charges_at(schedule, flats, fixed, units)
   subtotal = Subtotal.new(schedule, fixed, units, charges)
 
   // Several charges that are all rounded up can overrun a tiny gross.
@@ -44,15 +44,21 @@ internal fn rounded_once(subtotals: [Subtotal], fixed: Figure) -> List<Subtotal>
   repriced
 }
 
-// Returns each charge, rounded by itself.
+// Returns the charges that go with a fixed figure of `units`.
 //
 // Here and below, `flats` has each flat charge at its position. Its other items are ignored.
+internal fn charges_at(schedule: Schedule, flats: [Int], fixed: Figure, units: Int) -> List<Int>
+    fails Problem {
+  charges_on(exact_net(schedule, flats, fixed, units), schedule, flats)
+}
+
+// Returns each charge, rounded by itself.
 fn charges_on(net: Fraction, schedule: Schedule, flats: [Int]) -> List<Int> fails Problem {
   charges_rounded_by(
     net,
     schedule,
     flats,
-    (_, percentage, exact) => round_charge(percentage, exact),
+    (_, percentage, exact) => to_units(exact, percentage.rounding),
   )
 }
 
@@ -79,7 +85,7 @@ fn charges_rounded_by(
 }
 
 // Returns the gross at a net of zero, which is the flat charges and what's levied on them.
-fn least_gross(schedule: Schedule, flats: [Int]) -> i128 fails Problem {
+internal fn least_gross(schedule: Schedule, flats: [Int]) -> i128 fails Problem {
   charges_on(Fraction.whole(0), schedule, flats).sum(charge => i128(charge))
 }
 

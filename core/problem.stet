@@ -7,8 +7,10 @@ pub type Problem =
   | gross_too_small
   // One amount has a fixed net and another a fixed gross, so their sum would have to drop one.
   | mixed_fixed
-  // A reversal has to be between 0 and `limit`, which is all that there is to take.
+  // A discount or a reversal has to be between 0 and `limit`, which is all that there is to take.
   | out_of_range(limit: Int)
+  // A discount in percent has to be from 0 to 100.
+  | percent_out_of_range
 
 pub Problem is Shown {
   fn text(self) -> Text {
@@ -17,6 +19,12 @@ pub Problem is Shown {
       :gross_too_small => "the gross is too small to cover its charges"
       :mixed_fixed => "a fixed net and a fixed gross can't be added until with_fixed chooses one"
       :out_of_range(limit) => "only between 0 and {limit} can be taken off"
+      :percent_out_of_range => "a discount has to be from 0% to 100%"
     }
   }
+}
+
+// Refuses a `part` that isn't between 0 and `whole`, which may be negative.
+internal fn check_part(part: Int, whole: Int) fails Problem {
+  if part < min(whole, 0) or part > max(whole, 0) { fail :out_of_range(whole) }
 }

@@ -1,12 +1,12 @@
-// Rounds percentage charges, one by one or as a total.
+// Rounds exact figures to minor units, one by one or as a total.
 
 import ./charge { Percent, Percentage }
 import ./fraction { Fraction }
 import ./problem { Problem }
 import ./subtotal { narrow }
 
-internal fn round_charge(percentage: Percentage, exact: Fraction) -> Int fails Problem {
-  exact.rounded(mirrored(percentage.rounding)) else fail :too_large
+internal fn to_units(exact: Fraction, rounding: Round) -> Int fails Problem {
+  exact.rounded(mirrored(rounding)) else fail :too_large
 }
 
 // A credit has to cancel the sale of the same size, so it's rounded as that sale's mirror image.
@@ -28,7 +28,7 @@ internal fn RunningTotals.new() -> RunningTotals { RunningTotals { exact: Map() 
 internal fn RunningTotals.add(edit self, name: Str, percentage: Percentage, exact: Fraction) -> Int
     fails Problem {
   edit total = @exact.get_or_insert((name, percentage.rate, percentage.rounding), Fraction.whole(0))
-  before = round_charge(percentage, total)
+  before = to_units(total, percentage.rounding)
   total = total.plus(exact)
-  narrow(i128(round_charge(percentage, total)) - before)
+  narrow(i128(to_units(total, percentage.rounding)) - before)
 }

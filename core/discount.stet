@@ -1,0 +1,69 @@
+// Takes a discount off a fixed figure, and lets the percentage charges follow.
+
+import decimal
+import ./pricing
+import ./problem { Problem }
+import ./subtotal { Figure, Subtotal, narrow }
+
+// How far a subtotal's fixed figure is above a free thing's. A credit has no room for a discount.
+fn room_in(subtotal: Subtotal, fixed: Figure) -> Int fails Problem {
+  if subtotal.net < 0 or subtotal.figure(fixed) <= 0 { return 0 }
+
+  match fixed {
+    :net => subtotal.net
+    :gross =>
+      narrow(max(subtotal.gross - pricing.least_gross(subtotal.schedule, subtotal.charges), 0))
+  }
+}
+
+// Spreads `units` over the subtotals, in proportion to their room.
+internal fn spread(subtotals: [Subtotal], fixed: Figure, units: Int) -> List<Subtotal>
+    fails Problem {
+  require units > 0
+  claim if succeeds { is_lower(result, subtotals) }
+  claim if succeeds {
+    result.sum(each => each.figure(fixed)) == subtotals.sum(each => each.figure(fixed)) - units
+  }
+
+  rooms = subtotals.map(subtotal => room_in(subtotal, fixed))
+  if units > rooms.sum(room => i128(room)) { fail :gross_too_small }
+
+  cuts = decimal.split_by_weights(units, rooms) else panic("a discount that fits has some room")
+  var discounted = List<Subtotal>()
+  for at, subtotal in subtotals {
+    invariant is_lower(discounted, subtotals[..at])
+    invariant discounted.sum(each => each.figure(fixed))
+      == subtotals[..at].sum(each => each.figure(fixed)) - cuts[..at].sum()
+
+    discounted.push(reduced(subtotal, fixed, cuts[at]))
+  }
+
+  discounted
+}
+
+// Neither the gross nor any charge is higher than it was.
+internal spec fn is_lower(after: [Subtotal], before: [Subtotal]) -> Bool {
+  after.sum(each => each.gross) <= before.sum(each => each.gross) and every name: Text {
+    after.sum(each => each.charge(name)) <= before.sum(each => each.charge(name))
+  }
+}
+
+fn reduced(subtotal: Subtotal, fixed: Figure, cut: Int) -> Subtotal fails Problem {
+  require cut >= 0
+  claim if succeeds { result.figure(fixed) == subtotal.figure(fixed) - cut }
+  claim if succeeds { result.gross <= subtotal.gross }
+  claim if succeeds {
+    every name: Text { result.charge(name) <= subtotal.charge(name) }
+  }
+
+  if cut == 0 { return subtotal }
+
+  units = subtotal.figure(fixed) - cut
+  fresh = pricing.charges_at(subtotal.schedule, subtotal.charges, fixed, units)
+
+  // Where many lines each rounded a charge down, rounding it afresh could outweigh the discount.
+  charges = List.filled_by(subtotal.charges.size, at => min(fresh[at], subtotal.charges[at]))
+  discounted = Subtotal.new(subtotal.schedule, fixed, units, charges)
+  if discounted.net < 0 { fail :gross_too_small }
+  discounted
+}

@@ -1,0 +1,89 @@
+import netgross { Amount, Balance, Charge, Figure, Schedule }
+import ./samples { Line, basket, has_nothing_negative, vat, wine }
+
+test "a discount comes off the fixed figure, and leaves a flat charge alone" {
+  expect "{Amount.from_net(500, wine()).discounted_percent(10)}"
+    == "450 net + 267 Duty + 143 VAT = 860 gross"
+  expect "{Amount.from_gross(920, wine()).discounted_percent(10)}"
+    == "423 net + 267 Duty + 138 VAT = 828 gross"
+  expect Amount.from_net(500, wine()).discounted_percent(100) == Amount.from_net(0, wine())
+}
+
+test "a percentage off is rounded as the caller says" {
+  amount = Amount.from_gross(995, vat(20))
+  expect amount.discounted_percent(10).gross == 895
+  expect amount.discounted_percent(10, :down).gross == 896
+}
+
+test "a voucher is spread over the rates in proportion" {
+  total = Amount.from_gross(2400, vat(20)).plus(Amount.from_gross(1200, vat(5)))
+  expect total.discounted(300)
+    == Amount.from_gross(2200, vat(20)).plus(Amount.from_gross(1100, vat(5)))
+}
+
+test "none of a discount falls on a flat fee or a credit" {
+  other = each(Amount.from_gross(320, wine()), Amount.from_gross(-105, vat(5)))
+  total = Amount.from_gross(1200, vat(20)).plus(other)
+  expect total.discounted(600) == Amount.from_gross(600, vat(20)).plus(other)
+}
+
+test "what's left after a return can be discounted" {
+  bottle = Amount.from_net(500, wine())
+  var balance = Balance.new(bottle.times(2), items: 2)
+  _ = balance.reverse_items(1)
+  expect balance.remaining.discounted(100) == Amount.from_net(400, wine())
+}
+
+test "a small discount doesn't bring back a charge that the lines rounded away" {
+  screws = Amount.from_net(2, vat(20)).times(1000)
+  expect "{screws.discounted(1)}" == "1999 net + 0 VAT = 1999 gross"
+}
+
+test "a discount outside the figure is refused" {
+  amount = Amount.from_net(1, vat(20))
+  expect amount.discounted(each(2, -1, Int.min_value())) fails :out_of_range(1)
+  expect amount.discounted_percent(each(100.1, -0.1)) fails :percent_out_of_range
+}
+
+test "a gross can't be discounted below its charges" {
+  bottle = Amount.from_gross(920, wine())
+  expect bottle.discounted(600).net == 0
+  expect bottle.discounted(601) fails :gross_too_small
+
+  schedule = Schedule.new(["A", "B"].map(name => Charge.percent(name, 1, rounding: :up)))
+  expect Amount.from_gross(100, schedule).discounted(99) fails :gross_too_small
+}
+
+test "a gross that's just above a free thing's can be discounted, though its net is 0" {
+  bottle = Amount.from_gross(321, wine())
+  expect bottle.net == 0 and bottle.discounted(1) == Amount.from_gross(320, wine())
+}
+
+test "a discounted line is as if it were priced lower" (fixed: Figure, line: Line, share: u8) {
+  lower = Line { ..line, extra: line.extra * share / 255 }.amount(fixed)
+  amount = line.amount(fixed)
+  if lower.figure(fixed).abs() > amount.figure(fixed).abs() { return }  // `line` had a stand-in.
+  expect amount.discounted(amount.figure(fixed) - lower.figure(fixed)) == lower
+}
+
+test "no discount changes nothing" (fixed: Figure, lines: [Line]) {
+  total = basket(fixed, lines)
+  expect total.discounted(0) == total and total.discounted_percent(0) == total
+}
+
+test "a discount on sales keeps their flat charges, and makes nothing negative" (
+  fixed: Figure,
+  lines: [Line],
+  share: u8,
+) {
+  total = Amount.sum(fixed, lines.map(line => line.sale(fixed)))
+  discounted = total.discounted(total.figure(fixed) * share / 255) catch :gross_too_small {
+    expect fixed == :gross
+    return
+  }
+
+  expect has_nothing_negative(discounted)
+  for name, units in total.charges() {
+    if name == "Duty" or name.starts_with("flat") { expect discounted.charge(name) == units }
+  }
+}
