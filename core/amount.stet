@@ -1,5 +1,6 @@
 // A net, its charges and their gross, in whole minor units.
 
+import json { Json }
 import ./charge { Percent }
 import ./discount
 import ./fraction { Fraction }
@@ -231,5 +232,18 @@ pub Amount is Shown {
   fn text(self) -> Text {
     charges = @charges().map((name, units) => " + {units} {name}").join("")
     "{@net} net{charges} = {@gross} gross"
+  }
+}
+
+internal data SavedAmount is Json { fixed: Figure, subtotals: List<Subtotal> }
+
+// An amount is saved with its schedules, so a later change of rates doesn't affect its reversal.
+pub Amount is StandIn {
+  fn stand_in(self) -> SavedAmount { SavedAmount { fixed: @fixed, subtotals: @subtotals } }
+
+  rejection = "must fit in 64 bits"
+
+  fn from_stand_in(take saved: SavedAmount) -> Amount? {
+    Amount.of(saved.fixed, merged(saved.subtotals)) catch _ { none }
   }
 }

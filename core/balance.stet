@@ -1,5 +1,6 @@
 // Reverses an amount a part at a time.
 
+import json { Json }
 import ./amount { Amount, add_up }
 import ./problem { Problem, check_part }
 import ./subtotal { Figure }
@@ -8,7 +9,7 @@ import ./subtotal { Figure }
 // not of the original, so the last one takes up whatever rounding left behind.
 pub type Balance { pub readonly remaining: Amount, pub readonly items: Int } where items >= 0
 
-pub Balance is Equal
+pub Balance is Equal, Json
 
 // `items` is how many equal things the amount paid for. Only `reverse_items` uses it.
 pub fn Balance.new(take amount: Amount, items: Int = 1) -> Balance {

@@ -47,6 +47,17 @@ pub fn Schedule.new(take charges: List<Charge>) -> Schedule fails ScheduleError 
   Schedule { sort_key: Frozen.of(json.encode(charges)), charges: Frozen.of(charges) }
 }
 
+// A schedule is saved as its charges, and checked again when it's read.
+pub Schedule is StandIn {
+  fn stand_in(self) -> List<Charge> { copy @charges.value }
+
+  rejection = "must be a valid schedule of charges"
+
+  fn from_stand_in(take charges: List<Charge>) -> Schedule? {
+    Schedule.new(charges) catch _ { none }
+  }
+}
+
 internal fn Schedule.position(self, name: Str) -> Int? {
   @charges.find_where(charge => charge.name == name)
 }

@@ -1,5 +1,6 @@
 // The part of an amount that was priced under one schedule.
 
+import json { Json }
 import ./problem { Problem }
 import ./schedule { Schedule }
 
@@ -90,6 +91,22 @@ fn Subtotal.plus(self, other: Subtotal) -> Subtotal fails Problem {
 
   charges = List.filled_by(@charges.size, at => narrow(i128(@charges[at]) + other.charges[at]))
   Subtotal.new(@schedule, :net, narrow(i128(@net) + other.net), charges)
+}
+
+internal data SavedSubtotal is Json { schedule: Schedule, net: Int, charges: List<Int>, gross: Int }
+
+pub Subtotal is StandIn {
+  fn stand_in(self) -> SavedSubtotal {
+    SavedSubtotal { schedule: @schedule, net: @net, charges: @charges, gross: @gross }
+  }
+
+  rejection = "must have a figure for each charge, and add up to its gross"
+
+  fn from_stand_in(take saved: SavedSubtotal) -> Subtotal? {
+    if saved.charges.size != saved.schedule.charges.size { return none }
+    subtotal = Subtotal.new(saved.schedule, :net, saved.net, saved.charges) catch _ { return none }
+    if subtotal.gross == saved.gross { subtotal } else { none }
+  }
 }
 
 internal fn narrow(units: i128) -> Int fails Problem { Int.of(units) else fail :too_large }
