@@ -7,7 +7,7 @@ import ./fraction { Fraction }
 import ./pricing
 import ./problem { Problem, check_part }
 import ./rounding { to_units }
-import ./scaling { Ratio, scaled }
+import ./scaling { Ratio, multiplied, scaled }
 import ./schedule { Schedule }
 import ./subtotal { Figure, Subtotal, merged }
 
@@ -141,7 +141,7 @@ pub fn Amount.times(self, count: Int) -> Amount fails Problem {
     every name: Text { result.charged(name) == @charged(name) * count }
   }
 
-  Amount.of(@fixed, scaled(@subtotals, Ratio { numerator: count, denominator: 1 }))
+  Amount.of(@fixed, multiplied(@subtotals, count))
 }
 
 // Multiplies by a fraction, as in `times_ratio(5, 2)` for two and a half hours. The net and the

@@ -1,4 +1,4 @@
-// Multiplies an amount's components by a ratio, so that they still add up.
+// Multiplies an amount's components, so that they still add up.
 
 import ./problem { Problem }
 import ./subtotal { Subtotal, narrow }
@@ -12,46 +12,95 @@ internal spec fn Ratio.nearest(self, units: Int) -> Int {
   if product < 0 { -size } else { size }
 }
 
+// Multiplies by a whole number, which needs no rounding.
+internal fn multiplied(subtotals: [Subtotal], count: Int) -> List<Subtotal> fails Problem {
+  claim if succeeds { are_multiples(result, subtotals, count) }
+
+  var products = List<Subtotal>()
+  for done, subtotal in subtotals {
+    invariant are_multiples(products, subtotals[..done], count)
+
+    products.push(subtotal.times(count))
+  }
+
+  products
+}
+
+internal spec fn are_multiples(products: [Subtotal], subtotals: [Subtotal], factor: Int) -> Bool {
+  products.sum(each => each.net) == factor * subtotals.sum(each => each.net)
+    and products.sum(each => each.gross) == factor * subtotals.sum(each => each.gross)
+    and every name: Text {
+      products.sum(each => each.charge(name)) == factor * subtotals.sum(each => each.charge(name))
+    }
+}
+
 // Rounds running totals and not the components themselves, so rounding errors don't build up. The
 // total runs through all the nets and then all the charges. It therefore stops at both the net and
 // the gross, and each of those is rounded just once.
 internal fn scaled(subtotals: [Subtotal], ratio: Ratio) -> List<Subtotal> fails Problem {
   claim if succeeds {
     result.sum(each => each.net) == ratio.nearest(subtotals.sum(each => each.net))
+      and result.sum(each => each.gross) == ratio.nearest(subtotals.sum(each => each.gross))
   }
 
-  claim if succeeds {
-    result.sum(each => each.gross) == ratio.nearest(subtotals.sum(each => each.gross))
-  }
-
-  claim if succeeds and ratio.denominator == 1 { are_multiples(result, subtotals, ratio.numerator) }
-
-  whole_net = subtotals.sum(each => each.net)
-  var shares = List<Subtotal>(), nets = 0, charged = 0
-  for done, subtotal in subtotals {
-    invariant nets == subtotals[..done].sum(each => each.net)
-    invariant nets + charged == subtotals[..done].sum(each => each.gross)
-    invariant shares.sum(each => each.net) == ratio.nearest(nets)
+  nets = ratio.shares(subtotals.map(each => each.net), 0)
+  charges = scaled_charges(subtotals, ratio)
+  var shares = List<Subtotal>()
+  for at, subtotal in subtotals {
+    invariant shares.sum(each => each.net) == nets[..at].sum()
     invariant shares.sum(each => each.gross)
-      == ratio.nearest(nets) + ratio.nearest(whole_net + charged) - ratio.nearest(whole_net)
-    invariant if ratio.denominator == 1 {
-      are_multiples(shares, subtotals[..done], ratio.numerator)
-    }
+      == nets[..at].sum() + charges[..at].sum(row => row.sum())
 
-    net = ratio.share(subtotal.net, nets)
-    charges = ratio.shares(subtotal.charges, whole_net + charged)
-    shares.push(Subtotal.new(subtotal.schedule, :net, net, charges))
-    nets += subtotal.net
-    charged += subtotal.gross - subtotal.net
+    shares.push(Subtotal.new(subtotal.schedule, :net, nets[at], charges[at]))
   }
 
   shares
 }
 
-internal spec fn are_multiples(products: [Subtotal], subtotals: [Subtotal], factor: Int) -> Bool {
-  every name: Text {
-    products.sum(each => each.charge(name)) == factor * subtotals.sum(each => each.charge(name))
+// Returns a row of charges for each subtotal. The running total takes those of one name together,
+// so their sum is less than a minor unit from its exact share, however many schedules have it.
+fn scaled_charges(subtotals: [Subtotal], ratio: Ratio) -> List<List<Int>> fails Problem {
+  claim if succeeds {
+    result.size == subtotals.size
+      and result.sum(row => row.sum())
+        == ratio.nearest(subtotals.sum(each => each.gross))
+          - ratio.nearest(subtotals.sum(each => each.net))
   }
+
+  var cells = cells_of(subtotals)
+  cells.sort_by(cell => cell.name)
+  shares = ratio.shares(cells.map(cell => cell.units), subtotals.sum(each => each.net))
+
+  var rows = subtotals.map(subtotal => List.filled(subtotal.charges.size, 0))
+  for at, cell in cells {
+    invariant rows.size == subtotals.size and rows.sum(row => row.sum()) == shares[..at].sum()
+
+    rows[cell.row][cell.column] += shares[at]
+  }
+
+  rows
+}
+
+// One charge of one subtotal.
+type Cell { name: Str, row: Int, column: Int, units: Int }
+
+fn cells_of(subtotals: [Subtotal]) -> List<Cell> {
+  claim result.sum(cell => cell.units)
+    == subtotals.sum(each => each.gross) - subtotals.sum(each => each.net)
+
+  var cells = List<Cell>()
+  for row, subtotal in subtotals {
+    invariant cells.sum(cell => cell.units) == subtotals[..row].sum(each => each.gross - each.net)
+
+    spec before = cells.sum(cell => cell.units)
+    for column, units in subtotal.charges {
+      invariant cells.sum(cell => cell.units) == before + subtotal.charges[..column].sum()
+
+      cells.push(Cell { name: subtotal.schedule.charges[column].name, row, column, units })
+    }
+  }
+
+  cells
 }
 
 // Scales components that follow a running total of `start`.
@@ -59,10 +108,6 @@ fn Ratio.shares(self, components: [Int], start: Int) -> List<Int> fails Problem 
   claim if succeeds { result.size == components.size }
   claim if succeeds {
     result.sum() == @nearest(start + components.sum()) - @nearest(start)
-  }
-
-  claim if succeeds and @denominator == 1 {
-    every at, units in components { result[at] == units * @numerator }
   }
 
   var shares = List<Int>(), total = start
@@ -79,7 +124,6 @@ fn Ratio.shares(self, components: [Int], start: Int) -> List<Int> fails Problem 
 
 fn Ratio.share(self, units: Int, start: Int) -> Int fails Problem {
   claim if succeeds { result == @nearest(start + units) - @nearest(start) }
-  claim if succeeds and @denominator == 1 { result == units * @numerator }
 
   // Part of a component is never more than all of it, nor of the opposite sign.
   claim if succeeds and 0 <= @numerator <= @denominator { min(units, 0) <= result <= max(units, 0) }

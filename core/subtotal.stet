@@ -93,6 +93,24 @@ fn Subtotal.plus(self, other: Subtotal) -> Subtotal fails Problem {
   Subtotal.new(@schedule, :net, narrow(i128(@net) + other.net), charges)
 }
 
+internal fn Subtotal.times(self, count: Int) -> Subtotal fails Problem {
+  claim if succeeds {
+    result.net == @net * count
+      and result.gross == @gross * count
+      and every name: Text { result.charge(name) == @charge(name) * count }
+  }
+
+  var charges = List<Int>()
+  for done, units in @charges {
+    invariant charges.sum() == @charges[..done].sum() * count
+    invariant charges.size == done and every at in 0..done { charges[at] == @charges[at] * count }
+
+    charges.push(narrow(i128(units) * count))
+  }
+
+  Subtotal.new(@schedule, :net, narrow(i128(@net) * count), charges)
+}
+
 internal data SavedSubtotal is Json { schedule: Schedule, net: Int, charges: List<Int>, gross: Int }
 
 pub Subtotal is StandIn {

@@ -1,4 +1,4 @@
-import netgross { Amount, Figure }
+import netgross { Amount, Charge, Figure, Schedule }
 import ./samples { Line, basket, vat, wine }
 
 test "a multiple has a flat charge for each item" {
@@ -28,16 +28,25 @@ test "a fractional quantity rounds the net and the gross once each" {
 
 test "a scaled charge is less than a unit from its exact share" (
   fixed: Figure,
-  line: Line,
+  lines: [Line],
   numerator: i16,
   below: u16,
 ) {
-  amount = line.amount(fixed)
+  amount = basket(fixed, lines)
   denominator = Int(below) + 1
   share = amount.times_ratio(numerator, denominator)
   for name, units in amount.charges() {
     expect (share.charge(name) * denominator - units * numerator).abs() < denominator
   }
+}
+
+test "rounding doesn't build up in a charge that many schedules share" {
+  lines = List.filled_by(100, at => {
+    Amount.from_net(100, Schedule.new([Charge.flat("Duty", 2 * at + 1), Charge.percent("VAT", 21)]))
+  })
+
+  half = Amount.sum(:net, lines).times_ratio(1, 2)
+  expect "{half}" == "5000 net + 5000 Duty + 1050 VAT = 11050 gross"
 }
 
 test "a product is refused only if it doesn't fit" {
