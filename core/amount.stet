@@ -179,11 +179,7 @@ pub fn Amount.discounted(self, units: Int) -> Amount fails Problem {
     result.fixed == @fixed and result.figure(@fixed) == @figure(@fixed) - units
   }
 
-  claim if succeeds and @figure(@fixed) >= 0 {
-    result.figure(@fixed) >= 0
-      and result.gross <= @gross
-      and every name: Text { result.charged(name) <= @charged(name) }
-  }
+  claim if succeeds and @figure(@fixed) >= 0 { costs_no_more(result, self) }
 
   check_part(units, @figure(@fixed))
   if units == 0 { return self }
@@ -197,8 +193,16 @@ pub fn Amount.discounted(self, units: Int) -> Amount fails Problem {
 // Takes `rate` percent off the fixed figure, as `discounted` does. `rounding` is for the discount.
 pub fn Amount.discounted_percent(self, rate: Percent, rounding: Round = :half_up) -> Amount
     fails Problem {
+  claim if succeeds and @figure(@fixed) >= 0 { costs_no_more(result, self) }
+
   if rate < 0 or rate > 100 { fail :percent_out_of_range }
   @discounted(to_units(Fraction.whole(@figure(@fixed)).percent(rate), rounding))
+}
+
+pub spec fn costs_no_more(after: Amount, before: Amount) -> Bool {
+  0 <= after.figure(before.fixed) <= before.figure(before.fixed)
+    and after.gross <= before.gross
+    and every name: Text { after.charged(name) <= before.charged(name) }
 }
 
 // Returns what this amount comes to if its percentage charges are rounded on the total, and not
