@@ -21,3 +21,24 @@ SPEC.md leaves these open. Each says what the package does today.
 5. Each charge is what I defined: its rate, on its base, rounded my way.
 6. A discount never makes anything cost more.
 7. The rounding report accounts for the whole difference between the lines and the total.
+
+## Other rules that a user would notice
+- A charge that's levied on other charges takes their rounded figures.
+- With a fixed gross, the charges are levied on the unrounded net, and the net absorbs their
+  rounding. So with several percentages, a net's gross may not lead back to just that net.
+- A fixed gross is refused if it's below a free thing's gross, or if its rounded charges overrun it.
+- A negative figure is a credit, and mirrors the sale, flat charges included. So `:floor` rounds as
+  `:down` does, and `:ceiling` as `:up`.
+- An amount is refused if its components, taken without their signs, add up to more than an Int.
+- A sum's charges are listed in a fixed order, whatever order its lines were added in.
+- A percentage off a fixed gross is a percentage of all of it, flat charges included.
+- A discount on a sum is spread over its schedules, in proportion to how far each one's fixed figure
+  is above a free thing's. A schedule whose lines come to a credit gets none.
+- A discount rounds once for each schedule, so discount the lines before adding them to keep their
+  own rounding. Where that would raise a charge, the charge stays as it was.
+- In a reversal or `times_ratio`, each charge is less than a minor unit from its exact share,
+  whatever its own rounding is. Two equal charges may then differ by one.
+- A refund by money doesn't change the count of items, so later returns are worth less.
+- Reversing all that's left of a figure reverses everything, even when that figure is 0.
+- Rounding a fixed gross on the total can make the net negative, if the lines had next to no net and
+  each rounded a charge down.
