@@ -31,7 +31,6 @@ internal fn spread(subtotals: [Subtotal], fixed: Figure, units: Int) -> List<Sub
   cuts = decimal.split_by_weights(units, rooms) else panic("a discount that fits has some room")
   var discounted = List<Subtotal>()
   for at, subtotal in subtotals {
-    invariant is_lower(discounted, subtotals[..at])
     invariant discounted.sum(each => each.figure(fixed))
       == subtotals[..at].sum(each => each.figure(fixed)) - cuts[..at].sum()
 

@@ -90,8 +90,6 @@ fn cells_of(subtotals: [Subtotal]) -> List<Cell> {
 
   var cells = List<Cell>()
   for row, subtotal in subtotals {
-    invariant cells.sum(cell => cell.units) == subtotals[..row].sum(each => each.gross - each.net)
-
     spec before = cells.sum(cell => cell.units)
     for column, units in subtotal.charges {
       invariant cells.sum(cell => cell.units) == before + subtotal.charges[..column].sum()

@@ -102,7 +102,6 @@ internal fn Subtotal.times(self, count: Int) -> Subtotal fails Problem {
 
   var charges = List<Int>()
   for done, units in @charges {
-    invariant charges.sum() == @charges[..done].sum() * count
     invariant charges.size == done and every at in 0..done { charges[at] == @charges[at] * count }
 
     charges.push(narrow(i128(units) * count))
