@@ -38,6 +38,7 @@ SPEC.md leaves these open. Each says what the package does today.
   own rounding. Where that would raise a charge, the charge stays as it was.
 - In a reversal or `times_ratio`, each charge is less than a minor unit from its exact share,
   whatever its own rounding is. Two equal charges may then differ by one.
+- In such a share, a tie in the gross goes away from zero, and a tie in the net goes the same way.
 - A refund by money doesn't change the count of items, so later returns are worth less.
 - Reversing all that's left of a figure reverses everything, even when that figure is 0.
 - Rounding a fixed gross on the total can make the net negative, if the lines had next to no net and

@@ -1,5 +1,6 @@
 // A net, its charges and their gross, in whole minor units.
 
+import big
 import json { Json }
 import ./charge { Percent }
 import ./discount
@@ -148,14 +149,18 @@ pub fn Amount.times(self, count: Int) -> Amount fails Problem {
 // gross each go to the nearest minor unit, and the charges share what lies between them.
 pub fn Amount.times_ratio(self, numerator: Int, denominator: Int) -> Amount fails Problem {
   require denominator > 0
-  spec ratio = Ratio { numerator, denominator }
-
   claim if succeeds { result.fixed == @fixed }
   claim if succeeds {
-    result.net == ratio.nearest(@net) and result.gross == ratio.nearest(@gross)
+    2 * (result.net * denominator - @net * numerator).abs() <= denominator
   }
 
-  Amount.of(@fixed, scaled(@subtotals, Ratio { numerator, denominator }))
+  claim if succeeds {
+    big.is_rounded_quotient(result.gross, @gross * numerator, denominator, :half_up)
+  }
+
+  // Ties go the way of the new gross, so a credit mirrors its sale.
+  ties_go_up = (@gross < 0) == (numerator < 0)
+  Amount.of(@fixed, scaled(@subtotals, Ratio { numerator, denominator, ties_go_up }))
 }
 
 // Returns the amount that cancels this one.

@@ -3,13 +3,18 @@
 import ./problem { Problem }
 import ./subtotal { Subtotal, narrow }
 
-internal data Ratio { numerator: Int, denominator: Int } where denominator > 0
+// Every tie goes the same way. If each went away from zero, a component whose running total crosses
+// zero could end up a whole unit from its share.
+internal data Ratio { numerator: Int, denominator: Int, ties_go_up: Bool } where denominator > 0
 
-// `units` times the ratio, to the nearest whole number. A tie goes away from zero.
+// `units` times the ratio, to the nearest whole number.
 internal spec fn Ratio.nearest(self, units: Int) -> Int {
-  product = units * @numerator
-  size = (2 * product.abs() + @denominator) / (2 * @denominator)
-  if product < 0 { -size } else { size }
+  doubled = 2 * units * @numerator
+  if @ties_go_up {
+    (doubled + @denominator).floor_div(2 * @denominator)
+  } else {
+    -(@denominator - doubled).floor_div(2 * @denominator)
+  }
 }
 
 // Multiplies by a whole number, which needs no rounding.
@@ -132,6 +137,6 @@ fn Ratio.share(self, units: Int, start: Int) -> Int fails Problem {
 fn Ratio.apply(self, units: Int) -> i128 {
   claim result == @nearest(units)
 
-  (i128(units) * @numerator).div_round(@denominator, :half_up)
-    else panic("the denominator is positive")
+  half = if @ties_go_up { @denominator / 2 } else { (@denominator - 1) / 2 }
+  (i128(units) * @numerator + half).floor_div(@denominator)
 }

@@ -49,6 +49,11 @@ test "rounding doesn't build up in a charge that many schedules share" {
   expect "{half}" == "5000 net + 5000 Duty + 1050 VAT = 11050 gross"
 }
 
+test "a charge is halved exactly, though the net and the gross have opposite signs" {
+  amount = Amount.from_net(0, wine()).times(2).plus(Amount.from_net(-1, vat(0)))
+  expect "{amount.times_ratio(1, 2)}" == "0 net + 267 Duty + 53 VAT = 320 gross"
+}
+
 test "a product is refused only if it doesn't fit" {
   largest = Amount.from_gross(Int.max_value(), vat(20))
   expect largest.negated().gross == -Int.max_value()
