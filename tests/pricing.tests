@@ -1,6 +1,8 @@
-import netgross { Amount, Charge, Percent, Schedule }
+import big { Integer }
+import netgross { Amount, Base, Charge, Schedule }
 import ./samples {
-  Drafts, PerMille, Price, SignedPrice, has_nothing_negative, schedule_of, stacked, vat, wine,
+  Draft, Drafts, Price, Rate, SignedPrice, has_nothing_negative, schedule_of, stacked, vat,
+  whole_rate, wine,
 }
 
 test "charges are added to a net" {
@@ -10,6 +12,13 @@ test "charges are added to a net" {
   expect "{Amount.from_net(7, Schedule.new([]))}" == "7 net = 7 gross"
   expect "{Amount.from_net(10_000, stacked())}"
     == "10000 net + 500 Federal + 998 Local + 40 Surcharge = 11538 gross"
+}
+
+test "every decimal place of a rate counts" {
+  expect Amount.from_net(10_000, vat(7.25)).charge("VAT") == 725
+  expect Amount.from_net(100_000, vat(9.975)).charge("VAT") == 9975
+  expect Amount.from_net(100_000_000, vat(12.345678)).charge("VAT") == 12_345_678
+  expect Amount.from_gross(112_345_678, vat(12.345678)).charge("VAT") == 12_345_678
 }
 
 test "a charge is levied on the rounded figure of an earlier one" {
@@ -46,7 +55,7 @@ test "each charge on a net is its rate of its base" (net: Price, drafts: Drafts)
         }
 
         expect shown[charge.name]
-          == base.mul_div(percentage.rate.units, 100_000_000, percentage.rounding)
+          == base.mul_div(percentage.rate.units, whole_rate, percentage.rounding)
       }
     }
   }
@@ -80,37 +89,104 @@ test "a gross that no net leads to stays as it is" {
 
 test "charges side by side are each rate / (1 + rates) of a gross" (
   gross: SignedPrice,
-  a: PerMille,
-  b: PerMille,
+  a: Rate,
+  b: Rate,
 ) {
-  schedule = Schedule.new([
-    Charge.percent("A", Percent.units(a * 100_000)),
-    Charge.percent("B", Percent.units(b * 100_000)),
-  ])
+  schedule = Schedule.new([Charge.percent("A", a.percent()), Charge.percent("B", b.percent())])
 
   amount = Amount.from_gross(gross, schedule)
-  expect amount.charge("A") == gross.mul_div(a, 1000 + a + b, :half_up)
-  expect amount.charge("B") == gross.mul_div(b, 1000 + a + b, :half_up)
+  rates = whole_rate + a.percent().units + b.percent().units
+  expect amount.charge("A") == gross.mul_div(a.percent().units, rates, :half_up)
+  expect amount.charge("B") == gross.mul_div(b.percent().units, rates, :half_up)
+}
+
+fn total_of(base: Base, net: Integer, charges: Map<Text, Integer>) -> Integer {
+  var total = if base is :charges(_) { Integer.from_int(0) } else { net }
+  if base is :net_and(names) | :charges(names) {
+    for name in names { total = total.add(charges[name]) }
+  }
+
+  total
+}
+
+// The unrounded gross, times a `scale` that's large enough to make every charge whole.
+fn scaled_gross(net: Int, schedule: Schedule, scale: Integer) -> Integer {
+  var gross = scale.mul_int(net), charges = Map<Text, Integer>()
+  for charge in schedule.charges.value {
+    charges[charge.name] = match charge.rule {
+      :flat(units) => scale.mul_int(units)
+      :percent(percentage) => {
+        levied = total_of(percentage.on, scale.mul_int(net), charges).mul_int(percentage.rate.units)
+        levied.div_rounded(Integer.from_int(whole_rate), :down) else panic("100% isn't 0")
+      }
+    }
+
+    gross = gross.add(charges[charge.name])
+  }
+
+  gross
+}
+
+test "each charge out of a gross is its rate of a base that has the unrounded net" (
+  extra: Price,
+  drafts: Drafts,
+) {
+  schedule = schedule_of(drafts)
+  gross = Amount.from_net(0, schedule).gross + 1 + extra
+
+  // The unrounded net is `above / slope`, so the charges are kept in units of 1 / slope too.
+  scale = Integer.from_int(whole_rate).pow(drafts.size)
+  free = scaled_gross(0, schedule, scale)
+  slope = scaled_gross(1, schedule, scale).sub(free)
+  var above = scale.mul_int(gross).sub(free)
+  if above.sign() < 0 { above = Integer.from_int(0) }
+
+  var expected = Map<Text, Int>(), scaled = Map<Text, Integer>()
+  for charge in schedule.charges.value {
+    expected[charge.name] = match charge.rule {
+      :flat(units) => units
+      :percent(percentage) => {
+        levied = total_of(percentage.on, above, scaled).mul_int(percentage.rate.units)
+        rounded = levied.div_rounded(slope.mul_int(whole_rate), percentage.rounding)
+        rounded?.to_int() else panic("a sample's charges are small")
+      }
+    }
+
+    scaled[charge.name] = slope.mul_int(expected[charge.name])
+  }
+
+  if expected.values().sum() > gross {
+    expect Amount.from_gross(gross, schedule) fails :gross_too_small
+    expect Amount.from_gross(-gross, schedule) fails :gross_too_small
+  } else {
+    expect Amount.from_gross(gross, schedule).charges() == expected
+    expect Amount.from_gross(-gross, schedule).negated().charges() == expected
+  }
 }
 
 test "with one percentage, a net's gross leads back to it" (
   net: SignedPrice,
   duty: u8,
-  rate: PerMille,
+  rate: Rate,
   rounding: Round,
 ) {
   schedule = Schedule.new([
     Charge.flat("Duty", duty),
-    Charge.percent("VAT", Percent.units(rate * 100_000), :net_and(["Duty"]), rounding),
+    Charge.percent("VAT", rate.percent(), :net_and(["Duty"]), rounding),
   ])
 
   expect Amount.from_gross(Amount.from_net(net, schedule).gross, schedule).net == net
 }
 
+fn coarsened(draft: Draft) -> Draft {
+  :percent(:fine(per_mille, _), on_net, on, rounding) = draft else return draft
+  :percent(:coarse(per_mille), on_net, on, rounding)
+}
+
 test "where nothing needs rounding, any net's gross leads back to it" (drafts: Drafts) {
   // Four rates in thousandths make whole charges of any multiple of this.
   unit = 1000.pow(4)
-  charges = schedule_of(drafts).charges.first_items(4).map(charge => {
+  charges = schedule_of(drafts.map(coarsened)).charges.first_items(4).map(charge => {
     if charge.rule is :flat(units) { Charge.flat(charge.name, units * unit) } else { charge }
   })
 

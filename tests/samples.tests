@@ -23,9 +23,23 @@ pub fn stacked() -> Schedule {
 pub type Price = Int where 0 <= it <= 1_000_000
 pub type SignedPrice = Int where -1_000_000 <= it <= 1_000_000
 pub type PerMille = Int where 0 <= it <= 1500
+pub type LastPlaces = Int where 0 <= it < 100_000
+
+// A rate to generate. A coarse one often leads to a tie, and a fine one has all six decimal places.
+pub type Rate = coarse(PerMille) | fine(PerMille, LastPlaces)
+
+pub fn Rate.percent(self) -> Percent {
+  match self {
+    :coarse(per_mille) => Percent.units(per_mille * 100_000)
+    :fine(per_mille, last_places) => Percent.units(per_mille * 100_000 + last_places)
+  }
+}
+
+// 100%, in the units of a Percent.
+pub const whole_rate = 100_000_000
 
 // A charge to generate. `on` picks the earlier charges that are in its base.
-pub type Draft = flat(u8) | percent(rate: PerMille, on_net: Bool, on: [Bool; 4], rounding: Round)
+pub type Draft = flat(u8) | percent(rate: Rate, on_net: Bool, on: [Bool; 4], rounding: Round)
 pub type Drafts = List<Draft> where it.size <= 5
 
 pub fn schedule_of(drafts: Drafts) -> Schedule {
@@ -33,10 +47,8 @@ pub fn schedule_of(drafts: Drafts) -> Schedule {
   for at, draft in drafts {
     charges.push(match draft {
       :flat(units) => Charge.flat("flat {at}", units)
-      :percent(rate, on_net, on, rounding) => {
-        percent = Percent.units(rate * 100_000)
-        Charge.percent("percent {at}", percent, base_of(charges, on_net, on), rounding)
-      }
+      :percent(rate, on_net, on, rounding) =>
+        Charge.percent("percent {at}", rate.percent(), base_of(charges, on_net, on), rounding)
     })
   }
 
