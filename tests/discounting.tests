@@ -1,5 +1,5 @@
-import netgross { Amount, Balance, Charge, Figure, Schedule }
-import ./samples { Line, basket, has_nothing_negative, vat, wine }
+import netgross { Amount, Balance, Charge, Figure, Percent, Schedule }
+import ./samples { Line, Price, basket, has_nothing_negative, vat, whole_rate, wine, with_duty }
 
 test "a discount comes off the fixed figure, and leaves a flat charge alone" {
   expect "{Amount.from_net(500, wine()).discounted_percent(10)}"
@@ -15,10 +15,65 @@ test "a percentage off is rounded as the caller says" {
   expect amount.discounted_percent(10, :down).gross == 896
 }
 
+test "every decimal place of a percentage off counts" {
+  expect Amount.from_net(1000, vat(20)).discounted_percent(12.5).net == 875
+  expect Amount.from_gross(100_000_000, vat(20)).discounted_percent(12.345678).gross == 87_654_322
+}
+
+type RateOff = Int where 0 <= it <= whole_rate
+
+test "a percentage off is that share of the fixed figure, of a sale or a credit" (
+  fixed: Figure,
+  extra: Price,
+  rate: RateOff,
+  rounding: Round,
+) {
+  sale = Line { kind: :standard, extra, is_credit: false }.amount(fixed)
+  units = extra.mul_div(rate, whole_rate, rounding) else panic("a share of a price fits")
+  discounted = sale.discounted_percent(Percent.units(rate), rounding)
+  expect discounted == sale.discounted(units)
+  expect sale.negated().discounted_percent(Percent.units(rate), rounding) == discounted.negated()
+}
+
 test "a voucher is spread over the rates in proportion" {
   total = Amount.from_gross(2400, vat(20)).plus(Amount.from_gross(1200, vat(5)))
   expect total.discounted(300)
     == Amount.from_gross(2200, vat(20)).plus(Amount.from_gross(1100, vat(5)))
+}
+
+test "however many schedules share a voucher, each is within a unit of its share" (
+  nets: [Price],
+  share: u8,
+) {
+  // A charge of 100% shows what each schedule's net is.
+  total = Amount.sum(:net, List.filled_by(nets.size, at => {
+    Amount.from_net(nets[at], Schedule.new([Charge.percent("{at}", 100)]))
+  }))
+
+  voucher = total.net * share / 255
+  saved = total.minus(total.discounted(voucher))
+  for at, net in nets {
+    expect (saved.charge("{at}") * total.net - voucher * net).abs() < max(total.net, 1)
+  }
+}
+
+// Things under `count` schedules, whose fixed figures are 1, 2, 3… `step`s above a free thing's.
+fn ladder(fixed: Figure, count: Int, step: Int) -> Amount {
+  Amount.sum(fixed, List.filled_by(count, at => {
+    schedule = with_duty(1000 - 7 * at)
+    extra = step * (at + 1)
+    match fixed {
+      :net => Amount.from_net(extra, schedule)
+      :gross => Amount.from_gross(Amount.from_net(0, schedule).gross + extra, schedule)
+    }
+  }))
+}
+
+test "a voucher is spread by how far each figure is above a free thing's" {
+  fixed = each(Figure.all)
+  count = each(2, 3, 4, 5, 100)
+  voucher = 30 * count * (count + 1) / 2
+  expect ladder(fixed, count, 1_000_000).discounted(voucher) == ladder(fixed, count, 999_970)
 }
 
 test "none of a discount falls on a flat fee or a credit" {

@@ -1,5 +1,5 @@
 import netgross { Amount, Charge, Figure, Schedule }
-import ./samples { Drafts, Line, Price, SignedPrice, basket, schedule_of, vat }
+import ./samples { Drafts, Line, Price, SignedPrice, basket, schedule_of, vat, with_duty }
 
 test "with a fixed net, the difference shows in the gross" {
   report = Amount.from_net(333, vat(20)).times(3).rounding_report()
@@ -42,10 +42,6 @@ test "under one schedule, the total is priced as one large line" (
   }
 
   expect rounded.minus(expected).is_zero()
-}
-
-fn with_duty(duty: Int) -> Schedule {
-  Schedule.new([Charge.flat("Duty", duty), Charge.percent("VAT", 20, on: :net_and(["Duty"]))])
 }
 
 test "a tax that several schedules share is rounded once" (lines: [(SignedPrice, u8)]) {

@@ -7,9 +7,11 @@ pub fn vat(rate: Percent, rounding: Round = :half_up) -> Schedule {
 }
 
 // A flat charge that's taxed.
-pub fn wine() -> Schedule {
-  Schedule.new([Charge.flat("Duty", 267), Charge.percent("VAT", 20, on: :net_and(["Duty"]))])
+pub fn with_duty(duty: Int) -> Schedule {
+  Schedule.new([Charge.flat("Duty", duty), Charge.percent("VAT", 20, on: :net_and(["Duty"]))])
 }
+
+pub fn wine() -> Schedule { with_duty(267) }
 
 // A tax on a taxed price, and a surcharge on that tax alone.
 pub fn stacked() -> Schedule {
