@@ -1,6 +1,6 @@
 import json
 import netgross { Amount, Balance, Figure }
-import ./samples { Line, basket, wine }
+import ./samples { Line, basket, stacked, vat, wine }
 
 // Users keep this text, so it has to stay readable.
 fn saved_bottle() -> Text {
@@ -18,6 +18,43 @@ test "a balance reads back as it was" (fixed: Figure, lines: [Line]) {
   var balance = Balance.new(basket(fixed, lines), items: 3)
   _ = balance.reverse_items(1)
   expect json.decode<Balance>(json.encode(balance)) == balance
+}
+
+// Returns what's between the brackets of a saved amount's list of subtotals.
+fn saved_subtotals(amount: Amount) -> Text {
+  json.encode(amount).trim_prefix(`{"fixed":"net","subtotals":[`).trim_suffix("]}")
+}
+
+fn read_together(amounts: [Amount]) -> Amount {
+  subtotals = amounts.map(amount => saved_subtotals(amount)).join(",")
+  json.decode<Amount>(`{"fixed":"net","subtotals":[` + subtotals + "]}")
+}
+
+test "saved subtotals are put in order as they're read" {
+  bottle = Amount.from_net(500, wine())
+  hour = Amount.from_net(4501, stacked())
+  expect read_together([bottle, hour]) == bottle.plus(hour)
+  expect read_together([hour, bottle]) == bottle.plus(hour)
+}
+
+test "saved subtotals of one schedule are merged, so a discount rounds them once" {
+  line = Amount.from_net(13, vat(20))
+  expect read_together([line, line]) == line.times(2)
+  expect "{read_together([line, line]).discounted(2)}" == "24 net + 5 VAT = 29 gross"
+}
+
+test "any saved lines read as their sum" (lines: [Line]) {
+  expect read_together(lines.map(line => line.amount(:net))) == basket(:net, lines)
+}
+
+test "saved subtotals that are too large together are refused" {
+  largest = Amount.from_net(Int.max_value(), vat(0))
+  expect read_together([largest, Amount.from_net(1, vat(each(0, 5)))]) fails json.Error { .. }
+}
+
+test "a saved balance can't have a negative count of items" {
+  saved = json.encode(Balance.new(Amount.from_net(500, wine()), items: 3))
+  expect json.decode<Balance>(saved.replace(`"items":3`, `"items":-1`)) fails json.Error { .. }
 }
 
 test "a damaged amount is refused" {
