@@ -27,8 +27,9 @@ internal fn RunningTotals.new() -> RunningTotals { RunningTotals { exact: Map() 
 // Adds to a charge's exact total, and returns how far that moves its rounded total.
 internal fn RunningTotals.add(edit self, name: Str, percentage: Percentage, exact: Fraction) -> Int
     fails Problem {
-  edit total = @exact.get_or_insert((name, percentage.rate, percentage.rounding), Fraction.whole(0))
-  before = to_units(total, percentage.rounding)
+  rounding = mirrored(percentage.rounding)
+  edit total = @exact.get_or_insert((name, percentage.rate, rounding), Fraction.whole(0))
+  before = to_units(total, rounding)
   total = total.plus(exact)
-  narrow(i128(to_units(total, percentage.rounding)) - before)
+  narrow(i128(to_units(total, rounding)) - before)
 }

@@ -1,5 +1,7 @@
-import netgross { Amount, Charge, Figure, Schedule }
-import ./samples { Drafts, Line, Price, SignedPrice, basket, schedule_of, vat, with_duty }
+import netgross { Amount, Charge, Figure, Percent, Schedule }
+import ./samples {
+  Drafts, Line, Price, SignedPrice, basket, schedule_of, vat, whole_rate, with_duty,
+}
 
 test "with a fixed net, the difference shows in the gross" {
   report = Amount.from_net(333, vat(20)).times(3).rounding_report()
@@ -62,6 +64,54 @@ test "so is one that's taken out of fixed grosses" (lines: [(Price, u8)]) {
 test "two rates of one tax are rounded apart" {
   total = Amount.from_net(2, vat(20)).plus(Amount.from_net(8, vat(5)))
   expect total.rounded_once().charge("VAT") == 0
+}
+
+test "so are two ways of rounding one tax" {
+  total = Amount.from_net(11, vat(10, :up)).plus(Amount.from_net(15, vat(10, :half_up)))
+  expect total.rounded_once().charge("VAT") == 4
+}
+
+test "so are two taxes at one rate" {
+  schedule = Schedule.new([Charge.percent("State", 10), Charge.percent("City", 10)])
+  expect "{Amount.from_net(7, schedule).times(2).rounded_once()}"
+    == "14 net + 1 State + 1 City = 16 gross"
+}
+
+test "two names for one way of rounding are rounded together" {
+  (one, other) = each((Round.down, Round.floor), (Round.up, Round.ceiling))
+  total = Amount.from_net(15, vat(10, one)).plus(Amount.from_net(15, vat(10, other)))
+  expect total.rounded_once().charge("VAT") == 3
+}
+
+// With so few taxes, generated lines often share one. Their duties keep their schedules apart.
+table Tax  | label: Str | rate: Percent {
+  standard | "VAT"      | 9.975
+  reduced  | "VAT"      | 9.9
+  levy     | "Levy"     | 9.975
+}
+
+data TaxedLine { net: SignedPrice, duty: u8, tax: Tax, rounding: Round }
+
+table rounds_as(rounding: Round) -> Round {
+  :floor   => :down
+  :ceiling => :up
+  else     => rounding
+}
+
+test "a total is rounded once for each name, rate and way of rounding" (lines: [TaxedLine]) {
+  total = Amount.sum(:net, lines.map(line => {
+    tax = Charge.percent(line.tax.label, line.tax.rate, rounding: line.rounding)
+    Amount.from_net(line.net, Schedule.new([Charge.flat("Duty", line.duty), tax]))
+  }))
+
+  var expected = Map<Text, Int>()
+  for (tax, rounding), group in lines.group_by(line => (line.tax, rounds_as(line.rounding))) {
+    units = group.sum(line => line.net).mul_div(tax.rate.units, whole_rate, rounding)
+    expected.get_or_insert(tax.label, 0) += units else panic("a sample's charges are small")
+  }
+
+  on_total = total.rounding_report().on_total
+  for name, units in expected { expect on_total.charge(name) == units }
 }
 
 test "a tax that every line rounded away comes out of the net, even if there's none" {
