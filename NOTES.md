@@ -3,6 +3,9 @@
 ## Open questions
 SPEC.md leaves these open. Each says what the package does today.
 
+- **Which gives way when rules 5 and 6 disagree?** Rule 6 holds. A gross of 1003 with two charges of
+  9% is 849 + 77 + 77, and one of 1002 is 850 + 76 + 76. But 1 off 1003 gives 849 + 76 + 77, since a
+  buyer who reclaims the charges pays the net. `rounded_once` then gives the charges at their rates.
 - **Does a discount reduce a flat charge?** No. It comes off the fixed figure, and the percentage
   charges follow. So a fixed gross can't be discounted below its flat charges.
 - **Does a partial reversal give back part of a flat charge?** Yes, in proportion, since reversals
@@ -36,6 +39,8 @@ SPEC.md leaves these open. Each says what the package does today.
   is above a free thing's. A schedule whose lines come to a credit gets none.
 - A discount rounds once for each schedule, so discount the lines before adding them to keep their
   own rounding. Where that would raise a charge, the charge stays as it was.
+- Where a discount would raise the net of a fixed gross, the net stays as it was. The charges then
+  share the discount, in proportion to how far each would have fallen, and the earlier wins a tie.
 - In a reversal or `times_ratio`, each charge is less than a minor unit from its exact share,
   whatever its own rounding is. Two equal charges may then differ by one.
 - In such a share, a tie in the gross goes away from zero, and a tie in the net goes the same way.

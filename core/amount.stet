@@ -178,13 +178,15 @@ pub fn Amount.minus(self, other: Amount) -> Amount fails Problem { @plus(other.n
 pub fn Amount.is_zero(self) -> Bool { @net == 0 and @charges().all((_, units) => units == 0) }
 
 // Takes exactly `units` off the fixed figure. Flat charges stay. Percentage charges are worked out
-// afresh on what's left under each schedule, but never rise. For a credit, `units` is negative too.
+// afresh on what's left under each schedule, but neither they nor the net ever rise. For a credit,
+// `units` is negative too.
 pub fn Amount.discounted(self, units: Int) -> Amount fails Problem {
   claim if succeeds {
     result.fixed == @fixed and result.figure(@fixed) == @figure(@fixed) - units
   }
 
   claim if succeeds and @figure(@fixed) >= 0 { costs_no_more(result, self) }
+  claim if succeeds and @figure(@fixed) < 0 { credits_no_more(result, self) }
 
   check_part(units, @figure(@fixed))
   if units == 0 { return self }
@@ -199,6 +201,7 @@ pub fn Amount.discounted(self, units: Int) -> Amount fails Problem {
 pub fn Amount.discounted_percent(self, rate: Percent, rounding: Round = :half_up) -> Amount
     fails Problem {
   claim if succeeds and @figure(@fixed) >= 0 { costs_no_more(result, self) }
+  claim if succeeds and @figure(@fixed) < 0 { credits_no_more(result, self) }
 
   if rate < 0 or rate > 100 { fail :percent_out_of_range }
   @discounted(to_units(Fraction.whole(@figure(@fixed)).percent(rate), rounding))
@@ -206,8 +209,16 @@ pub fn Amount.discounted_percent(self, rate: Percent, rounding: Round = :half_up
 
 pub spec fn costs_no_more(after: Amount, before: Amount) -> Bool {
   0 <= after.figure(before.fixed) <= before.figure(before.fixed)
+    and after.net <= before.net
     and after.gross <= before.gross
     and every name: Text { after.charged(name) <= before.charged(name) }
+}
+
+pub spec fn credits_no_more(after: Amount, before: Amount) -> Bool {
+  after.figure(before.fixed) <= 0
+    and after.net >= before.net
+    and after.gross >= before.gross
+    and every name: Text { after.charged(name) >= before.charged(name) }
 }
 
 // Returns what this amount comes to if its percentage charges are rounded on the total, and not

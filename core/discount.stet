@@ -40,17 +40,22 @@ internal fn spread(subtotals: [Subtotal], fixed: Figure, units: Int) -> List<Sub
   discounted
 }
 
-// Neither the gross nor any charge is higher than it was.
+// Neither the net, the gross nor any charge is higher than it was.
 internal spec fn is_lower(after: [Subtotal], before: [Subtotal]) -> Bool {
-  after.sum(each => each.gross) <= before.sum(each => each.gross) and every name: Text {
-    after.sum(each => each.charge(name)) <= before.sum(each => each.charge(name))
-  }
+  after.sum(each => each.net) <= before.sum(each => each.net)
+    and after.sum(each => each.gross) <= before.sum(each => each.gross)
+    and every name: Text {
+      after.sum(each => each.charge(name)) <= before.sum(each => each.charge(name))
+    }
 }
 
 fn reduced(subtotal: Subtotal, fixed: Figure, cut: Int) -> Subtotal fails Problem {
   require cut >= 0
   claim if succeeds { result.figure(fixed) == subtotal.figure(fixed) - cut }
-  claim if succeeds { result.gross <= subtotal.gross }
+  claim if succeeds {
+    result.net <= subtotal.net and result.gross <= subtotal.gross
+  }
+
   claim if succeeds {
     every name: Text { result.charge(name) <= subtotal.charge(name) }
   }
@@ -64,5 +69,31 @@ fn reduced(subtotal: Subtotal, fixed: Figure, cut: Int) -> Subtotal fails Proble
   charges = List.filled_by(subtotal.charges.size, at => min(fresh[at], subtotal.charges[at]))
   discounted = Subtotal.new(subtotal.schedule, fixed, units, charges)
   if discounted.net < 0 { fail :gross_too_small }
-  discounted
+
+  // Charges that were rounded up can fall by more than the cut, and the net would gain the rest.
+  if discounted.net > subtotal.net { cut_from_charges(subtotal, charges, cut) } else { discounted }
+}
+
+// Leaves the net, and spreads `cut` over the charges by how far each is above its `lowest`.
+fn cut_from_charges(subtotal: Subtotal, lowest: [Int], cut: Int) -> Subtotal fails Problem {
+  require cut >= 0, lowest.size == subtotal.charges.size
+  claim if succeeds {
+    result.net == subtotal.net and result.gross == subtotal.gross - cut
+  }
+
+  claim if succeeds {
+    every name: Text { result.charge(name) <= subtotal.charge(name) }
+  }
+
+  rooms = List.filled_by(lowest.size, at => narrow(i128(subtotal.charges[at]) - lowest[at]))
+  cuts = decimal.split_by_weights(cut, rooms) else panic("a net only rises if a charge falls")
+  var charges = List<Int>()
+  for at, units in subtotal.charges {
+    invariant charges.sum() == subtotal.charges[..at].sum() - cuts[..at].sum()
+    invariant charges.size == at and every done in 0..at { charges[done] <= subtotal.charges[done] }
+
+    charges.push(units - cuts[at])
+  }
+
+  Subtotal.new(subtotal.schedule, :net, subtotal.net, charges)
 }

@@ -1,5 +1,7 @@
 import netgross { Amount, Balance, Charge, Figure, Percent, Schedule }
-import ./samples { Line, Price, basket, has_nothing_negative, vat, whole_rate, wine, with_duty }
+import ./samples {
+  Line, Price, basket, has_nothing_negative, stacked, vat, whole_rate, wine, with_duty,
+}
 
 test "a discount comes off the fixed figure, and leaves a flat charge alone" {
   expect "{Amount.from_net(500, wine()).discounted_percent(10)}"
@@ -94,6 +96,48 @@ test "a small discount doesn't bring back a charge that the lines rounded away" 
   expect "{screws.discounted(1)}" == "1999 net + 0 VAT = 1999 gross"
 }
 
+test "a small discount doesn't hand the net what the lines rounded up" {
+  things = Amount.from_gross(99, vat(20)).times(10)
+  expect "{things}" == "820 net + 170 VAT = 990 gross"
+  expect "{things.discounted(1)}" == "820 net + 169 VAT = 989 gross"
+  expect "{things.discounted(7)}" == "819 net + 164 VAT = 983 gross"
+  expect things.negated().discounted(-1) == things.discounted(1).negated()
+}
+
+test "two charges don't both fall for one minor unit off" {
+  thing = Amount.from_gross(1003, Schedule.new(["A", "B"].map(name => Charge.percent(name, 9))))
+  expect "{thing}" == "849 net + 77 A + 77 B = 1003 gross"
+  expect "{thing.discounted(1)}" == "849 net + 76 A + 77 B = 1002 gross"
+}
+
+test "charges that would fall by more than the discount share it in proportion" {
+  schedule = Schedule.new([
+    Charge.flat("Deposit", 5),
+    Charge.percent("A", 7, rounding: :up),
+    Charge.percent("B", 18, rounding: :up),
+  ])
+
+  // Worked out afresh, A would fall by 445 and B by 574.
+  things = Amount.from_gross(15, schedule).times(1000)
+  expect "{things}" == "7000 net + 5000 Deposit + 1000 A + 2000 B = 15000 gross"
+  expect "{things.discounted(100)}" == "7000 net + 5000 Deposit + 956 A + 1944 B = 14900 gross"
+}
+
+// Many things build up more rounding than a small discount covers.
+test "a small discount on many things raises no component" (
+  fixed: Figure,
+  lines: [(Line, u8)],
+  units: u8,
+) {
+  total = Amount.sum(fixed, lines.map(((line, count)) => line.sale(fixed).times(count)))
+  discounted = total.discounted(min(units, total.figure(fixed))) catch :gross_too_small {
+    expect fixed == :gross
+    return
+  }
+
+  expect has_nothing_negative(total.minus(discounted)) and has_nothing_negative(discounted)
+}
+
 test "a discount outside the figure is refused" {
   amount = Amount.from_net(1, vat(20))
   expect amount.discounted(each(2, -1, Int.min_value())) fails :out_of_range(1)
@@ -114,11 +158,37 @@ test "a gross that's just above a free thing's can be discounted, though its net
   expect bottle.net == 0 and bottle.discounted(1) == Amount.from_gross(320, wine())
 }
 
-test "a discounted line is as if it were priced lower" (fixed: Figure, line: Line, share: u8) {
+fn expect_discount_leads_to(lower: Amount, amount: Amount) {
+  discounted = amount.discounted(amount.figure(amount.fixed) - lower.figure(amount.fixed))
+  if lower.net.abs() <= amount.net.abs() {
+    expect discounted == lower
+    return
+  }
+
+  expect discounted.net == amount.net and discounted.gross == lower.gross
+  for name, units in discounted.charges() {
+    expect lower.charge(name).abs() <= units.abs() <= amount.charge(name).abs()
+  }
+}
+
+test "a discounted line is as if it were priced lower, unless its net would rise" (
+  fixed: Figure,
+  line: Line,
+  share: u8,
+) {
   lower = Line { ..line, extra: line.extra * share / 255 }.amount(fixed)
   amount = line.amount(fixed)
   if lower.figure(fixed).abs() > amount.figure(fixed).abs() { return }  // `line` had a stand-in.
-  expect amount.discounted(amount.figure(fixed) - lower.figure(fixed)) == lower
+  expect_discount_leads_to(lower, amount)
+}
+
+test "so is each small gross with stacked charges" {
+  for gross in 3..1000 {
+    amount = Amount.from_gross(gross, stacked())
+    for units in 1..=3 {
+      expect_discount_leads_to(Amount.from_gross(gross - units, stacked()), amount)
+    }
+  }
 }
 
 test "no discount changes nothing" (fixed: Figure, lines: [Line]) {
