@@ -1,7 +1,7 @@
 // Laws about several calls. This file is only here for its proofs, and users can't import it.
 
-import ./core/amount { Amount }
-import ./core/balance { Balance, is_canceled }
+import ./core/amount { Amount, is_canceled }
+import ./core/balance { Balance }
 import ./core/subtotal { Figure }
 
 // Refunds that add up to the net, or to the gross, cancel every component.

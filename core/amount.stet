@@ -69,14 +69,22 @@ pub spec fn Amount.charged(self, name: Str) -> Int { @subtotals.sum(each => each
 // Returns every charge by its name, including those that come to 0.
 pub fn Amount.charges(self) -> Map<Text, Int> {
   claim @net + result.values().sum() == @gross
+  claim every name: Text { (result.get(name) else 0) == @charged(name) }
 
   var totals = Map<Text, Int>()
   for done, subtotal in @subtotals {
     invariant totals.values().sum() == @subtotals[..done].sum(each => each.gross - each.net)
+    invariant every name: Text {
+      (totals.get(name) else 0) == @subtotals[..done].sum(each => each.charge(name))
+    }
 
     spec before = totals.values().sum()
     for at, units in subtotal.charges {
       invariant totals.values().sum() == before + subtotal.charges[..at].sum()
+      invariant every name: Text {
+        (totals.get(name) else 0)
+          == @subtotals[..done].sum(each => each.charge(name)) + subtotal.charge_among(at, name)
+      }
 
       totals.get_or_insert(subtotal.schedule.charges[at].name, 0) += units
     }
@@ -175,7 +183,15 @@ pub fn Amount.negated(self) -> Amount {
 pub fn Amount.minus(self, other: Amount) -> Amount fails Problem { @plus(other.negated()) }
 
 // Returns true if the net and every charge are 0.
-pub fn Amount.is_zero(self) -> Bool { @net == 0 and @charges().all((_, units) => units == 0) }
+pub fn Amount.is_zero(self) -> Bool {
+  claim result == is_canceled(self)
+
+  @net == 0 and @charges().all((_, units) => units == 0)
+}
+
+pub spec fn is_canceled(amount: Amount) -> Bool {
+  amount.net == 0 and amount.gross == 0 and every name: Text { amount.charged(name) == 0 }
+}
 
 // Takes exactly `units` off the fixed figure. Flat charges stay. Percentage charges are worked out
 // afresh on what's left under each schedule, but neither they nor the net ever rise. For a credit,

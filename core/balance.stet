@@ -1,7 +1,7 @@
 // Reverses an amount a part at a time.
 
 import json { Json }
-import ./amount { Amount, add_up }
+import ./amount { Amount, add_up, is_canceled }
 import ./problem { Problem, check_part }
 import ./subtotal { Figure }
 
@@ -70,8 +70,4 @@ fn Balance.reverse_share(edit self, part: Int, whole: Int) -> Amount {
   } catch _ {
     panic("no part of an amount is larger than the whole")
   }
-}
-
-pub spec fn is_canceled(amount: Amount) -> Bool {
-  amount.net == 0 and amount.gross == 0 and every name: Text { amount.charged(name) == 0 }
 }

@@ -9,6 +9,10 @@ pub type Schedule {
   // Spells out every charge, so that schedules can be sorted.
   internal readonly sort_key: Frozen<Text>,
 }
+  // No two charges share a name.
+  claim every at in 0..@charges.size {
+    every earlier in 0..at { @charges[earlier].name != @charges[at].name }
+  }
 
 pub Schedule is Equal
 

@@ -46,6 +46,11 @@ internal fn Subtotal.charge(self, name: Str) -> Int {
   if @schedule.position(name) is some(at) { @charges[at] } else { 0 }
 }
 
+// The same, but of just the first `count` charges.
+internal spec fn Subtotal.charge_among(self, count: Int, name: Str) -> Int {
+  if @schedule.position(name) is some(at) and at < count { @charges[at] } else { 0 }
+}
+
 // The sum of the net and the charges, taken without their signs.
 internal fn Subtotal.magnitude(self) -> i128 {
   i128(@net).abs() + @charges.sum(charge => i128(charge).abs())
