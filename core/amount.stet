@@ -166,6 +166,12 @@ pub fn Amount.times_ratio(self, numerator: Int, denominator: Int) -> Amount fail
     big.is_rounded_quotient(result.gross, @gross * numerator, denominator, :half_up)
   }
 
+  claim if succeeds {
+    every name: Text {
+      (result.charged(name) * denominator - @charged(name) * numerator).abs() < denominator
+    }
+  }
+
   // Ties go the way of the new gross, so a credit mirrors its sale.
   ties_go_up = (@gross < 0) == (numerator < 0)
   Amount.of(@fixed, scaled(@subtotals, Ratio { numerator, denominator, ties_go_up }))

@@ -1,5 +1,7 @@
 // Multiplies an amount's components, so that they still add up.
 
+part proofs/scaling
+
 import ./problem { Problem }
 import ./subtotal { Subtotal, narrow }
 
@@ -15,6 +17,11 @@ internal spec fn Ratio.nearest(self, units: Int) -> Int {
   } else {
     -(@denominator - doubled).floor_div(2 * @denominator)
   }
+}
+
+// Whether `share` is less than a minor unit from `units` times the ratio.
+internal spec fn Ratio.is_near(self, share: Int, units: Int) -> Bool {
+  (share * @denominator - units * @numerator).abs() < @denominator
 }
 
 // Multiplies by a whole number, which needs no rounding.
@@ -48,6 +55,12 @@ internal fn scaled(subtotals: [Subtotal], ratio: Ratio) -> List<Subtotal> fails 
       and result.sum(each => each.gross) == ratio.nearest(subtotals.sum(each => each.gross))
   }
 
+  claim if succeeds {
+    every name: Text {
+      ratio.is_near(result.sum(each => each.charge(name)), subtotals.sum(each => each.charge(name)))
+    }
+  }
+
   nets = ratio.shares(subtotals.map(each => each.net), 0)
   charges = scaled_charges(subtotals, ratio)
   var shares = List<Subtotal>()
@@ -55,6 +68,9 @@ internal fn scaled(subtotals: [Subtotal], ratio: Ratio) -> List<Subtotal> fails 
     invariant shares.sum(each => each.net) == nets[..at].sum()
     invariant shares.sum(each => each.gross)
       == nets[..at].sum() + charges[..at].sum(row => row.sum())
+    invariant every name: Text {
+      shares.sum(each => each.charge(name)) == charge_in_rows(subtotals, charges, at, name)
+    }
 
     shares.push(Subtotal.new(subtotal.schedule, :net, nets[at], charges[at]))
   }
@@ -72,15 +88,40 @@ fn scaled_charges(subtotals: [Subtotal], ratio: Ratio) -> List<List<Int>> fails 
           - ratio.nearest(subtotals.sum(each => each.net))
   }
 
+  claim if succeeds {
+    every name: Text {
+      ratio.is_near(
+        charge_in_rows(subtotals, result, subtotals.size, name),
+        subtotals.sum(each => each.charge(name)),
+      )
+    }
+  }
+
   var cells = cells_of(subtotals)
   cells.sort_by(cell => cell.name)
   shares = ratio.shares(cells.map(cell => cell.units), subtotals.sum(each => each.net))
+  prove every name: Text {
+    ratio.is_near(shares_named(cells, shares, cells.size, name), units_named(cells, name))
+  } by {
+    name_is_rounded_once(ratio, cells, shares, subtotals.sum(each => each.net), name)
+  }
 
   var rows = subtotals.map(subtotal => List.filled(subtotal.charges.size, 0))
   for at, cell in cells {
     invariant rows.size == subtotals.size and rows.sum(row => row.sum()) == shares[..at].sum()
+    invariant every name: Text {
+      charge_in_rows(subtotals, rows, subtotals.size, name) == shares_named(cells, shares, at, name)
+    }
 
+    spec before = rows
     rows[cell.row][cell.column] += shares[at]
+    prove every name: Text {
+      charge_in_rows(subtotals, rows, subtotals.size, name)
+        == charge_in_rows(subtotals, before, subtotals.size, name)
+          + (if cell.name == name { shares[at] } else { 0 })
+    } by {
+      one_cell_changes(subtotals, before, rows, cell, shares[at], name)
+    }
   }
 
   rows
@@ -92,12 +133,29 @@ type Cell { name: Str, row: Int, column: Int, units: Int }
 fn cells_of(subtotals: [Subtotal]) -> List<Cell> {
   claim result.sum(cell => cell.units)
     == subtotals.sum(each => each.gross) - subtotals.sum(each => each.net)
+  claim every name: Text {
+    units_named(result, name) == subtotals.sum(each => each.charge(name))
+  }
+
+  claim every cell in result { cell.is_in(subtotals) }
 
   var cells = List<Cell>()
   for row, subtotal in subtotals {
+    invariant every name: Text {
+      units_named(cells, name) == subtotals[..row].sum(each => each.charge(name))
+    }
+
+    invariant every cell in cells { cell.is_in(subtotals) }
+
     spec before = cells.sum(cell => cell.units)
     for column, units in subtotal.charges {
       invariant cells.sum(cell => cell.units) == before + subtotal.charges[..column].sum()
+      invariant every name: Text {
+        units_named(cells, name)
+          == subtotals[..row].sum(each => each.charge(name)) + subtotal.charge_among(column, name)
+      }
+
+      invariant every cell in cells { cell.is_in(subtotals) }
 
       cells.push(Cell { name: subtotal.schedule.charges[column].name, row, column, units })
     }
@@ -113,10 +171,21 @@ fn Ratio.shares(self, components: [Int], start: Int) -> List<Int> fails Problem 
     result.sum() == @nearest(start + components.sum()) - @nearest(start)
   }
 
+  claim if succeeds {
+    every at in 0..result.size {
+      result[at]
+        == @nearest(start + components[..at + 1].sum()) - @nearest(start + components[..at].sum())
+    }
+  }
+
   var shares = List<Int>(), total = start
   for done, units in components {
     invariant total == start + components[..done].sum()
     invariant shares.sum() == @nearest(total) - @nearest(start)
+    invariant shares.size == done and every at in 0..done {
+      shares[at]
+        == @nearest(start + components[..at + 1].sum()) - @nearest(start + components[..at].sum())
+    }
 
     shares.push(@share(units, total))
     total += units
