@@ -1,7 +1,7 @@
 // Laws about several calls. This file is only here for its proofs, and users can't import it.
 
 import ./core/amount { Amount, is_canceled }
-import ./core/balance { Balance }
+import ./core/balance { Balance, is_part_of, is_within }
 import ./core/subtotal { Figure }
 
 // Refunds that add up to the net, or to the gross, cancel every component.
@@ -38,6 +38,82 @@ pub fn return_in_parts(amount: Amount, items: Int, counts: [Int]) -> List<Amount
   }
 
   reversals
+}
+
+pub type Part = returned(Int) | refunded(Figure, Int)
+
+// Returns and refunds can be mixed in any order.
+pub fn reverse_in_parts(amount: Amount, items: Int, parts: [Part]) -> List<Amount> {
+  require items >= 1
+  claim if succeeds { stay_within(result, amount) }
+
+  // They cancel every component once all the items are back, or a refund takes the last of its
+  // figure. Unless the components differ in sign, they also do so whenever they cover the gross.
+  claim if succeeds and parts.sum(part => items_in(part)) == items { cancel(result, amount) }
+  claim if succeeds
+      and parts.last() is some(:refunded(figure, _))
+      and cover(result, amount, figure) {
+    cancel(result, amount)
+  }
+
+  claim if succeeds and has_one_sign(amount) and cover(result, amount, :gross) {
+    cancel(result, amount)
+  }
+
+  var balance = Balance.new(amount, items), reversals = List<Amount>()
+  for done, part in parts {
+    invariant leave(reversals, amount, balance.remaining) and is_part_of(balance.remaining, amount)
+    invariant balance.items == items - parts[..done].sum(each => items_in(each))
+    invariant if balance.items == 0 { is_canceled(balance.remaining) }
+    invariant if done > 0
+        and parts[done - 1] is :refunded(figure, _)
+        and balance.remaining.figure(figure) == 0 {
+      is_canceled(balance.remaining)
+    }
+
+    reversals.push(match part {
+      :returned(count) => balance.reverse_items(count)
+      :refunded(figure, units) => balance.reverse(figure, units)
+    })
+  }
+
+  // These add up to the gross less the net, and numbers of one sign only come to 0 if each is 0.
+  left = balance.remaining.charges()
+  prove if has_one_sign(amount) {
+    left.values().all(units => units >= 0) or left.values().all(units => units <= 0)
+  }
+
+  prove if has_one_sign(amount) and balance.remaining.gross == 0 {
+    left.values().all(units => units == 0)
+  }
+
+  prove if has_one_sign(amount) and balance.remaining.gross == 0 { is_canceled(balance.remaining) }
+  reversals
+}
+
+spec fn items_in(part: Part) -> Int {
+  if part is :returned(count) { count } else { 0 }
+}
+
+spec fn has_one_sign(amount: Amount) -> Bool {
+  (amount.net >= 0 and every name: Text { amount.charged(name) >= 0 })
+    or (amount.net <= 0 and every name: Text { amount.charged(name) <= 0 })
+}
+
+spec fn cover(reversals: [Amount], amount: Amount, figure: Figure) -> Bool {
+  match figure {
+    :net => amount.net + reversals.sum(each => each.net) == 0
+    :gross => amount.gross + reversals.sum(each => each.gross) == 0
+  }
+}
+
+// Together they give back between none and all of each component.
+spec fn stay_within(reversals: [Amount], amount: Amount) -> Bool {
+  is_within(-reversals.sum(each => each.net), amount.net)
+    and is_within(-reversals.sum(each => each.gross), amount.gross)
+    and every name: Text {
+      is_within(-reversals.sum(each => each.charged(name)), amount.charged(name))
+    }
 }
 
 spec fn cancel(reversals: [Amount], amount: Amount) -> Bool {

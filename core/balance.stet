@@ -27,6 +27,8 @@ pub fn Balance.reverse_items(edit self, count: Int) -> Amount fails Problem {
     @items == old @items - count and add_up(old @remaining, result, @remaining)
   }
 
+  claim if succeeds { is_part_of(@remaining, old @remaining) }
+  claim if succeeds and old @items > 0 { reverses_share(result, old @remaining, count, old @items) }
   claim if succeeds and @items == 0 { is_canceled(@remaining) }
 
   check_part(count, @items)
@@ -47,6 +49,12 @@ pub fn Balance.reverse(edit self, figure: Figure, units: Int) -> Amount fails Pr
     result.figure(figure) == -units and add_up(old @remaining, result, @remaining)
   }
 
+  claim @items == old @items
+  claim if succeeds { is_part_of(@remaining, old @remaining) }
+  claim if succeeds and before != 0 {
+    reverses_share(result, old @remaining, units.abs(), before.abs())
+  }
+
   claim if succeeds and units == before { is_canceled(@remaining) }
 
   left = @remaining.figure(figure)
@@ -56,6 +64,10 @@ pub fn Balance.reverse(edit self, figure: Figure, units: Int) -> Amount fails Pr
 
 fn Balance.reverse_share(edit self, part: Int, whole: Int) -> Amount {
   proved require 0 <= part <= whole
+  claim @items == old @items and add_up(old @remaining, result, @remaining)
+  claim is_part_of(@remaining, old @remaining)
+  claim if whole > 0 { reverses_share(result, old @remaining, part, whole) }
+  claim if part == whole { is_canceled(@remaining) }
 
   {
     // The whole includes 0 of 0, as when a free thing with a deposit is reversed by its net.
@@ -70,4 +82,22 @@ fn Balance.reverse_share(edit self, part: Int, whole: Int) -> Amount {
   } catch _ {
     panic("no part of an amount is larger than the whole")
   }
+}
+
+// Each component of `part` is between zero and that of `whole`.
+pub spec fn is_part_of(part: Amount, whole: Amount) -> Bool {
+  is_within(part.net, whole.net)
+    and is_within(part.gross, whole.gross)
+    and every name: Text { is_within(part.charged(name), whole.charged(name)) }
+}
+
+pub spec fn is_within(units: Int, limit: Int) -> Bool { min(limit, 0) <= units <= max(limit, 0) }
+
+// Each component of `reversal` is less than a minor unit from undoing `part / whole` of `amount`'s.
+pub spec fn reverses_share(reversal: Amount, amount: Amount, part: Int, whole: Int) -> Bool {
+  (reversal.net * whole + amount.net * part).abs() < whole
+    and (reversal.gross * whole + amount.gross * part).abs() < whole
+    and every name: Text {
+      (reversal.charged(name) * whole + amount.charged(name) * part).abs() < whole
+    }
 }

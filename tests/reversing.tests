@@ -75,6 +75,14 @@ test "any mix of reversals cancels once all the items are back" (
   expect total.plus(balance.reverse_items(balance.items)).is_zero()
 }
 
+test "a return between two refunds leaves nothing for the last item" {
+  var balance = Balance.new(Amount.from_gross(999, wine()).times(2), items: 2)
+  expect "{balance.reverse(:net, 100)}" == "-100 net + -47 Duty + -30 VAT = -177 gross"
+  expect "{balance.reverse_items(1)}" == "-515 net + -244 Duty + -152 VAT = -911 gross"
+  expect "{balance.reverse(:gross, 910)}" == "-515 net + -243 Duty + -152 VAT = -910 gross"
+  expect balance.remaining.is_zero() and balance.reverse_items(1).is_zero()
+}
+
 test "a refund never charges, or gives back more of a component than was paid" (
   fixed: Figure,
   lines: [Line],
