@@ -7,7 +7,7 @@ import ./discount
 import ./fraction { Fraction }
 import ./pricing
 import ./problem { Problem, check_part }
-import ./rounding { to_units }
+import ./rounding { is_percent_of, to_units }
 import ./scaling { Ratio, multiplied, scaled }
 import ./schedule { Schedule }
 import ./subtotal { Figure, Subtotal, merged }
@@ -224,6 +224,11 @@ pub fn Amount.discounted_percent(self, rate: Percent, rounding: Round = :half_up
     fails Problem {
   claim if succeeds and @figure(@fixed) >= 0 { costs_no_more(result, self) }
   claim if succeeds and @figure(@fixed) < 0 { credits_no_more(result, self) }
+
+  claim if succeeds {
+    result.fixed == @fixed
+      and is_percent_of(@figure(@fixed) - result.figure(@fixed), @figure(@fixed), rate, rounding)
+  }
 
   if rate < 0 or rate > 100 { fail :percent_out_of_range }
   @discounted(to_units(Fraction.whole(@figure(@fixed)).percent(rate), rounding))

@@ -9,13 +9,27 @@ internal type Fraction { numerator: Integer, denominator: Integer } where denomi
 
 const hundred_percent: Percent = 100
 
+// Whether it's written with just these terms.
+internal spec fn Fraction.has_terms(self, numerator: Int, denominator: Int) -> Bool {
+  @top() == numerator and @bottom() == denominator
+}
+
+internal spec fn Fraction.top(self) -> Int { @numerator.value() }
+
+internal spec fn Fraction.bottom(self) -> Int { @denominator.value() }
+
 internal fn Fraction.whole(number: Int) -> Fraction {
+  claim result.has_terms(number, 1)
+
   Fraction { numerator: Integer.from_int(number), denominator: Integer.from_int(1) }
 }
 
 internal fn Fraction.sign(self) -> Int { @numerator.sign() }
 
 internal fn Fraction.plus(self, other: Fraction) -> Fraction {
+  claim if @bottom() == other.bottom() { result.has_terms(@top() + other.top(), @bottom()) }
+
+  proof @denominator.equals_by_value(other.denominator)
   if @denominator == other.denominator {
     return Fraction { numerator: @numerator.add(other.numerator), denominator: other.denominator }
   }
@@ -44,6 +58,8 @@ internal fn Fraction.over(self, divisor: Fraction) -> Fraction {
 }
 
 internal fn Fraction.percent(self, rate: Percent) -> Fraction {
+  claim result.has_terms(@top() * rate.units, @bottom() * 100_000_000)
+
   Fraction {
     numerator: @numerator.mul_int(rate.units),
     denominator: @denominator.mul_int(hundred_percent.units),
@@ -52,6 +68,8 @@ internal fn Fraction.percent(self, rate: Percent) -> Fraction {
 
 // Returns none if the result doesn't fit in an Int.
 internal fn Fraction.rounded(self, rounding: Round) -> Int? {
+  claim if result is some(units) { big.is_rounded_quotient(units, @top(), @bottom(), rounding) }
+
   quotient(@numerator, @denominator, rounding).to_int()
 }
 

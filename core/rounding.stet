@@ -1,12 +1,29 @@
 // Rounds exact figures to minor units, one by one or as a total.
 
+import big
 import ./charge { Percent, Percentage }
 import ./fraction { Fraction }
 import ./problem { Problem }
 import ./subtotal { narrow }
 
 internal fn to_units(exact: Fraction, rounding: Round) -> Int fails Problem {
+  claim if succeeds { is_rounded(result, exact.top(), exact.bottom(), rounding) }
+
   exact.rounded(mirrored(rounding)) else fail :too_large
+}
+
+// Whether `units` is `rate` percent of `base`, to all of the rate's six decimal places.
+pub spec fn is_percent_of(units: Int, base: Int, rate: Percent, rounding: Round) -> Bool {
+  is_rounded(units, base * rate.units, 100_000_000, rounding)
+}
+
+pub spec fn is_rounded(units: Int, dividend: Int, divisor: Int, rounding: Round) -> Bool {
+  big.is_rounded_quotient(
+    if dividend < 0 { -units } else { units },
+    dividend.abs(),
+    divisor,
+    rounding,
+  )
 }
 
 // A credit has to cancel the sale of the same size, so it's rounded as that sale's mirror image.
