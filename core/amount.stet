@@ -2,7 +2,7 @@
 
 import big
 import json { Json }
-import ./charge { Percent }
+import ./charge { Charge, Percent }
 import ./discount
 import ./fraction { Fraction }
 import ./pricing
@@ -28,13 +28,52 @@ pub Amount is Equal
 // Adds a schedule's charges to a net, which stays fixed. A negative net makes a credit.
 pub fn Amount.from_net(net: Int, schedule: Schedule) -> Amount fails Problem {
   claim if succeeds { result.fixed == :net and result.net == net }
+  claim if succeeds {
+    every charge in schedule.charges.value { has_as_defined(result, charge) }
+  }
 
-  Amount.of(:net, [pricing.price(schedule, :net, net)])
+  amount = Amount.of(:net, [pricing.price(schedule, :net, net)])
+  spec subtotal = amount.subtotals[0]
+  prove every name: Text { amount.charged(name) == subtotal.charge(name) }
+  prove every charge in schedule.charges.value { has_as_defined(amount, charge) } by {
+    if charge.rule is :percent(percentage) {
+      sum_same(percentage.on.names(), name => amount.charged(name), name => subtotal.charge(name))
+    }
+  }
+
+  amount
+}
+
+// Checks a charge as an invoice's reader would, from the figures on it.
+pub spec fn has_as_defined(amount: Amount, charge: Charge) -> Bool {
+  units = amount.charged(charge.name)
+  match charge.rule {
+    :flat(flat) => units == if amount.net < 0 { -flat } else { flat }
+    :percent(percentage) => {
+      base = match percentage.on {
+        :net => amount.net
+        :net_and(names) => amount.net + names.sum(name => amount.charged(name))
+        :charges(names) => names.sum(name => amount.charged(name))
+      }
+
+      is_percent_of(units, base, percentage.rate, percentage.rounding)
+    }
+  }
 }
 
 // Takes a schedule's charges out of a gross, which stays fixed. A negative gross makes a credit.
 pub fn Amount.from_gross(gross: Int, schedule: Schedule) -> Amount fails Problem {
   claim if succeeds { result.fixed == :gross and result.gross == gross }
+  claim if succeeds {
+    every charge in schedule.charges.value {
+      if charge.rule is :flat(flat) {
+        result.charged(charge.name) == if gross < 0 { -flat } else { flat }
+      }
+    }
+  }
+
+  // The seller never pays to give a thing away.
+  claim if succeeds and gross >= 0 { result.net >= 0 }
 
   Amount.of(:gross, [pricing.price(schedule, :gross, gross)])
 }

@@ -1,15 +1,27 @@
 // Works out the charges on a fixed figure.
 
+part proofs/pricing
+
 import ./charge { Percentage }
 import ./fraction { Fraction }
 import ./problem { Problem }
-import ./rounding { RunningTotals, to_units }
+import ./rounding { RunningTotals, is_percent_of, to_units }
 import ./schedule { Schedule }
 import ./subtotal { Figure, Subtotal }
 
 // Prices one thing. A negative figure is a credit, so its flat charges are negative too.
 internal fn price(schedule: Schedule, fixed: Figure, units: Int) -> Subtotal fails Problem {
   claim if succeeds { result.figure(fixed) == units }
+  claim if succeeds { result.schedule == schedule }
+  claim if succeeds {
+    every at, charge in schedule.charges.value {
+      if charge.rule is :flat(flat) {
+        result.charges[at] == if units < 0 { -flat } else { flat }
+      }
+    }
+  }
+
+  claim if succeeds and fixed == :net { is_levied_on_its_net(result) }
 
   sign = if units < 0 { -1 } else { 1 }
   flats = schedule.charges.map(charge => if charge.rule is :flat(flat) { sign * flat } else { 0 })
@@ -20,6 +32,10 @@ internal fn price(schedule: Schedule, fixed: Figure, units: Int) -> Subtotal fai
 
   // Several charges that are all rounded up can overrun a tiny gross.
   if subtotal.net.sign() == -sign { fail :gross_too_small }
+  prove if fixed == :net { is_levied_on_its_net(subtotal) } by {
+    bases_are_on_the_invoice(subtotal)
+  }
+
   subtotal
 }
 
@@ -34,10 +50,7 @@ internal fn rounded_once(subtotals: [Subtotal], fixed: Figure) -> List<Subtotal>
     schedule = subtotal.schedule
     units = subtotal.figure(fixed)
     net = exact_net(schedule, subtotal.charges, fixed, units)
-    charges = charges_rounded_by(net, schedule, subtotal.charges, (name, percentage, exact) => {
-      totals.add(name, percentage, exact)
-    })
-
+    charges = charges_added_to(edit totals, net, schedule, subtotal.charges)
     repriced.push(Subtotal.new(schedule, fixed, units, charges))
   }
 
@@ -54,34 +67,73 @@ internal fn charges_at(schedule: Schedule, flats: [Int], fixed: Figure, units: I
 
 // Returns each charge, rounded by itself.
 fn charges_on(net: Fraction, schedule: Schedule, flats: [Int]) -> List<Int> fails Problem {
-  charges_rounded_by(
-    net,
-    schedule,
-    flats,
-    (_, percentage, exact) => to_units(exact, percentage.rounding),
-  )
+  claim if succeeds {
+    result.size == schedule.charges.size and keep_flats(schedule, result, flats)
+  }
+
+  claim if succeeds and net.bottom() == 1 { are_levied_on(net.top(), schedule, result) }
+
+  var charges = List<Int>()
+  for at, charge in schedule.charges.value {
+    invariant charges.size == at
+    invariant if net.bottom() == 1 { are_levied_on(net.top(), schedule, charges) }
+
+    charges.push(match charge.rule {
+      :flat(_) => flats[at]
+      :percent(percentage) =>
+        to_units(levy_on_rounded(percentage, schedule, net, charges), percentage.rounding)
+    })
+  }
+
+  charges
 }
 
-// A charge that's levied on others takes their rounded figures, so that it can be checked from an
-// invoice.
-fn charges_rounded_by(
+// Returns how far each charge moves its rounded total.
+fn charges_added_to(
+  edit totals: RunningTotals,
   net: Fraction,
   schedule: Schedule,
   flats: [Int],
-  round: fn(Str, Percentage, Fraction) -> Int fails Problem,
 ) -> List<Int> fails Problem {
   var charges = List<Int>()
   for at, charge in schedule.charges.value {
     charges.push(match charge.rule {
       :flat(_) => flats[at]
-      :percent(percentage) => {
-        exact = levy(percentage, schedule, net, earlier => Fraction.whole(charges[earlier]))
-        round(charge.name, percentage, exact)
-      }
+      :percent(percentage) =>
+        totals.add(charge.name, percentage, levy_on_rounded(percentage, schedule, net, charges))
     })
   }
 
   charges
+}
+
+// A charge that's levied on others takes their rounded figures, so that it can be checked from an
+// invoice.
+fn levy_on_rounded(
+  percentage: Percentage,
+  schedule: Schedule,
+  net: Fraction,
+  earlier: [Int],
+) -> Fraction {
+  claim if net.bottom() == 1 {
+    result.has_terms(
+      base_of(percentage, schedule, net.top(), earlier) * percentage.rate.units,
+      100_000_000,
+    )
+  }
+
+  spec names = percentage.on.names()
+  var base = net_in_base(percentage, net)
+  spec start = base.top()
+  for done, name in percentage.on.names() {
+    invariant if net.bottom() == 1 {
+      base.has_terms(start + names[..done].sum(each => units_of(each, schedule, earlier)), 1)
+    }
+
+    base = base.plus(Fraction.whole(earlier[position_of(name, schedule)]))
+  }
+
+  base.percent(percentage.rate)
 }
 
 // Returns the gross at a net of zero, which is the flat charges and what's levied on them.
@@ -108,7 +160,7 @@ fn exact_gross(net: Fraction, schedule: Schedule, flats: [Int]) -> Fraction {
   for at, charge in schedule.charges.value {
     exact = match charge.rule {
       :flat(_) => Fraction.whole(flats[at])
-      :percent(percentage) => levy(percentage, schedule, net, earlier => charges[earlier])
+      :percent(percentage) => levy_on_exact(percentage, schedule, net, charges)
     }
 
     gross = gross.plus(exact)
@@ -118,18 +170,22 @@ fn exact_gross(net: Fraction, schedule: Schedule, flats: [Int]) -> Fraction {
   gross
 }
 
-// Returns a percentage charge before it's rounded. `earlier` gives a charge by its position.
-fn levy(
+fn levy_on_exact(
   percentage: Percentage,
   schedule: Schedule,
   net: Fraction,
-  earlier: fn(Int) -> Fraction,
+  earlier: [Fraction],
 ) -> Fraction {
-  var base = if percentage.on is :charges(_) { Fraction.whole(0) } else { net }
-  for name in percentage.on.names() {
-    at = schedule.position(name) else panic("a schedule has each charge that its bases name")
-    base = base.plus(earlier(at))
-  }
+  var base = net_in_base(percentage, net)
+  for name in percentage.on.names() { base = base.plus(earlier[position_of(name, schedule)]) }
 
   base.percent(percentage.rate)
+}
+
+fn net_in_base(percentage: Percentage, net: Fraction) -> Fraction {
+  if percentage.on is :charges(_) { Fraction.whole(0) } else { net }
+}
+
+fn position_of(name: Str, schedule: Schedule) -> Int {
+  schedule.position(name) else panic("a schedule has each charge that its bases name")
 }

@@ -13,6 +13,8 @@ pub type Schedule {
   claim every at in 0..@charges.size {
     every earlier in 0..at { @charges[earlier].name != @charges[at].name }
   }
+  // A charge is only levied on earlier ones.
+  claim every at in 0..@charges.size { is_levied_within(@charges[at], @charges[..at]) }
 
 pub Schedule is Equal
 
@@ -64,6 +66,11 @@ pub Schedule is StandIn {
 
 internal fn Schedule.position(self, name: Str) -> Int? {
   @charges.find_where(charge => charge.name == name)
+}
+
+internal spec fn is_levied_within(charge: Charge, earlier: [Charge]) -> Bool {
+  :percent(percentage) = charge.rule else return true
+  every name in percentage.on.names() { earlier.any(other => other.name == name) }
 }
 
 fn fault_in(charge: Charge, earlier: [Charge]) -> ScheduleFault? {
