@@ -133,7 +133,12 @@ pub fn Amount.charges(self) -> Map<Text, Int> {
 }
 
 // Returns the same figures, with `fixed` as the one that stays fixed from now on.
-pub fn Amount.with_fixed(take self, fixed: Figure) -> Amount { Amount { ..self, fixed } }
+pub fn Amount.with_fixed(take self, fixed: Figure) -> Amount {
+  claim result.fixed == fixed and result.net == old @net and result.gross == old @gross
+  claim every name: Text { result.charged(name) == (old self).charged(name) }
+
+  Amount { ..self, fixed }
+}
 
 // Adds the nets, and the charges of each name. Nothing is rounded. The schedules may differ, but
 // both amounts must have the same figure fixed.
@@ -225,7 +230,12 @@ pub fn Amount.negated(self) -> Amount {
 }
 
 // Subtracts each component of `other`. Both amounts must have the same figure fixed.
-pub fn Amount.minus(self, other: Amount) -> Amount fails Problem { @plus(other.negated()) }
+pub fn Amount.minus(self, other: Amount) -> Amount fails Problem {
+  claim if succeeds { result.fixed == @fixed and result.fixed == other.fixed }
+  claim if succeeds { add_up(other, result, self) }
+
+  @plus(other.negated())
+}
 
 // Returns true if the net and every charge are 0.
 pub fn Amount.is_zero(self) -> Bool {

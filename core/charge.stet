@@ -16,7 +16,11 @@ pub type Rule = flat(Int) | percent(Percentage)
 pub data Charge is Json { name: Text, rule: Rule }
 
 // A charge of so many minor units on each thing that's priced, such as a deposit or a duty.
-pub fn Charge.flat(name: Str, units: Int) -> Charge { Charge { name, rule: :flat(units) } }
+pub fn Charge.flat(name: Str, units: Int) -> Charge {
+  claim result.name == name and result.rule == :flat(units)
+
+  Charge { name, rule: :flat(units) }
+}
 
 // A charge of `rate` percent, rounded to a whole minor unit.
 pub fn Charge.percent(
@@ -25,6 +29,8 @@ pub fn Charge.percent(
   take on: Base = :net,
   rounding: Round = :half_up,
 ) -> Charge {
+  claim result.name == name and result.rule == :percent(Percentage { rate, on: old on, rounding })
+
   Charge { name, rule: :percent(Percentage { rate, on, rounding }) }
 }
 

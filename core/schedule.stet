@@ -44,6 +44,8 @@ pub ScheduleError is Shown {
 
 // A charge can only be levied on those before it, which rules out a circle. The list may be empty.
 pub fn Schedule.new(take charges: List<Charge>) -> Schedule fails ScheduleError {
+  claim if succeeds { result.charges.value == old charges }
+
   for at, charge in charges {
     if fault_in(charge, charges[..at]) is some(reason) {
       fail ScheduleError { charge: charge.name, reason }
