@@ -36,7 +36,7 @@ SPEC.md leaves these open. Each says what the package does today.
 - A sum's charges are listed in a fixed order, whatever order its lines were added in.
 - A percentage off a fixed gross is a percentage of all of it, flat charges included.
 - A discount on a sum is spread over its schedules, in proportion to how far each one's fixed figure
-  is above a free thing's. A schedule whose lines come to a credit gets none.
+  is above a free thing's. A schedule whose net or fixed figure comes to a credit gets none.
 - A discount rounds once for each schedule, so discount the lines before adding them to keep their
   own rounding. Where that would raise a charge, the charge stays as it was.
 - Where a discount would raise the net of a fixed gross, the net stays as it was. The charges then

@@ -1,4 +1,4 @@
-import netgross { Amount, Figure }
+import netgross { Amount, Charge, Figure, Schedule }
 import ./samples { Line, basket, vat, wine }
 
 test "charges that share a name add up across schedules" {
@@ -28,10 +28,23 @@ test "the order of adding doesn't matter" (fixed: Figure, lines: [Line]) {
   expect total == basket(fixed, lines)
 }
 
+test "long schedules that differ only at their ends still add up in any order" {
+  fees = List.filled_by(50, at => Charge.flat("Fee {at}", 1))
+  one = Amount.from_net(10, Schedule.new(fees + [Charge.percent("A", 5)]))
+  last = each(
+    Charge.percent("B", 5),
+    Charge.percent("A", 5.000001),
+    Charge.percent("A", 5, rounding: :up),
+  )
+  other = Amount.from_net(10, Schedule.new(fees + [last]))
+  expect Amount.sum(:net, [one, other, one]) == other.plus(one.times(2))
+}
+
 test "a fixed net and a fixed gross add up only once one is chosen" {
   goods = Amount.from_gross(999, vat(20))
   postage = Amount.from_net(300, vat(20))
   expect goods.plus(postage) fails :mixed_fixed
+  expect goods.minus(postage) fails :mixed_fixed
   expect Amount.sum(:gross, [goods, postage]) fails :mixed_fixed
 
   total = goods.plus(postage.with_fixed(:gross))

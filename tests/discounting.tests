@@ -84,6 +84,16 @@ test "none of a discount falls on a flat fee or a credit" {
   expect total.discounted(600) == Amount.from_gross(600, vat(20)).plus(other)
 }
 
+test "nor on an exchange that leaves either figure negative" {
+  negative_net = Amount.from_gross(3, vat(20)).times(10).minus(Amount.from_gross(27, vat(20)))
+  negative_gross = Amount.from_gross(500, wine()).minus(Amount.from_gross(320, wine()).times(2))
+  expect negative_net.net < 0 < negative_net.gross and negative_gross.gross < 0 < negative_gross.net
+
+  exchange = each(negative_net, negative_gross)
+  total = Amount.from_gross(1200, vat(5)).plus(exchange)
+  expect total.discounted(600) == Amount.from_gross(600, vat(5)).plus(exchange)
+}
+
 test "what's left after a return can be discounted" {
   bottle = Amount.from_net(500, wine())
   var balance = Balance.new(bottle.times(2), items: 2)
@@ -141,7 +151,9 @@ test "a small discount on many things raises no component" (
 test "a discount outside the figure is refused" {
   amount = Amount.from_net(1, vat(20))
   expect amount.discounted(each(2, -1, Int.min_value())) fails :out_of_range(1)
-  expect amount.discounted_percent(each(100.1, -0.1)) fails :percent_out_of_range
+  expect amount.discounted_percent(
+    each(100.1, 100.000001, -0.000001, -0.1)
+  ) fails :percent_out_of_range
 }
 
 test "a gross can't be discounted below its charges" {

@@ -1,3 +1,4 @@
+import json
 import netgross { Amount, Balance, Charge, Figure, Percent, Schedule }
 
 type Natural = Int where it >= 0
@@ -45,6 +46,7 @@ test "any numbers are either refused or add up, and never panic" (steps: [Step])
     amount = after(amount, step) catch _ { continue }
     expect amount.net + amount.charge("Duty") + amount.charge("VAT") == amount.gross
     expect amount.minus(amount).is_zero()
+    expect json.decode<Amount>(json.encode(amount)) == amount
   }
 }
 

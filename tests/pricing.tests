@@ -204,6 +204,24 @@ test "a free thing's gross is the least that's accepted" (drafts: Drafts) {
   }
 }
 
+test "a credit is refused below a free thing's gross too, though its charges would fit" {
+  schedule = Schedule.new([Charge.flat("Duty", 1), Charge.percent("VAT", 50, :net_and(["Duty"]))])
+
+  expect Amount.from_gross(-2, schedule).net == 0
+  expect Amount.from_gross(each(1, -1), schedule) fails :gross_too_small
+}
+
+test "a gross below a free thing's unrounded one levies nothing on a negative net" {
+  schedule = Schedule.new([
+    Charge.flat("Duty", 1),
+    Charge.percent("A", 90, :net_and(["Duty"]), :down),
+    Charge.percent("B", 90, :net_and(["Duty"]), :down),
+    Charge.percent("C", 1, rounding: :up),
+  ])
+
+  expect "{Amount.from_gross(2, schedule)}" == "1 net + 1 Duty + 0 A + 0 B + 0 C = 2 gross"
+}
+
 test "a tiny gross is refused before any component goes negative" (extra: u8, drafts: Drafts) {
   schedule = schedule_of(drafts)
   gross = Amount.from_net(0, schedule).gross + extra

@@ -66,6 +66,11 @@ test "two rates of one tax are rounded apart" {
   expect total.rounded_once().charge("VAT") == 0
 }
 
+test "so are two rates that differ in their last place" {
+  total = Amount.from_net(2, vat(20)).plus(Amount.from_net(2, vat(20.000001)))
+  expect total.rounded_once().charge("VAT") == 0
+}
+
 test "so are two ways of rounding one tax" {
   total = Amount.from_net(11, vat(10, :up)).plus(Amount.from_net(15, vat(10, :half_up)))
   expect total.rounded_once().charge("VAT") == 4

@@ -45,6 +45,14 @@ test "a base can't be empty, or count a charge twice" {
   ]) fails ScheduleError { charge: "VAT", reason: :repeated_base("Duty") }
 }
 
+test "a base can't count a charge twice with another in between" {
+  expect Schedule.new([
+    Charge.flat("Duty", 1),
+    Charge.flat("Fee", 1),
+    Charge.percent("VAT", 20, on: :net_and(["Duty", "Fee", "Duty"])),
+  ]) fails ScheduleError { charge: "VAT", reason: :repeated_base("Duty") }
+}
+
 test "an error says which charge is wrong, and why" {
   error = ScheduleError { charge: "VAT", reason: :unknown_base("Duty") }
   expect "{error}" == `the charge "VAT" is levied on "Duty", which isn't an earlier charge`
