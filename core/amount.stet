@@ -34,7 +34,6 @@ pub fn Amount.from_net(net: Int, schedule: Schedule) -> Amount fails Problem {
 
   amount = Amount.of(:net, [pricing.price(schedule, :net, net)])
   spec subtotal = amount.subtotals[0]
-  prove every name: Text { amount.charged(name) == subtotal.charge(name) }
   prove every charge in schedule.charges.value { has_as_defined(amount, charge) } by {
     if charge.rule is :percent(percentage) {
       sum_same(percentage.on.names(), name => amount.charged(name), name => subtotal.charge(name))

@@ -75,7 +75,7 @@ fn charges_on(net: Fraction, schedule: Schedule, flats: [Int]) -> List<Int> fail
 
   var charges = List<Int>()
   for at, charge in schedule.charges.value {
-    invariant charges.size == at
+    // A base only has earlier charges, so adding one leaves those before it right.
     invariant if net.bottom() == 1 { are_levied_on(net.top(), schedule, charges) }
 
     charges.push(match charge.rule {

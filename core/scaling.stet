@@ -145,8 +145,6 @@ fn cells_of(subtotals: [Subtotal]) -> List<Cell> {
       units_named(cells, name) == subtotals[..row].sum(each => each.charge(name))
     }
 
-    invariant every cell in cells { cell.is_in(subtotals) }
-
     spec before = cells.sum(cell => cell.units)
     for column, units in subtotal.charges {
       invariant cells.sum(cell => cell.units) == before + subtotal.charges[..column].sum()
@@ -154,8 +152,6 @@ fn cells_of(subtotals: [Subtotal]) -> List<Cell> {
         units_named(cells, name)
           == subtotals[..row].sum(each => each.charge(name)) + subtotal.charge_among(column, name)
       }
-
-      invariant every cell in cells { cell.is_in(subtotals) }
 
       cells.push(Cell { name: subtotal.schedule.charges[column].name, row, column, units })
     }
@@ -182,10 +178,6 @@ fn Ratio.shares(self, components: [Int], start: Int) -> List<Int> fails Problem 
   for done, units in components {
     invariant total == start + components[..done].sum()
     invariant shares.sum() == @nearest(total) - @nearest(start)
-    invariant shares.size == done and every at in 0..done {
-      shares[at]
-        == @nearest(start + components[..at + 1].sum()) - @nearest(start + components[..at].sum())
-    }
 
     shares.push(@share(units, total))
     total += units

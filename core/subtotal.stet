@@ -95,7 +95,19 @@ fn Subtotal.plus(self, other: Subtotal) -> Subtotal fails Problem {
   }
 
   charges = List.filled_by(@charges.size, at => narrow(i128(@charges[at]) + other.charges[at]))
+
+  // Without this, the gross is only proved by the longer search.
+  proof sums_add_up(@charges, other.charges, charges)
   Subtotal.new(@schedule, :net, narrow(i128(@net) + other.net), charges)
+}
+
+proof fn sums_add_up(a: [Int], b: [Int], totals: [Int]) {
+  require a.size == totals.size, b.size == totals.size
+  require every at in 0..totals.size { totals[at] == a[at] + b[at] }
+  claim totals.sum() == a.sum() + b.sum()
+
+  last = totals.size - 1
+  if last >= 0 { sums_add_up(a[..last], b[..last], totals[..last]) }
 }
 
 internal fn Subtotal.times(self, count: Int) -> Subtotal fails Problem {

@@ -59,23 +59,5 @@ proof fn bases_are_on_the_invoice(subtotal: Subtotal) {
         and base_in(subtotal, percentage)
           == base_of(percentage, subtotal.schedule, subtotal.net, subtotal.charges[..at])
     }
-  } by {
-    base_is_on_the_invoice(subtotal, at)
-  }
-}
-
-proof fn base_is_on_the_invoice(subtotal: Subtotal, at: Int) {
-  require 0 <= at < subtotal.charges.size
-  claim if subtotal.schedule.charges[at].rule is :percent(percentage) {
-    base_in(subtotal, percentage)
-      == base_of(percentage, subtotal.schedule, subtotal.net, subtotal.charges[..at])
-  }
-
-  if subtotal.schedule.charges[at].rule is :percent(percentage) {
-    sum_same(
-      percentage.on.names(),
-      name => subtotal.charge(name),
-      name => units_of(name, subtotal.schedule, subtotal.charges[..at]),
-    )
   }
 }
