@@ -106,6 +106,20 @@ test "a small discount doesn't bring back a charge that the lines rounded away" 
   expect "{screws.discounted(1)}" == "1999 net + 0 VAT = 1999 gross"
 }
 
+test "nor does it levy another charge on one that the lines rounded away" {
+  screws = Amount.from_net(9, stacked()).times(1000)
+  expect "{screws}" == "9000 net + 0 Federal + 1000 Local + 0 Surcharge = 10000 gross"
+  expect "{screws.discounted(1000)}"
+    == "8000 net + 0 Federal + 760 Local + 0 Surcharge = 8760 gross"
+}
+
+test "nor does it leave room for such a charge in a fixed gross" {
+  schedule = Schedule.new([Charge.percent("A", 5), Charge.percent("B", 10)])
+  screws = Amount.from_gross(10, schedule).times(1000)
+  expect "{screws}" == "9000 net + 0 A + 1000 B = 10000 gross"
+  expect "{screws.discounted(1200)}" == "8000 net + 0 A + 800 B = 8800 gross"
+}
+
 test "a small discount doesn't hand the net what the lines rounded up" {
   things = Amount.from_gross(99, vat(20)).times(10)
   expect "{things}" == "820 net + 170 VAT = 990 gross"
