@@ -1,6 +1,7 @@
 import netgross { Amount, Balance, Charge, Figure, Percent, Schedule }
 import ./samples {
-  Line, Price, basket, has_nothing_negative, stacked, vat, whole_rate, wine, with_duty,
+  Drafts, Line, Price, basket, due_on, has_nothing_negative, stacked, vat, whole_rate, wine,
+  with_duty,
 }
 
 test "a discount comes off the fixed figure, and leaves a flat charge alone" {
@@ -160,6 +161,28 @@ test "a small discount on many things raises no component" (
   }
 
   expect has_nothing_negative(total.minus(discounted)) and has_nothing_negative(discounted)
+}
+
+// A million cheap things build up so much rounding that a discount often has to hold a charge down.
+test "each charge that a discount lowers is its rate of the figures on the invoice" (
+  fixed: Figure,
+  drafts: Drafts,
+  extra: u8,
+  share: u8,
+) {
+  line = Line { kind: :other(drafts), extra, is_credit: false }
+  things = line.sale(:net).with_fixed(fixed).times(1_000_000)
+  free = Amount.from_net(0, line.schedule()).times(1_000_000).rounded_once()
+  discounted = things.discounted(max(things.figure(fixed) - free.figure(fixed), 0) * share / 256)
+  if discounted.net == things.net { return }  // The charges shared the discount instead.
+
+  // Out of a gross, the net absorbs under 65 units from five stacked charges of up to 150%.
+  slack = if fixed == :net { 0 } else { 100 }
+  for charge in line.schedule().charges.value {
+    :percent(percentage) = charge.rule else continue
+    expected = min(due_on(discounted, percentage), things.charge(charge.name))
+    expect (discounted.charge(charge.name) - expected).abs() <= slack
+  }
 }
 
 test "a discount outside the figure is refused" {

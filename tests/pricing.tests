@@ -1,7 +1,7 @@
 import big { Integer }
 import netgross { Amount, Base, Charge, Schedule }
 import ./samples {
-  Draft, Drafts, Price, Rate, SignedPrice, has_nothing_negative, schedule_of, stacked, vat,
+  Draft, Drafts, Price, Rate, SignedPrice, due_on, has_nothing_negative, schedule_of, stacked, vat,
   whole_rate, wine,
 }
 
@@ -47,16 +47,7 @@ test "each charge on a net is its rate of its base" (net: Price, drafts: Drafts)
   for charge in schedule.charges.value {
     match charge.rule {
       :flat(units) => expect shown[charge.name] == units
-      :percent(percentage) => {
-        base = match percentage.on {
-          :net => net
-          :net_and(names) => net + names.sum(name => shown[name])
-          :charges(names) => names.sum(name => shown[name])
-        }
-
-        expect shown[charge.name]
-          == base.mul_div(percentage.rate.units, whole_rate, percentage.rounding)
-      }
+      :percent(percentage) => expect shown[charge.name] == due_on(amount, percentage)
     }
   }
 }

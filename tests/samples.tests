@@ -1,6 +1,6 @@
 // Schedules and amounts for the other tests. Their rates are made up.
 
-import netgross { Amount, Base, Charge, Figure, Percent, Schedule }
+import netgross { Amount, Base, Charge, Figure, Percent, Percentage, Schedule }
 
 pub fn vat(rate: Percent, rounding: Round = :half_up) -> Schedule {
   Schedule.new([Charge.percent("VAT", rate, rounding: rounding)])
@@ -98,6 +98,19 @@ pub fn Line.amount(self, fixed: Figure) -> Amount {
 
 pub fn basket(fixed: Figure, lines: [Line]) -> Amount {
   Amount.sum(fixed, lines.map(line => line.amount(fixed)))
+}
+
+// What an invoice's reader would make a percentage, from the figures on it.
+pub fn due_on(invoice: Amount, percentage: Percentage) -> Int {
+  shown = invoice.charges()
+  base = match percentage.on {
+    :net => invoice.net
+    :net_and(names) => invoice.net + names.sum(name => shown[name])
+    :charges(names) => names.sum(name => shown[name])
+  }
+
+  due = base.mul_div(percentage.rate.units, whole_rate, percentage.rounding)
+  due else panic("a sample's charges are small")
 }
 
 pub fn has_nothing_negative(amount: Amount) -> Bool {
