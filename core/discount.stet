@@ -63,15 +63,37 @@ fn reduced(subtotal: Subtotal, fixed: Figure, cut: Int) -> Subtotal fails Proble
   if cut == 0 { return subtotal }
 
   units = subtotal.figure(fixed) - cut
-  fresh = pricing.charges_at(subtotal.schedule, subtotal.charges, fixed, units)
-
-  // Where many lines each rounded a charge down, rounding it afresh could outweigh the discount.
-  charges = List.filled_by(subtotal.charges.size, at => min(fresh[at], subtotal.charges[at]))
+  charges = repriced(subtotal, fixed, units)
   discounted = Subtotal.new(subtotal.schedule, fixed, units, charges)
   if discounted.net < 0 { fail :gross_too_small }
 
   // Charges that were rounded up can fall by more than the cut, and the net would gain the rest.
   if discounted.net > subtotal.net { cut_from_charges(subtotal, charges, cut) } else { discounted }
+}
+
+// Returns the charges on a fixed figure of `units`. Where many lines each rounded a charge down,
+// rounding it afresh could outweigh the discount. Such a charge stays as it was, as a flat one
+// does, and the others are worked out around it.
+fn repriced(subtotal: Subtotal, fixed: Figure, units: Int) -> List<Int> fails Problem {
+  claim if succeeds {
+    result.size == subtotal.charges.size
+      and every at in 0..result.size { result[at] <= subtotal.charges[at] }
+  }
+
+  var schedule = subtotal.schedule
+  loop {
+    charges = pricing.charges_at(schedule, subtotal.charges, fixed, units)
+    at = first_rise(subtotal.charges, charges) else return charges
+    schedule = schedule.with_flat_at(at)
+  }
+}
+
+fn first_rise(before: [Int], after: [Int]) -> Int? {
+  for at, units in after {
+    if units > before[at] { return at }
+  }
+
+  none
 }
 
 // Leaves the net, and spreads `cut` over the charges by how far each is above its `lowest`.

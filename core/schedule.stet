@@ -70,6 +70,13 @@ internal fn Schedule.position(self, name: Str) -> Int? {
   @charges.find_where(charge => charge.name == name)
 }
 
+// Turns one charge into a flat one, so that pricing takes its figure as given.
+internal fn Schedule.with_flat_at(self, at: Int) -> Schedule {
+  var charges = copy @charges.value
+  charges[at].rule = :flat(0)
+  Schedule.new(charges) catch _ { panic("a flat charge can stand anywhere in a schedule") }
+}
+
 internal spec fn is_levied_within(charge: Charge, earlier: [Charge]) -> Bool {
   :percent(percentage) = charge.rule else return true
   every name in percentage.on.names() { earlier.any(other => other.name == name) }
