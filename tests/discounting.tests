@@ -197,9 +197,18 @@ test "a gross can't be discounted below its charges" {
   bottle = Amount.from_gross(920, wine())
   expect bottle.discounted(600).net == 0
   expect bottle.discounted(601) fails :gross_too_small
+  expect Amount.from_gross(100, rounded_up(2)).discounted(99) fails :gross_too_small
+}
 
-  schedule = Schedule.new(["A", "B"].map(name => Charge.percent(name, 1, rounding: :up)))
-  expect Amount.from_gross(100, schedule).discounted(99) fails :gross_too_small
+// Any gross from 1 to `count - 1` is too small for these charges.
+fn rounded_up(count: Int) -> Schedule {
+  Schedule.new(List.filled_by(count, at => Charge.percent("{at}", 1, rounding: :up)))
+}
+
+test "a cheap line doesn't stop a discount on a large order" {
+  bag = Amount.from_gross(5, rounded_up(2))
+  order = Amount.from_gross(10_000, vat(20)).plus(bag)
+  expect order.discounted_percent(80) == Amount.from_gross(2001, vat(20)).plus(bag.times(0))
 }
 
 test "a gross that's just above a free thing's can be discounted, though its net is 0" {
