@@ -211,6 +211,27 @@ test "a cheap line doesn't stop a discount on a large order" {
   expect order.discounted_percent(80) == Amount.from_gross(2001, vat(20)).plus(bag.times(0))
 }
 
+type ChargeCount = Int where 2 <= it <= 6
+
+test "a large order takes any discount, whatever cheap lines it has" (
+  lines: [(Drafts, u8)],
+  bags: [ChargeCount],
+  share: u8,
+) {
+  goods = Amount.from_gross(1_000_000_000, vat(20))
+  var order = goods
+  for count in bags {
+    order = order.plus(Amount.from_gross(count, rounded_up(count)))
+  }
+
+  for (drafts, extra) in lines {
+    order = order.plus(Line { kind: :other(drafts), extra, is_credit: false }.sale(:gross))
+  }
+
+  discounted = order.discounted(goods.gross * share / 255)
+  expect has_nothing_negative(discounted) and has_nothing_negative(order.minus(discounted))
+}
+
 test "a gross that's just above a free thing's can be discounted, though its net is 0" {
   bottle = Amount.from_gross(321, wine())
   expect bottle.net == 0 and bottle.discounted(1) == Amount.from_gross(320, wine())
