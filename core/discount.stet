@@ -16,7 +16,7 @@ fn room_in(subtotal: Subtotal, fixed: Figure) -> Int fails Problem {
   }
 }
 
-// Spreads `units` over the subtotals, in proportion to their room.
+// Takes `units` in all off the subtotals' fixed figures.
 internal fn spread(subtotals: [Subtotal], fixed: Figure, units: Int) -> List<Subtotal>
     fails Problem {
   require units > 0
@@ -25,10 +25,7 @@ internal fn spread(subtotals: [Subtotal], fixed: Figure, units: Int) -> List<Sub
     result.sum(each => each.figure(fixed)) == subtotals.sum(each => each.figure(fixed)) - units
   }
 
-  rooms = subtotals.map(subtotal => room_in(subtotal, fixed))
-  if units > rooms.sum(room => i128(room)) { fail :gross_too_small }
-
-  cuts = decimal.split_by_weights(units, rooms) else panic("a discount that fits has some room")
+  cuts = cuts_for(subtotals, fixed, units)
   var discounted = List<Subtotal>()
   for at, subtotal in subtotals {
     invariant discounted.sum(each => each.figure(fixed))
@@ -38,6 +35,44 @@ internal fn spread(subtotals: [Subtotal], fixed: Figure, units: Int) -> List<Sub
   }
 
   discounted
+}
+
+// Shares out `units` in proportion to room. A subtotal whose share would leave too little for its
+// rounded charges gives up all its room instead, and the others share the rest.
+fn cuts_for(subtotals: [Subtotal], fixed: Figure, units: Int) -> List<Int> fails Problem {
+  claim if succeeds { result.size == subtotals.size and result.sum() == units }
+
+  var rooms = subtotals.map(subtotal => room_in(subtotal, fixed))
+  if units > rooms.sum(room => i128(room)) { fail :gross_too_small }
+
+  var cuts = List.filled(subtotals.size, 0), left = units
+  loop {
+    invariant cuts.sum() + left == units
+
+    shared = left
+    shares = decimal.split_by_weights(shared, rooms) else panic("a discount that fits has room")
+    for at, subtotal in subtotals {
+      invariant cuts.sum() + left == units
+
+      if 0 < shares[at] < rooms[at] <= left and is_overrun(subtotal, fixed, shares[at]) {
+        cuts[at] += rooms[at]
+        left -= rooms[at]
+        rooms[at] = 0
+      }
+    }
+
+    if left == shared {
+      return List.filled_by(cuts.size, at => cuts[at] + shares[at])
+    }
+  }
+}
+
+// Whether the charges would come to more than the gross that `cut` leaves.
+fn is_overrun(subtotal: Subtotal, fixed: Figure, cut: Int) -> Bool fails Problem {
+  if fixed == :net { return false }
+
+  gross = subtotal.gross - cut
+  repriced(subtotal, :gross, gross).sum(charge => i128(charge)) > gross
 }
 
 // Neither the net, the gross nor any charge is higher than it was.
