@@ -102,6 +102,14 @@ test "what's left after a return can be discounted" {
   expect balance.remaining.discounted(100) == Amount.from_net(400, wine())
 }
 
+test "all of the net off what a refund left leaves no tax to pay" {
+  bag = Amount.from_net(3, Schedule.new([Charge.percent("Levy", 20)]))
+  var balance = Balance.new(Amount.from_net(1000, vat(20)).plus(bag))
+  _ = balance.reverse(:gross, 1015)
+  expect "{balance.remaining}" == "157 net + 1 Levy + 31 VAT = 189 gross"
+  expect "{balance.remaining.discounted_percent(100)}" == "0 net + 0 Levy + 0 VAT = 0 gross"
+}
+
 test "a small discount doesn't bring back a charge that the lines rounded away" {
   screws = Amount.from_net(2, vat(20)).times(1000)
   expect "{screws.discounted(1)}" == "1999 net + 0 VAT = 1999 gross"
