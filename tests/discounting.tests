@@ -1,7 +1,7 @@
 import netgross { Amount, Balance, Charge, Figure, Percent, Schedule }
 import ./samples {
-  Drafts, Line, Price, basket, due_on, has_nothing_negative, stacked, vat, whole_rate, wine,
-  with_duty,
+  Drafts, Kind, Line, Price, basket, due_on, has_nothing_negative, schedule_of, stacked, vat,
+  whole_rate, wine, with_duty,
 }
 
 test "a discount comes off the fixed figure, and leaves a flat charge alone" {
@@ -108,6 +108,21 @@ test "all of the net off what a refund left leaves no tax to pay" {
   _ = balance.reverse(:gross, 1015)
   expect "{balance.remaining}" == "157 net + 1 Levy + 31 VAT = 189 gross"
   expect "{balance.remaining.discounted_percent(100)}" == "0 net + 0 Levy + 0 VAT = 0 gross"
+}
+
+type Pennies = Int where 0 <= it <= 9
+
+test "all of the net off any share of an order leaves only the charges that a free thing has" (
+  drafts: Drafts,
+  net: Pennies,
+) {
+  free = Amount.from_net(0, schedule_of(drafts))
+  order = Amount.from_net(1000, vat(20)).plus(Amount.from_net(net, schedule_of(drafts)))
+  for share in 1..=17 {
+    for name, units in order.times_ratio(share, 17).discounted_percent(100).charges() {
+      if free.charge(name) == 0 { expect units == 0 }
+    }
+  }
 }
 
 test "a small discount doesn't bring back a charge that the lines rounded away" {
