@@ -95,7 +95,9 @@ fn reduced(subtotal: Subtotal, fixed: Figure, cut: Int) -> Subtotal fails Proble
     every name: Text { result.charge(name) <= subtotal.charge(name) }
   }
 
-  if cut == 0 { return subtotal }
+  if cut == 0 {
+    return if fixed == :net and subtotal.net == 0 { without_leftovers(subtotal) } else { subtotal }
+  }
 
   units = subtotal.figure(fixed) - cut
   charges = repriced(subtotal, fixed, units)
@@ -104,6 +106,14 @@ fn reduced(subtotal: Subtotal, fixed: Figure, cut: Int) -> Subtotal fails Proble
 
   // Charges that were rounded up can fall by more than the cut, and the net would gain the rest.
   if discounted.net > subtotal.net { cut_from_charges(subtotal, charges, cut) } else { discounted }
+}
+
+// A share of a sum can leave a schedule with no net, but a unit of a charge. No discount would
+// reach that charge, so it's dropped if it has nothing left to be levied on.
+fn without_leftovers(subtotal: Subtotal) -> Subtotal fails Problem {
+  due = repriced(subtotal, :net, subtotal.net)
+  charges = List.filled_by(due.size, at => if due[at] == 0 { 0 } else { subtotal.charges[at] })
+  Subtotal.new(subtotal.schedule, :net, subtotal.net, charges)
 }
 
 // Returns the charges on a fixed figure of `units`. Where many lines each rounded a charge down,

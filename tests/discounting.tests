@@ -85,6 +85,12 @@ test "none of a discount falls on a flat fee or a credit" {
   expect total.discounted(600) == Amount.from_gross(600, vat(20)).plus(other)
 }
 
+test "nor on fees with no net, which keep their own rounding" {
+  fees = Amount.from_net(0, with_duty(each(267, 268))).times(each(10, -10))
+  total = Amount.from_net(1000, vat(20)).plus(fees)
+  expect total.discounted_percent(100).minus(fees).is_zero()
+}
+
 test "nor on an exchange that leaves either figure negative" {
   negative_net = Amount.from_gross(3, vat(20)).times(10).minus(Amount.from_gross(27, vat(20)))
   negative_gross = Amount.from_gross(500, wine()).minus(Amount.from_gross(320, wine()).times(2))
