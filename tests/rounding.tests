@@ -61,6 +61,12 @@ test "so is one that's taken out of fixed grosses" (lines: [(Price, u8)]) {
   expect total.rounded_once().charge("VAT") == total.gross.mul_div(1, 6, :half_up)
 }
 
+test "a fee with no net counts toward the total like any other gross" {
+  total = Amount.from_gross(995, vat(20)).plus(Amount.from_gross(364, with_duty(303)))
+  expect "{total}" == "829 net + 303 Duty + 227 VAT = 1359 gross"
+  expect "{total.rounded_once()}" == "829 net + 303 Duty + 227 VAT = 1359 gross"
+}
+
 test "two rates of one tax are rounded apart" {
   total = Amount.from_net(2, vat(20)).plus(Amount.from_net(8, vat(5)))
   expect total.rounded_once().charge("VAT") == 0
