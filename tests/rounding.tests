@@ -1,6 +1,6 @@
 import netgross { Amount, Charge, Figure, Percent, Schedule }
 import ./samples {
-  Drafts, Line, Price, SignedPrice, basket, schedule_of, vat, whole_rate, with_duty,
+  Drafts, Line, Price, Rate, SignedPrice, basket, schedule_of, vat, whole_rate, with_duty,
 }
 
 test "with a fixed net, the difference shows in the gross" {
@@ -59,6 +59,21 @@ test "so is one that's taken out of fixed grosses" (lines: [(Price, u8)]) {
     lines.map(((extra, duty)) => Amount.from_gross(400 + extra, with_duty(duty))),
   )
   expect total.rounded_once().charge("VAT") == total.gross.mul_div(1, 6, :half_up)
+}
+
+test "one tax on everything comes out of the total gross, however that's made up" (
+  lines: [(SignedPrice?, u8)],
+  rate: Rate,
+  rounding: Round,
+) {
+  tax = Charge.percent("VAT", rate.percent(), :net_and(["Duty"]), rounding)
+  total = Amount.sum(:net, lines.map(((net, duty)) => {
+    Amount.from_net(net else 0, Schedule.new([Charge.flat("Duty", duty), tax]))
+  }))
+
+  units = rate.percent().units
+  expect total.with_fixed(:gross).rounded_once().charge("VAT")
+    == total.gross.mul_div(units, whole_rate + units, rounds_as(rounding))
 }
 
 test "a fee with no net counts toward the total like any other gross" {
