@@ -150,9 +150,12 @@ fn exact_net(schedule: Schedule, flats: [Int], fixed: Figure, units: Int) -> Fra
   at_zero = exact_gross(Fraction.whole(0), schedule, flats)
   slope = exact_gross(Fraction.whole(1), schedule, flats).minus(at_zero)
   net = Fraction.whole(units).minus(at_zero).over(slope)
+  if net.sign() == (units - least_gross(schedule, flats)).sign() { return net }
 
-  // A gross between a free thing's exact gross and its rounded one is that of a free thing.
-  if net.sign() == (units - least_gross(schedule, flats)).sign() { net } else { Fraction.whole(0) }
+  // A gross between a free thing's exact gross and its rounded one has a free thing's charges. Its
+  // sliver of net still counts toward a total, so that's only dropped where it would change them.
+  zero = Fraction.whole(0)
+  if charges_on(net, schedule, flats) == charges_on(zero, schedule, flats) { net } else { zero }
 }
 
 fn exact_gross(net: Fraction, schedule: Schedule, flats: [Int]) -> Fraction {
