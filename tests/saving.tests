@@ -57,6 +57,15 @@ test "a saved balance can't have a negative count of items" {
   expect json.decode<Balance>(saved.replace(`"items":3`, `"items":-1`)) fails json.Error { .. }
 }
 
+test "nor money left once all its items are back" {
+  var balance = Balance.new(Amount.from_net(500, wine()), items: 3)
+  damaged = json.encode(balance).replace(`"items":3`, `"items":0`)
+  expect json.decode<Balance>(damaged) fails json.Error { .. }
+
+  _ = balance.reverse_items(3)
+  expect json.decode<Balance>(json.encode(balance)) == balance
+}
+
 test "a damaged amount is refused" {
   (good, bad) = each(
     ("920", "921"),
