@@ -29,6 +29,7 @@ pub fn Balance.reverse_items(edit self, count: Int) -> Amount fails Problem {
 
   claim if succeeds { is_part_of(@remaining, old @remaining) }
   claim if succeeds and old @items > 0 { reverses_share(result, old @remaining, count, old @items) }
+  claim if count == 0 { succeeds and is_canceled(result) }
   claim if succeeds and @items == 0 { is_canceled(@remaining) }
 
   check_part(count, @items)
