@@ -8,8 +8,9 @@ import ./subtotal { Figure }
 // What's left of an amount after its reversals so far. Each reversal is a share of what's left, and
 // not of the original, so the last one takes up whatever rounding left behind.
 pub type Balance { pub readonly remaining: Amount, pub readonly items: Int } where items >= 0
+  claim if @items == 0 { is_canceled(@remaining) }
 
-pub Balance is Equal, Json
+pub Balance is Equal
 
 // `items` is how many equal things the amount paid for. Only `reverse_items` uses it.
 pub fn Balance.new(take amount: Amount, items: Int = 1) -> Balance {
@@ -101,4 +102,17 @@ pub spec fn reverses_share(reversal: Amount, amount: Amount, part: Int, whole: I
     and every name: Text {
       (reversal.charged(name) * whole + amount.charged(name) * part).abs() < whole
     }
+}
+
+internal data SavedBalance is Json { remaining: Amount, items: Int }
+
+pub Balance is StandIn {
+  fn stand_in(self) -> SavedBalance { SavedBalance { remaining: @remaining, items: @items } }
+
+  rejection = "must have an item left, or else be fully reversed"
+
+  fn from_stand_in(take saved: SavedBalance) -> Balance? {
+    if saved.items < 0 or (saved.items == 0 and not saved.remaining.is_zero()) { return none }
+    Balance { remaining: saved.remaining, items: saved.items }
+  }
 }

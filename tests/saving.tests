@@ -14,6 +14,12 @@ test "an amount is written with its schedule" {
   expect json.decode<Amount>(saved_bottle()) == Amount.from_net(500, wine())
 }
 
+test "a balance is written with its count of items" {
+  balance = Balance.new(Amount.from_net(500, wine()), items: 3)
+  saved = `{"remaining":` + saved_bottle() + `,"items":3}`
+  expect json.encode(balance) == saved and json.decode<Balance>(saved) == balance
+}
+
 test "a balance reads back as it was" (fixed: Figure, lines: [Line]) {
   var balance = Balance.new(basket(fixed, lines), items: 3)
   _ = balance.reverse_items(1)
