@@ -54,6 +54,12 @@ test "a charge is halved exactly, though the net and the gross have opposite sig
   expect "{amount.times_ratio(1, 2)}" == "0 net + 267 Duty + 53 VAT = 320 gross"
 }
 
+test "half of an even exchange cancels half of its credit" {
+  exchange = Amount.from_gross(126, vat(20)).minus(Amount.from_gross(126, vat(0)))
+  expect "{exchange.times_ratio(1, 2)}" == "-11 net + 11 VAT = 0 gross"
+  expect "{exchange.negated().times_ratio(1, 2)}" == "11 net + -11 VAT = 0 gross"
+}
+
 test "a product is refused only if it doesn't fit" {
   largest = Amount.from_gross(Int.max_value(), vat(20))
   expect largest.negated().gross == -Int.max_value()
