@@ -60,6 +60,26 @@ test "half of an even exchange cancels half of its credit" {
   expect "{exchange.negated().times_ratio(1, 2)}" == "11 net + -11 VAT = 0 gross"
 }
 
+test "a credit's share mirrors its sale's, even where the net or the gross is 0" (
+  lines: [Line],
+  zeroed: [Figure],
+  numerator: i16,
+) {
+  var amount = basket(:net, lines)
+  if zeroed.has(:net) { amount = amount.minus(Amount.from_net(amount.net, vat(0))) }
+  if zeroed.has(:gross) {
+    fee = Amount.from_net(0, Schedule.new([Charge.flat("Fee", 1)]))
+    unit = if zeroed.has(:net) { fee } else { Amount.from_net(1, vat(0)) }
+    amount = amount.minus(unit.times(amount.gross))
+  }
+
+  for denominator in 1..=4 {
+    mirror = amount.times_ratio(numerator, denominator).negated()
+    expect amount.negated().times_ratio(numerator, denominator).minus(mirror).is_zero()
+    expect amount.times_ratio(-Int(numerator), denominator).minus(mirror).is_zero()
+  }
+}
+
 test "a product is refused only if it doesn't fit" {
   largest = Amount.from_gross(Int.max_value(), vat(20))
   expect largest.negated().gross == -Int.max_value()
