@@ -216,8 +216,15 @@ pub fn Amount.times_ratio(self, numerator: Int, denominator: Int) -> Amount fail
   }
 
   // Ties go the way of the new gross, so a credit mirrors its sale.
-  ties_go_up = (@gross < 0) == (numerator < 0)
+  ties_go_up = @is_credit() == (numerator < 0)
   Amount.of(@fixed, scaled(@subtotals, Ratio { numerator, denominator, ties_go_up }))
+}
+
+// Goes by the gross, or in an even exchange by the first component that isn't 0.
+fn Amount.is_credit(self) -> Bool {
+  if @gross != 0 { return @gross < 0 }
+  if @net != 0 { return @net < 0 }
+  @charges().values().first_where(units => units != 0) is some(first) and first < 0
 }
 
 // Returns the amount that cancels this one.
