@@ -6,6 +6,22 @@ SPEC.md leaves these open. Each says what the package does today.
 - **Which gives way when rules 5 and 6 disagree?** Rule 6 holds. A gross of 1003 with two charges of
   9% is 849 + 77 + 77, and one of 1002 is 850 + 76 + 76. But 1 off 1003 gives 849 + 76 + 77, since a
   buyer who reclaims the charges pays the net. `rounded_once` then gives the charges at their rates.
+- **Should a run of reversals stay near its share of the original?** It doesn't. Each is a share of
+  what's left, so rounding can lean one way for a long time. Of 1000 items for 2000 + 400 VAT, the
+  first 200 that come back one by one get no VAT, and not 80. The later ones make it up. The
+  alternative is to keep the original amount in a balance, which changes what's saved.
+- **Does a refund of 0 reverse everything when that figure is 0?** Yes, since it covers the figure.
+  So `reverse(:net, 0)` on a free thing gives back its charges. The alternative is to give nothing,
+  and then refunds that cover a net of 0 wouldn't cancel the amount.
+- **Can rounding a fixed gross on the total make part of a sale negative?** Yes, if the lines had
+  next to no net. 300 fees of 2, with 20% VAT on each, become -100 net + 600 + 100 VAT, and a
+  percentage of that net alone would be negative too. The alternative is to refuse such a report.
+- **Can a gross be discounted if its net is negative?** No. That can follow an exchange, or
+  `rounded_once` on a schedule with a gross of a few units, and then 100% off the sum is refused.
+  The alternative is to let that net rise to 0, against rule 6.
+- **Which schedule gets the odd unit of a charge that's rounded on the total?** It goes by their
+  sorted order. That shows only if some of them levy another charge on it, and then renaming a
+  charge can move that one. The alternative is to levy it on the unrounded figure.
 - **Does a discount reduce a flat charge?** No. It comes off the fixed figure, and the percentage
   charges follow. So a fixed gross can't be discounted below its flat charges.
 - **Does a partial reversal give back part of a flat charge?** Yes, in proportion, since reversals
@@ -33,18 +49,29 @@ SPEC.md leaves these open. Each says what the package does today.
 - A negative figure is a credit, and mirrors the sale, flat charges included. So `:floor` rounds as
   `:down` does, and `:ceiling` as `:up`.
 - An amount is refused if its components, taken without their signs, add up to more than an Int.
+  `sum` may also refuse if its running total does.
+- An amount remembers each schedule that was added to it, and `==` sees that. So compare figures
+  with `a.minus(b).is_zero()`.
 - A sum's charges are listed in a fixed order, whatever order its lines were added in.
 - A percentage off a fixed gross is a percentage of all of it, flat charges included.
 - A discount on a sum is spread over its schedules, in proportion to how far each one's fixed figure
   is above a free thing's. A schedule whose net or fixed figure comes to a credit gets none.
+- If a schedule's share of a discount would leave less than its rounded charges, it's made free, and
+  the others share the rest. The discount is refused if it's too small for that.
+- A discount of a unit or more off a net also drops any charge that a share or an exchange left with
+  nothing to be levied on.
 - A discount rounds once for each schedule, so discount the lines before adding them to keep their
-  own rounding. Where that would raise a charge, the charge stays as it was.
+  own rounding. Where that would raise a charge, the charge stays as it was, and the others are
+  worked out as if it were flat.
+- So the least that a gross can be discounted to is rounded once too. For ten bottles with a duty of
+  267 and 20% VAT on it, that's 3204, and not ten times 320.
 - Where a discount would raise the net of a fixed gross, the net stays as it was. The charges then
   share the discount, in proportion to how far each would have fallen, and the earlier wins a tie.
 - In a reversal or `times_ratio`, each charge is less than a minor unit from its exact share,
   whatever its own rounding is. Two equal charges may then differ by one.
 - In such a share, a tie in the gross goes away from zero, and a tie in the net goes the same way.
+  If the gross is 0, the first component that isn't 0 decides.
 - A refund by money doesn't change the count of items, so later returns are worth less.
-- Reversing all that's left of a figure reverses everything, even when that figure is 0.
-- Rounding a fixed gross on the total can make the net negative, if the lines had next to no net and
-  each rounded a charge down.
+- A saved balance is refused if it has no items but isn't canceled.
+- A free thing's gross counts toward a total by its unrounded net, which may not be quite 0. It
+  counts as 0 only where the thing's own charges would otherwise change.
