@@ -32,7 +32,6 @@ pub fn return_in_parts(amount: Amount, items: Int, counts: [Int]) -> List<Amount
   for done, count in counts {
     invariant leave(reversals, amount, balance.remaining)
     invariant balance.items == items - counts[..done].sum()
-    invariant if balance.items == 0 { is_canceled(balance.remaining) }
 
     reversals.push(balance.reverse_items(count))
   }

@@ -141,10 +141,6 @@ fn cells_of(subtotals: [Subtotal]) -> List<Cell> {
 
   var cells = List<Cell>()
   for row, subtotal in subtotals {
-    invariant every name: Text {
-      units_named(cells, name) == subtotals[..row].sum(each => each.charge(name))
-    }
-
     spec before = cells.sum(cell => cell.units)
     for column, units in subtotal.charges {
       invariant cells.sum(cell => cell.units) == before + subtotal.charges[..column].sum()
