@@ -3,9 +3,6 @@
 ## Open questions
 SPEC.md leaves these open. Each says what the package does today.
 
-- **Which gives way when rules 5 and 6 disagree?** Rule 6 holds. A gross of 1003 with two charges of
-  9% is 849 + 77 + 77, and one of 1002 is 850 + 76 + 76. But 1 off 1003 gives 849 + 76 + 77, since a
-  buyer who reclaims the charges pays the net. `rounded_once` then gives the charges at their rates.
 - **Should a run of reversals stay near its share of the original?** It doesn't. Each is a share of
   what's left, so rounding can lean one way for a long time. Of 1000 items for 2000 + 400 VAT, the
   first 200 that come back one by one get no VAT, and not 80. The later ones make it up. The
@@ -13,23 +10,6 @@ SPEC.md leaves these open. Each says what the package does today.
 - **Does a refund of 0 reverse everything when that figure is 0?** Yes, since it covers the figure.
   So `reverse(:net, 0)` on a free thing gives back its charges. The alternative is to give nothing,
   and then refunds that cover a net of 0 wouldn't cancel the amount.
-- **Can rounding a fixed gross on the total make part of a sale negative?** Yes, if the lines had
-  next to no net. 300 fees of 2, with 20% VAT on each, become -100 net + 600 + 100 VAT, and a
-  percentage of that net alone would be negative too. The alternative is to refuse such a report.
-- **Can a gross be discounted if its net is negative?** No. That can follow an exchange, or
-  `rounded_once` on a schedule with a gross of a few units, and then 100% off the sum is refused.
-  The alternative is to let that net rise to 0, against rule 6.
-- **Which schedule gets the odd unit of a charge that's rounded on the total?** It goes by their
-  sorted order. That shows only if some of them levy another charge on it, and then renaming a
-  charge can move that one. The alternative is to levy it on the unrounded figure.
-- **Does a discount reduce a flat charge?** No. It comes off the fixed figure, and the percentage
-  charges follow. So a fixed gross can't be discounted below its flat charges.
-- **Does a partial reversal give back part of a flat charge?** Yes, in proportion, since reversals
-  that cover an amount have to cancel every component.
-- **Can a charge be negative, as a withholding is?** No. It's refused.
-- **What's fixed in the sum of a fixed net and a fixed gross?** The sum is refused until the caller
-  chooses one.
-- **Does an amount know its currency?** No. The caller keeps currencies apart.
 
 ## Rules that must always hold
 1. The net plus every charge is exactly the gross.
@@ -37,11 +17,15 @@ SPEC.md leaves these open. Each says what the package does today.
 3. Partial reversals that together cover an amount cancel its net, each charge and its gross to
    zero, and I can never reverse more than is left.
 4. Adding amounts, or multiplying one by a whole number, never gains or loses a minor unit.
-5. Each charge is what I defined: its rate, on its base, rounded my way.
+5. Each charge is what I defined: its rate, on its base, rounded my way. That holds when an amount
+   is priced, in `rounded_once`, and after a discount unless it would break rule 6, which wins. Sums
+   and whole multiples keep their lines' rounding, and shares and reversals go in proportion.
 6. A discount never makes anything cost more.
 7. The rounding report accounts for the whole difference between the lines and the total.
 
 ## Other rules that a user would notice
+- An amount doesn't know its currency. The caller keeps currencies apart.
+- A negative charge, such as a withholding, is refused.
 - A charge that's levied on other charges takes their rounded figures.
 - With a fixed gross, the charges are levied on the unrounded net, and the net absorbs their
   rounding. So with several percentages, a net's gross may not lead back to just that net.
@@ -53,6 +37,11 @@ SPEC.md leaves these open. Each says what the package does today.
 - An amount remembers each schedule that was added to it, and `==` sees that. So compare figures
   with `a.minus(b).is_zero()`.
 - A sum's charges are listed in a fixed order, whatever order its lines were added in.
+- The sum of a fixed net and a fixed gross is refused until the caller chooses one.
+- A discount doesn't reduce a flat charge. It comes off the fixed figure, and the percentage charges
+  follow. So a fixed gross can't be discounted below its flat charges.
+- A gross whose net is negative can't be discounted. That can follow an exchange, or `rounded_once`
+  on a schedule with a gross of a few units, and then 100% off the sum is refused.
 - A percentage off a fixed gross is a percentage of all of it, flat charges included.
 - A discount on a sum is spread over its schedules, in proportion to how far each one's fixed figure
   is above a free thing's. A schedule whose net or fixed figure comes to a credit gets none.
@@ -67,6 +56,9 @@ SPEC.md leaves these open. Each says what the package does today.
   267 and 20% VAT on it, that's 3204, and not ten times 320.
 - Where a discount would raise the net of a fixed gross, the net stays as it was. The charges then
   share the discount, in proportion to how far each would have fallen, and the earlier wins a tie.
+  With two charges of 9%, 1 off 849 + 77 + 77 gives 849 + 76 + 77, though a gross of 1002 is priced
+  as 850 + 76 + 76. `rounded_once` then gives the charges at their rates.
+- A partial reversal gives back part of a flat charge, in proportion.
 - In a reversal or `times_ratio`, each charge is less than a minor unit from its exact share,
   whatever its own rounding is. Two equal charges may then differ by one.
 - In such a share, a tie in the gross goes away from zero, and a tie in the net goes the same way.
@@ -75,3 +67,8 @@ SPEC.md leaves these open. Each says what the package does today.
 - A saved balance is refused if it has no items but isn't canceled.
 - A free thing's gross counts toward a total by its unrounded net, which may not be quite 0. It
   counts as 0 only where the thing's own charges would otherwise change.
+- Rounding a fixed gross on the total can make part of a sale negative, if the lines had next to no
+  net. 300 fees of 2, with 20% VAT on each, become -100 net + 600 + 100 VAT, and a percentage of
+  that net alone would be negative too.
+- The odd unit of a charge that's rounded on the total goes by the schedules' sorted order. That
+  shows only if some of them levy another charge on it, and then renaming a charge can move that one.
