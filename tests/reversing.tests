@@ -43,9 +43,12 @@ test "a credit can be reversed too" {
   expect "{balance.reverse(:gross, -60)}" == "50 net + 10 VAT = 60 gross"
 }
 
-test "the whole net of a free thing covers its charges" {
-  var balance = Balance.new(Amount.from_net(0, wine()))
-  expect balance.reverse(:net, 0).gross == -320
+test "a refund of 0 doesn't pay out a free thing's charges" {
+  bottles = Amount.from_net(0, wine()).times(6)
+  var balance = Balance.new(bottles, items: 6)
+  expect "{balance.reverse(:net, 0)}" == "0 net + 0 Duty + 0 VAT = 0 gross"
+  expect balance.remaining.gross == 1920 and balance.items == 6
+  expect balance.reverse_items(6) == bottles.negated() and balance.remaining.is_zero()
 }
 
 test "the largest amount can be reversed" {
