@@ -58,6 +58,8 @@ pub fn Balance.reverse(edit self, figure: Figure, units: Int) -> Amount fails Pr
   }
 
   claim if succeeds and units == before { is_canceled(@remaining) }
+  claim if units == 0 { succeeds and is_canceled(result) }
+  claim if units == 0 { self == old self }
 
   left = @remaining.figure(figure)
   check_part(units, left)
