@@ -7,9 +7,6 @@ SPEC.md leaves these open. Each says what the package does today.
   what's left, so rounding can lean one way for a long time. Of 1000 items for 2000 + 400 VAT, the
   first 200 that come back one by one get no VAT, and not 80. The later ones make it up. The
   alternative is to keep the original amount in a balance, which changes what's saved.
-- **Does a refund of 0 reverse everything when that figure is 0?** Yes, since it covers the figure.
-  So `reverse(:net, 0)` on a free thing gives back its charges. The alternative is to give nothing,
-  and then refunds that cover a net of 0 wouldn't cancel the amount.
 
 ## Rules that must always hold
 1. The net plus every charge is exactly the gross.
@@ -64,6 +61,8 @@ SPEC.md leaves these open. Each says what the package does today.
 - In such a share, a tie in the gross goes away from zero, and a tie in the net goes the same way.
   If the gross is 0, the first component that isn't 0 decides.
 - A refund by money doesn't change the count of items, so later returns are worth less.
+- A refund of 0, of either figure, always succeeds, gives nothing and changes nothing. So it doesn't
+  cover a free thing, whose charges are reversed by its items or its gross.
 - A saved balance is refused if it has no items but isn't canceled.
 - A free thing's gross counts toward a total by its unrounded net, which may not be quite 0. It
   counts as 0 only where the thing's own charges would otherwise change.

@@ -4,16 +4,17 @@ import ./core/amount { Amount, is_canceled }
 import ./core/balance { Balance, is_part_of, is_within }
 import ./core/subtotal { Figure }
 
-// Refunds that add up to the net, or to the gross, cancel every component.
+// Refunds that add up to the net, or to the gross, cancel every component, unless that figure is 0.
 pub fn refund_in_parts(amount: Amount, figure: Figure, parts: [Int]) -> List<Amount> {
-  require not parts.is_empty()
-  claim if succeeds and parts.sum() == amount.figure(figure) { cancel(result, amount) }
+  claim if succeeds and parts.sum() == amount.figure(figure) and parts.sum() != 0 {
+    cancel(result, amount)
+  }
 
   var balance = Balance.new(amount), reversals = List<Amount>()
   for done, units in parts {
     invariant leave(reversals, amount, balance.remaining)
     invariant balance.remaining.figure(figure) == amount.figure(figure) - parts[..done].sum()
-    invariant if done > 0 and balance.remaining.figure(figure) == 0 {
+    invariant if amount.figure(figure) != 0 and balance.remaining.figure(figure) == 0 {
       is_canceled(balance.remaining)
     }
 
@@ -50,7 +51,8 @@ pub fn reverse_in_parts(amount: Amount, items: Int, parts: [Part]) -> List<Amoun
   // figure. Unless the components differ in sign, they also do so whenever they cover the gross.
   claim if succeeds and parts.sum(part => items_in(part)) == items { cancel(result, amount) }
   claim if succeeds
-      and parts.last() is some(:refunded(figure, _))
+      and parts.last() is some(:refunded(figure, units))
+      and units != 0
       and cover(result, amount, figure) {
     cancel(result, amount)
   }
@@ -65,7 +67,8 @@ pub fn reverse_in_parts(amount: Amount, items: Int, parts: [Part]) -> List<Amoun
     invariant balance.items == items - parts[..done].sum(each => items_in(each))
     invariant if balance.items == 0 { is_canceled(balance.remaining) }
     invariant if done > 0
-        and parts[done - 1] is :refunded(figure, _)
+        and parts[done - 1] is :refunded(figure, units)
+        and units != 0
         and balance.remaining.figure(figure) == 0 {
       is_canceled(balance.remaining)
     }

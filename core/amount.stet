@@ -235,6 +235,13 @@ pub fn Amount.negated(self) -> Amount {
   @times(-1) catch _ { panic("the limit on an amount ignores signs") }
 }
 
+// Returns 0 of each component.
+internal fn Amount.zeroed(self) -> Amount {
+  claim is_canceled(result)
+
+  @times(0) catch _ { panic("0 is never too large") }
+}
+
 // Subtracts each component of `other`. Both amounts must have the same figure fixed.
 pub fn Amount.minus(self, other: Amount) -> Amount fails Problem {
   claim if succeeds { result.fixed == @fixed and result.fixed == other.fixed }

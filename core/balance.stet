@@ -41,7 +41,7 @@ pub fn Balance.reverse_items(edit self, count: Int) -> Amount fails Problem {
 
 // Reverses exactly `units` of the net or of the gross, and the other components in proportion.
 // `units` has the sign of what's left, and the reversal that's returned has the opposite sign. The
-// count of items stays, so each is then worth less.
+// count of items stays, so each is then worth less. A refund of 0 does nothing.
 pub fn Balance.reverse(edit self, figure: Figure, units: Int) -> Amount fails Problem {
   spec before = (old @remaining).figure(figure)
 
@@ -57,9 +57,11 @@ pub fn Balance.reverse(edit self, figure: Figure, units: Int) -> Amount fails Pr
     reverses_share(result, old @remaining, units.abs(), before.abs())
   }
 
-  claim if succeeds and units == before { is_canceled(@remaining) }
+  claim if succeeds and units == before and units != 0 { is_canceled(@remaining) }
   claim if units == 0 { succeeds and is_canceled(result) }
   claim if units == 0 { self == old self }
+
+  if units == 0 { return @remaining.zeroed() }
 
   left = @remaining.figure(figure)
   check_part(units, left)
@@ -74,7 +76,7 @@ fn Balance.reverse_share(edit self, part: Int, whole: Int) -> Amount {
   claim if part == whole { is_canceled(@remaining) }
 
   {
-    // The whole includes 0 of 0, as when a free thing with a deposit is reversed by its net.
+    // The whole includes 0 of 0, as when no items are returned and none are left.
     reversal = if part == whole {
       @remaining.negated()
     } else {
