@@ -1,5 +1,6 @@
 // Laws about several calls. This file is only here for its proofs, and users can't import it.
 
+import big
 import ./core/amount { Amount, is_canceled }
 import ./core/balance { Balance, is_part_of, is_within }
 import ./core/subtotal { Figure }
@@ -29,6 +30,16 @@ pub fn return_in_parts(amount: Amount, items: Int, counts: [Int]) -> List<Amount
   require items >= 1
   claim if succeeds and counts.sum() == items { cancel(result, amount) }
 
+  // However the items are grouped, the gross that's given back is their share of the original's.
+  claim if succeeds {
+    big.is_rounded_quotient(
+      -result.sum(each => each.gross),
+      amount.gross * counts.sum(),
+      items,
+      :half_up,
+    )
+  }
+
   var balance = Balance.new(amount, items), reversals = List<Amount>()
   for done, count in counts {
     invariant leave(reversals, amount, balance.remaining)
@@ -38,6 +49,22 @@ pub fn return_in_parts(amount: Amount, items: Int, counts: [Int]) -> List<Amount
   }
 
   reversals
+}
+
+// Whatever came before, items give back the same gross one by one as they would together.
+pub fn return_both_ways(balance: Balance, count: Int) -> (Amount, List<Amount>) {
+  claim if succeeds { result.0.gross == result.1.sum(each => each.gross) }
+
+  var together = copy balance, singly = copy balance, reversals = List<Amount>()
+  reversal = together.reverse_items(count)
+  for done in 0..count {
+    invariant singly.items == balance.items - done
+    invariant singly.remaining.gross == balance.remaining.gross + reversals.sum(each => each.gross)
+
+    reversals.push(singly.reverse_items(1))
+  }
+
+  (reversal, reversals)
 }
 
 pub type Part = returned(Int) | refunded(Figure, Int)
