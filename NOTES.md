@@ -19,6 +19,8 @@ SPEC.md leaves these open. Each says what the package does today.
    and whole multiples keep their lines' rounding, and shares and reversals go in proportion.
 6. A discount never makes anything cost more.
 7. The rounding report accounts for the whole difference between the lines and the total.
+8. What I get back in all for a number of items has the same gross whether I return them together or
+   one by one.
 
 ## Other rules that a user would notice
 - An amount doesn't know its currency. The caller keeps currencies apart.
@@ -60,7 +62,10 @@ SPEC.md leaves these open. Each says what the package does today.
   whatever its own rounding is. Two equal charges may then differ by one.
 - In such a share, a tie in the gross goes away from zero, and a tie in the net goes the same way.
   If the gross is 0, the first component that isn't 0 decides.
-- A refund by money doesn't change the count of items, so later returns are worth less.
+- While only items have come back, the gross given back so far is their share of the original gross,
+  to the nearest unit, with a tie away from zero.
+- A refund by money doesn't change the count of items. They share the gross that it left, in the
+  same way.
 - A refund of 0, of either figure, always succeeds, gives nothing and changes nothing. So it doesn't
   cover a free thing, whose charges are reversed by its items or its gross.
 - A saved balance is refused if it has no items but isn't canceled.

@@ -215,9 +215,38 @@ pub fn Amount.times_ratio(self, numerator: Int, denominator: Int) -> Amount fail
     }
   }
 
-  // Ties go the way of the new gross, so a credit mirrors its sale.
-  ties_go_up = @is_credit() == (numerator < 0)
-  Amount.of(@fixed, scaled(@subtotals, Ratio { numerator, denominator, ties_go_up }))
+  Amount.of(@fixed, scaled(@subtotals, @ratio(numerator, denominator)))
+}
+
+// Like `times_ratio`, but `figure` comes to `units`, which may be on either side of its exact
+// share.
+internal fn Amount.times_ratio_giving(
+  self,
+  numerator: Int,
+  denominator: Int,
+  figure: Figure,
+  units: Int,
+) -> Amount fails Problem {
+  proved require (units * denominator - @figure(figure) * numerator).abs() < denominator
+  claim if succeeds { result.fixed == @fixed and result.figure(figure) == units }
+  claim if succeeds { is_share(result, self, numerator, denominator) }
+
+  ratio = @ratio(numerator, denominator).leaning(@figure(figure), units)
+  Amount.of(@fixed, scaled(@subtotals, ratio))
+}
+
+// Each component of `share` is less than a minor unit from that fraction of `amount`'s.
+pub spec fn is_share(share: Amount, amount: Amount, numerator: Int, denominator: Int) -> Bool {
+  (share.net * denominator - amount.net * numerator).abs() < denominator
+    and (share.gross * denominator - amount.gross * numerator).abs() < denominator
+    and every name: Text {
+      (share.charged(name) * denominator - amount.charged(name) * numerator).abs() < denominator
+    }
+}
+
+// Ties go the way of the new gross, so a credit mirrors its sale.
+fn Amount.ratio(self, numerator: Int, denominator: Int) -> Ratio {
+  Ratio.nearest(numerator, denominator, ties_go_up: @is_credit() == (numerator < 0))
 }
 
 // Goes by the gross, or in an even exchange by the first component that isn't 0.

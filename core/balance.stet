@@ -1,14 +1,37 @@
 // Reverses an amount a part at a time.
 
+part proofs/balance
+
+import big
 import json { Json }
-import ./amount { Amount, add_up, is_canceled }
+import ./amount { Amount, add_up, is_canceled, is_share }
 import ./problem { Problem, check_part }
 import ./subtotal { Figure }
 
-// What's left of an amount after its reversals so far. Each reversal is a share of what's left, and
-// not of the original, so the last one takes up whatever rounding left behind.
-pub type Balance { pub readonly remaining: Amount, pub readonly items: Int } where items >= 0
+// What's left of an amount after its reversals so far.
+pub type Balance { pub readonly remaining: Amount, pub readonly items: Int, lot: Lot }
+  where items >= 0
   claim if @items == 0 { is_canceled(@remaining) }
+  claim @items <= @lot.items and @lot.leaves(@remaining.gross, @items)
+
+// A gross that some items share equally. It's what the last refund left, or else the original.
+internal data Lot { gross: Int, items: Int }
+
+// Whether `gross` is what's left once all but `items` have come back.
+spec fn Lot.leaves(self, gross: Int, items: Int) -> Bool {
+  if items == @items { return gross == @gross }
+  big.is_rounded_quotient(@gross - gross, @gross * (@items - items), @items, :half_up)
+}
+
+fn Lot.gross_left(self, items: Int) -> Int {
+  proved require 0 <= items <= @items
+  claim @leaves(result, items)
+
+  if items == @items { return @gross }
+  given =
+    @gross.mul_div(@items - items, @items, :half_up) else panic("a part fits if its whole does")
+  @gross - given
+}
 
 pub Balance is Equal
 
@@ -16,7 +39,7 @@ pub Balance is Equal
 pub fn Balance.new(take amount: Amount, items: Int = 1) -> Balance {
   require items >= 1
 
-  Balance { remaining: amount, items }
+  Balance { lot: Lot { gross: amount.gross, items }, remaining: amount, items }
 }
 
 // Takes back `count` of the items that are left. Returns the reversal, which for a sale is
@@ -29,12 +52,16 @@ pub fn Balance.reverse_items(edit self, count: Int) -> Amount fails Problem {
   }
 
   claim if succeeds { is_part_of(@remaining, old @remaining) }
-  claim if succeeds and old @items > 0 { reverses_share(result, old @remaining, count, old @items) }
+  claim if succeeds and old @items > 0 { is_share(result, old @remaining, -count, old @items) }
   claim if count == 0 { succeeds and is_canceled(result) }
   claim if succeeds and @items == 0 { is_canceled(@remaining) }
 
   check_part(count, @items)
-  reversal = @reverse_share(count, @items)
+  if count == 0 { return @remaining.zeroed() }
+
+  gross_left = @lot.gross_left(@items - count)
+  proof return_is_near(@lot, @remaining.gross, @items, gross_left, @items - count)
+  reversal = reverse_share(edit @remaining, :gross, @remaining.gross - gross_left, count, @items)
   @items -= count
   reversal
 }
@@ -53,9 +80,7 @@ pub fn Balance.reverse(edit self, figure: Figure, units: Int) -> Amount fails Pr
 
   claim @items == old @items
   claim if succeeds { is_part_of(@remaining, old @remaining) }
-  claim if succeeds and before != 0 {
-    reverses_share(result, old @remaining, units.abs(), before.abs())
-  }
+  claim if succeeds and before != 0 { is_share(result, old @remaining, -units.abs(), before.abs()) }
 
   claim if succeeds and units == before and units != 0 { is_canceled(@remaining) }
   claim if units == 0 { succeeds and is_canceled(result) }
@@ -65,25 +90,29 @@ pub fn Balance.reverse(edit self, figure: Figure, units: Int) -> Amount fails Pr
 
   left = @remaining.figure(figure)
   check_part(units, left)
-  @reverse_share(units.abs(), left.abs())
+  reversal = reverse_share(edit @remaining, figure, units, units.abs(), left.abs())
+  @lot = Lot { gross: @remaining.gross, items: @items }
+  reversal
 }
 
-fn Balance.reverse_share(edit self, part: Int, whole: Int) -> Amount {
+// Reverses exactly `units` of `figure`, which is about `part / whole` of what's left.
+fn reverse_share(
+  edit remaining: Amount,
+  figure: Figure,
+  units: Int,
+  part: Int,
+  whole: Int,
+) -> Amount {
   proved require 0 <= part <= whole
-  claim @items == old @items and add_up(old @remaining, result, @remaining)
-  claim is_part_of(@remaining, old @remaining)
-  claim if whole > 0 { reverses_share(result, old @remaining, part, whole) }
-  claim if part == whole { is_canceled(@remaining) }
+  proved require (units * whole - remaining.figure(figure) * part).abs() < whole
+  claim result.figure(figure) == -units and add_up(old remaining, result, remaining)
+  claim is_part_of(remaining, old remaining)
+  claim is_share(result, old remaining, -part, whole)
+  claim if part == whole { is_canceled(remaining) }
 
   {
-    // The whole includes 0 of 0, as when no items are returned and none are left.
-    reversal = if part == whole {
-      @remaining.negated()
-    } else {
-      @remaining.times_ratio(-part, whole)
-    }
-
-    @remaining = @remaining.plus(reversal)
+    reversal = remaining.times_ratio_giving(-part, whole, figure, -units)
+    remaining = remaining.plus(reversal)
     reversal
   } catch _ {
     panic("no part of an amount is larger than the whole")
@@ -99,24 +128,25 @@ pub spec fn is_part_of(part: Amount, whole: Amount) -> Bool {
 
 pub spec fn is_within(units: Int, limit: Int) -> Bool { min(limit, 0) <= units <= max(limit, 0) }
 
-// Each component of `reversal` is less than a minor unit from undoing `part / whole` of `amount`'s.
-pub spec fn reverses_share(reversal: Amount, amount: Amount, part: Int, whole: Int) -> Bool {
-  (reversal.net * whole + amount.net * part).abs() < whole
-    and (reversal.gross * whole + amount.gross * part).abs() < whole
-    and every name: Text {
-      (reversal.charged(name) * whole + amount.charged(name) * part).abs() < whole
-    }
-}
-
-internal data SavedBalance is Json { remaining: Amount, items: Int }
+// `lot` is left out if it's just what's left, and earlier versions never wrote it.
+internal data SavedBalance is Json { remaining: Amount, items: Int, lot: Lot? = none }
 
 pub Balance is StandIn {
-  fn stand_in(self) -> SavedBalance { SavedBalance { remaining: @remaining, items: @items } }
+  fn stand_in(self) -> SavedBalance {
+    SavedBalance {
+      remaining: @remaining,
+      items: @items,
+      lot: if @lot.items == @items { none } else { @lot },
+    }
+  }
 
-  rejection = "must have an item left, or else be fully reversed"
+  rejection = "must be what some reversals could have left"
 
   fn from_stand_in(take saved: SavedBalance) -> Balance? {
-    if saved.items < 0 or (saved.items == 0 and not saved.remaining.is_zero()) { return none }
-    Balance { remaining: saved.remaining, items: saved.items }
+    SavedBalance { remaining, items, .. } = saved
+    lot = saved.lot else Lot { gross: remaining.gross, items }
+    if items < 0 or (items == 0 and not remaining.is_zero()) { return none }
+    if items > lot.items or remaining.gross != lot.gross_left(items) { return none }
+    Balance { remaining, items, lot }
   }
 }

@@ -5,18 +5,30 @@ part proofs/scaling
 import ./problem { Problem }
 import ./subtotal { Subtotal, narrow }
 
-// Every tie goes the same way. If each went away from zero, a component whose running total crosses
-// zero could end up a whole unit from its share.
-internal data Ratio { numerator: Int, denominator: Int, ties_go_up: Bool } where denominator > 0
+// Every product is rounded the same way, by adding `offset` and rounding down. If ties went away
+// from zero, a component whose running total crosses zero could end up a whole unit from its share.
+internal data Ratio { numerator: Int, denominator: Int, offset: Int }
+  where 0 <= offset < denominator
 
-// `units` times the ratio, to the nearest whole number.
-internal spec fn Ratio.nearest(self, units: Int) -> Int {
-  doubled = 2 * units * @numerator
-  if @ties_go_up {
-    (doubled + @denominator).floor_div(2 * @denominator)
-  } else {
-    -(@denominator - doubled).floor_div(2 * @denominator)
-  }
+// Rounds to the nearest whole number.
+internal fn Ratio.nearest(numerator: Int, denominator: Int, ties_go_up: Bool) -> Ratio {
+  offset = if ties_go_up { denominator / 2 } else { (denominator - 1) / 2 }
+  Ratio { numerator, denominator, offset }
+}
+
+// Shifts the rounding just far enough for `units` to give `share`.
+internal fn Ratio.leaning(self, units: Int, share: Int) -> Ratio {
+  proved require @is_near(share, units)
+  claim result.numerator == @numerator and result.denominator == @denominator
+  claim result.rounded(units) == share
+
+  least = i128(share) * @denominator - i128(units) * @numerator
+  Ratio { ..self, offset: Int(i128(@offset).clamp(least, least + @denominator - 1)) }
+}
+
+// `units` times the ratio, as a whole number.
+internal spec fn Ratio.rounded(self, units: Int) -> Int {
+  (units * @numerator + @offset).floor_div(@denominator)
 }
 
 // Whether `share` is less than a minor unit from `units` times the ratio.
@@ -51,8 +63,8 @@ internal spec fn are_multiples(products: [Subtotal], subtotals: [Subtotal], fact
 // the gross, and each of those is rounded just once.
 internal fn scaled(subtotals: [Subtotal], ratio: Ratio) -> List<Subtotal> fails Problem {
   claim if succeeds {
-    result.sum(each => each.net) == ratio.nearest(subtotals.sum(each => each.net))
-      and result.sum(each => each.gross) == ratio.nearest(subtotals.sum(each => each.gross))
+    result.sum(each => each.net) == ratio.rounded(subtotals.sum(each => each.net))
+      and result.sum(each => each.gross) == ratio.rounded(subtotals.sum(each => each.gross))
   }
 
   claim if succeeds {
@@ -84,8 +96,8 @@ fn scaled_charges(subtotals: [Subtotal], ratio: Ratio) -> List<List<Int>> fails 
   claim if succeeds {
     result.size == subtotals.size
       and result.sum(row => row.sum())
-        == ratio.nearest(subtotals.sum(each => each.gross))
-          - ratio.nearest(subtotals.sum(each => each.net))
+        == ratio.rounded(subtotals.sum(each => each.gross))
+          - ratio.rounded(subtotals.sum(each => each.net))
   }
 
   claim if succeeds {
@@ -160,20 +172,20 @@ fn cells_of(subtotals: [Subtotal]) -> List<Cell> {
 fn Ratio.shares(self, components: [Int], start: Int) -> List<Int> fails Problem {
   claim if succeeds { result.size == components.size }
   claim if succeeds {
-    result.sum() == @nearest(start + components.sum()) - @nearest(start)
+    result.sum() == @rounded(start + components.sum()) - @rounded(start)
   }
 
   claim if succeeds {
     every at in 0..result.size {
       result[at]
-        == @nearest(start + components[..at + 1].sum()) - @nearest(start + components[..at].sum())
+        == @rounded(start + components[..at + 1].sum()) - @rounded(start + components[..at].sum())
     }
   }
 
   var shares = List<Int>(), total = start
   for done, units in components {
     invariant total == start + components[..done].sum()
-    invariant shares.sum() == @nearest(total) - @nearest(start)
+    invariant shares.sum() == @rounded(total) - @rounded(start)
 
     shares.push(@share(units, total))
     total += units
@@ -183,7 +195,7 @@ fn Ratio.shares(self, components: [Int], start: Int) -> List<Int> fails Problem 
 }
 
 fn Ratio.share(self, units: Int, start: Int) -> Int fails Problem {
-  claim if succeeds { result == @nearest(start + units) - @nearest(start) }
+  claim if succeeds { result == @rounded(start + units) - @rounded(start) }
 
   // Part of a component is never more than all of it, nor of the opposite sign.
   claim if succeeds and 0 <= @numerator <= @denominator { min(units, 0) <= result <= max(units, 0) }
@@ -192,8 +204,7 @@ fn Ratio.share(self, units: Int, start: Int) -> Int fails Problem {
 }
 
 fn Ratio.apply(self, units: Int) -> i128 {
-  claim result == @nearest(units)
+  claim result == @rounded(units)
 
-  half = if @ties_go_up { @denominator / 2 } else { (@denominator - 1) / 2 }
-  (i128(units) * @numerator + half).floor_div(@denominator)
+  (i128(units) * @numerator + @offset).floor_div(@denominator)
 }

@@ -38,3 +38,12 @@ test "after a refund, the remaining items share the gross that it left" {
     expect balance.reverse_items(1).gross == -sign * gross
   }
 }
+
+test "an exchange with next to no gross still comes back evenly" {
+  exchange = Amount.from_net(5000, vat(20)).minus(Amount.from_net(5997, vat(0)))
+  var balance = Balance.new(exchange, items: 10)
+  for gross in [0, 1, 0, 0, 1, 0, 0, 0, 1, 0] {
+    given = balance.reverse_items(1).negated()
+    expect given.gross == gross and given.charge("VAT") == 100
+  }
+}

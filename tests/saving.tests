@@ -72,6 +72,21 @@ test "nor money left once all its items are back" {
   expect json.decode<Balance>(json.encode(balance)) == balance
 }
 
+test "nor a gross that its returns wouldn't have left" {
+  var balance = Balance.new(Amount.from_net(500, wine()), items: 3)
+  _ = balance.reverse_items(1)
+  lot = each(
+    `{"gross":925,"items":3}`,
+    `{"gross":920,"items":4}`,
+    `{"gross":920,"items":2}`,
+    `{"gross":920,"items":0}`,
+    `{"gross":-9223372036854775808,"items":9223372036854775807}`,
+  )
+
+  damaged = json.encode(balance).replace(`{"gross":920,"items":3}`, lot)
+  expect json.decode<Balance>(damaged) fails json.Error { .. }
+}
+
 test "a damaged amount is refused" {
   (good, bad) = each(
     ("920", "921"),

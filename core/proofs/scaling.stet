@@ -46,8 +46,8 @@ spec fn are_in_order(cells: [Cell]) -> Bool {
 spec fn are_steps(shares: [Int], ratio: Ratio, cells: [Cell], start: Int) -> Bool {
   shares.size == cells.size and every at in 0..cells.size {
     shares[at]
-      == ratio.nearest(start + cells[..at + 1].sum(cell => cell.units))
-        - ratio.nearest(start + cells[..at].sum(cell => cell.units))
+      == ratio.rounded(start + cells[..at + 1].sum(cell => cell.units))
+        - ratio.rounded(start + cells[..at].sum(cell => cell.units))
   }
 }
 
@@ -72,7 +72,7 @@ proof fn steps_join_up(
 
   spec from = start + units_before(cells[..count], name)
   claim shares_named(cells, shares, count, name)
-    == ratio.nearest(from + units_named(cells[..count], name)) - ratio.nearest(from)
+    == ratio.rounded(from + units_named(cells[..count], name)) - ratio.rounded(from)
 
   if count > 0 {
     steps_join_up(ratio, cells, shares, start, count - 1, name)
@@ -92,10 +92,9 @@ proof fn none_is_after(cells: [Cell], name: Str) {
   claim units_before(cells, name) + units_named(cells, name) == cells.sum(cell => cell.units)
 }
 
-// Each end of a step is out by at most a half, and ties go one way, so they can't make a whole
-// unit.
+// Both ends of a step are rounded the same way, so their errors can't differ by a whole unit.
 proof fn step_is_near(ratio: Ratio, from: Int, units: Int) {
-  claim ratio.is_near(ratio.nearest(from + units) - ratio.nearest(from), units)
+  claim ratio.is_near(ratio.rounded(from + units) - ratio.rounded(from), units)
 }
 
 proof fn one_cell_changes(
