@@ -12,6 +12,42 @@ fn return_singly(edit balance: Balance, count: Int) -> Amount {
   Amount.sum(balance.remaining.fixed, reversals).negated()
 }
 
+test "200 single returns of cheap items get their VAT back" {
+  sale = Amount.from_net(2000, vat(20))
+  var balance = Balance.new(sale, items: 1000)
+  given = return_singly(edit balance, 200)
+  expect given.gross == 480 and 79 <= given.charge("VAT") <= 81
+  expect sale.minus(given).plus(balance.reverse_items(800)).is_zero()
+}
+
+test "so do 200 small refunds" {
+  sale = Amount.from_net(2000, vat(20))
+  var balance = Balance.new(sale, items: 1000)
+  for _ in 0..200 { expect balance.reverse(:gross, 2).gross == -2 }
+
+  given = sale.minus(balance.remaining)
+  expect given.gross == 400 and 65 <= given.charge("VAT") <= 68
+}
+
+test "and 200 returns whose gross needs no rounding" {
+  var balance = Balance.new(Amount.from_gross(2000, vat(20)), items: 1000)
+  given = return_singly(edit balance, 200)
+  expect given.gross == 400 and 65 <= given.charge("VAT") <= 68
+}
+
+test "what's left of a balance that an earlier version saved counts as its original" {
+  var balance = json.decode<Balance>(
+    `{"remaining":{"fixed":"net","subtotals":[{"schedule":[{"name":"VAT","rule":{"percent":`
+      + `{"rate":20.000000,"on":"net","rounding":"half_up"}}}],"net":1998,"charges":[400],`
+      + `"gross":2398}]},"items":999}`
+  )
+
+  expect "{balance.remaining}" == "1998 net + 400 VAT = 2398 gross" and balance.items == 999
+
+  given = return_singly(edit balance, 333)
+  expect given.gross == 799 and 132 <= given.charge("VAT") <= 135
+}
+
 test "275 days of a year come to the same gross singly as together" {
   year = Amount.from_gross(9900, vat(20))
   var together = Balance.new(year, items: 365), singly = Balance.new(year, items: 365)

@@ -16,6 +16,13 @@ test "an item comes back at the price that it was sold for" (fixed: Figure, line
   for count in [1, 4, 2] { expect balance.reverse_items(count) == item.times(-count) }
 }
 
+test "each of three bottles comes back as it was priced" {
+  var balance = Balance.new(Amount.from_gross(999, wine()).times(3), items: 3)
+  for _ in 0..3 {
+    expect "{balance.reverse_items(1)}" == "-565 net + -267 Duty + -167 VAT = -999 gross"
+  }
+}
+
 test "a refund is exact in the figure that it names" {
   var balance = Balance.new(Amount.from_net(500, wine()))
   expect "{balance.reverse(:gross, 100)}" == "-54 net + -29 Duty + -17 VAT = -100 gross"
