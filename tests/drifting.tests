@@ -1,8 +1,8 @@
 // Long runs of small reversals, where rounding could lean one way.
 
 import json
-import netgross { Amount, Balance, Schedule }
-import ./samples { vat }
+import netgross { Amount, Balance, Charge, Figure, Schedule }
+import ./samples { Line, has_nothing_negative, vat }
 
 // Returns what's given back in all, with the sign of the sale.
 fn return_singly(edit balance: Balance, count: Int) -> Amount {
@@ -82,4 +82,101 @@ test "an exchange with next to no gross still comes back evenly" {
     given = balance.reverse_items(1).negated()
     expect given.gross == gross and given.charge("VAT") == 100
   }
+}
+
+// A `few` is 1 to 4, and a `share` is in 255ths of what's left.
+type Quantity = few(u8) | share(u8)
+
+// A return, if there's no figure.
+data Run { figure: Figure?, quantity: Quantity, repeats: Int } where 1 <= repeats <= 30
+
+type Runs = List<Run> where it.size <= 6
+type Items = Int where 1 <= it <= 2000
+
+fn Run.step(self, edit balance: Balance) -> Amount {
+  left = if @figure is some(figure) { balance.remaining.figure(figure) } else { balance.items }
+  wanted = match @quantity {
+    :few(count) => left.sign() * min(count % 4 + 1, left.abs())
+    :share(share) => Int(i128(left) * share / 255)
+  }
+
+  figure = @figure else return balance.reverse_items(wanted)
+  reversal = balance.reverse(figure, wanted)
+  expect reversal.figure(figure) == -wanted
+  reversal
+}
+
+// Whether the net and each charge are less than two units from their share, going by the gross.
+fn is_in_proportion(given: Amount, sale: Amount) -> Bool {
+  charges = given.charges()
+  pairs = sale.charges().map((name, whole) => (charges[name], whole)) + [(given.net, sale.net)]
+  given.is_zero() or pairs.all(((units, whole)) => {
+    (i128(units) * sale.gross - i128(whole) * given.gross).abs() < 2 * i128(sale.gross)
+  })
+}
+
+// The credit is saved and read back after each run, and has to mirror the sale all the same.
+fn expect_no_drift(sale: Amount, items: Int, runs: [Run]) {
+  var balance = Balance.new(sale, items), credit = Balance.new(sale.negated(), items)
+  for run in runs {
+    for _ in 0..run.repeats {
+      given = run.step(edit balance).negated()
+      expect has_nothing_negative(given) and has_nothing_negative(balance.remaining)
+      expect is_in_proportion(sale.minus(balance.remaining), sale)
+      expect run.step(edit credit) == given
+    }
+
+    credit = json.decode<Balance>(json.encode(credit))
+  }
+}
+
+test "no mix of reversals takes an order two units from its share" (
+  fixed: Figure,
+  lines: [Line; 3],
+  items: Items,
+  runs: Runs,
+) {
+  expect_no_drift(Amount.sum(fixed, lines.map(line => line.sale(fixed))), items, runs)
+}
+
+fn with_fees(net: Int, fees: [Int]) -> Amount {
+  schedule = Schedule.new(List.filled_by(fees.size, at => Charge.flat(at.zero_pad(3), fees[at])))
+  Amount.from_net(net, schedule)
+}
+
+// Tiny components that were rounded up stay ahead for a long time, at the cost of the others.
+type Fee = tiny(u8) | small(u8) | large(u16)
+type Fees = List<Fee> where it.size <= 24
+
+fn Fee.units(self) -> Int {
+  match self {
+    :tiny(units) => units % 4
+    :small(units) => units
+    :large(units) => units
+  }
+}
+
+test "nor an amount with many charges of very different sizes" (
+  net: Fee,
+  fees: Fees,
+  items: Items,
+  runs: Runs,
+) {
+  expect_no_drift(with_fees(net.units(), fees.map(fee => fee.units())), items, runs)
+}
+
+test "nor one whose first return rounds every tiny charge up, and every large one down" {
+  large = each(49, 99, 4999)
+  sale =
+    with_fees(each(24, 74, 5024), List.filled_by(12, at => if at % 2 == 0 { 1 } else { large }))
+  expect sale.times_ratio(1, 50).charge("010") == 1
+
+  first = Run { figure: none, quantity: :few(0), repeats: 1 }
+  rest = Run { figure: each(none, :net, :gross), quantity: :few(0), repeats: 30 }
+  expect_no_drift(sale, 50, [first, rest, rest, rest, rest])
+}
+
+test "nor the largest amount" (runs: Runs) {
+  net = each(3, Int.max_value() / 2)
+  expect_no_drift(with_fees(net, [1, Int.max_value() - net - 3, 2]), Int.max_value(), runs)
 }
