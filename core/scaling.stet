@@ -60,7 +60,8 @@ internal spec fn are_multiples(products: [Subtotal], subtotals: [Subtotal], fact
 
 // Rounds running totals and not the components themselves, so rounding errors don't build up. The
 // total runs through all the nets and then all the charges. It therefore stops at both the net and
-// the gross, and each of those is rounded just once.
+// the gross, and each of those is rounded just once. It takes the charges of one name together, so
+// their sum is less than a minor unit from its exact share, however many schedules have it.
 internal fn scaled(subtotals: [Subtotal], ratio: Ratio) -> List<Subtotal> fails Problem {
   claim if succeeds {
     result.sum(each => each.net) == ratio.rounded(subtotals.sum(each => each.net))
@@ -74,7 +75,34 @@ internal fn scaled(subtotals: [Subtotal], ratio: Ratio) -> List<Subtotal> fails 
   }
 
   nets = ratio.shares(subtotals.map(each => each.net), 0)
-  charges = scaled_charges(subtotals, ratio)
+  var cells = cells_of(subtotals)
+  cells.sort_by(cell => cell.name)
+  shares = ratio.shares(cells.map(cell => cell.units), subtotals.sum(each => each.net))
+  prove every name: Text {
+    ratio.is_near(shares_named(cells, shares, cells.size, name), units_named(cells, name))
+  } by {
+    name_is_rounded_once(ratio, cells, shares, subtotals.sum(each => each.net), name)
+  }
+
+  refilled(subtotals, nets, rows_of(subtotals, cells, shares))
+}
+
+// Gives each subtotal's schedule a new net and a new row of charges.
+fn refilled(subtotals: [Subtotal], nets: [Int], charges: [List<Int>]) -> List<Subtotal>
+    fails Problem {
+  require nets.size == subtotals.size, charges.size == subtotals.size
+  claim if succeeds {
+    result.sum(each => each.net) == nets.sum()
+      and result.sum(each => each.gross) == nets.sum() + charges.sum(row => row.sum())
+  }
+
+  claim if succeeds {
+    every name: Text {
+      result.sum(each => each.charge(name))
+        == charge_in_rows(subtotals, charges, subtotals.size, name)
+    }
+  }
+
   var shares = List<Subtotal>()
   for at, subtotal in subtotals {
     invariant shares.sum(each => each.net) == nets[..at].sum()
@@ -90,32 +118,13 @@ internal fn scaled(subtotals: [Subtotal], ratio: Ratio) -> List<Subtotal> fails 
   shares
 }
 
-// Returns a row of charges for each subtotal. The running total takes those of one name together,
-// so their sum is less than a minor unit from its exact share, however many schedules have it.
-fn scaled_charges(subtotals: [Subtotal], ratio: Ratio) -> List<List<Int>> fails Problem {
-  claim if succeeds {
-    result.size == subtotals.size
-      and result.sum(row => row.sum())
-        == ratio.rounded(subtotals.sum(each => each.gross))
-          - ratio.rounded(subtotals.sum(each => each.net))
-  }
-
-  claim if succeeds {
-    every name: Text {
-      ratio.is_near(
-        charge_in_rows(subtotals, result, subtotals.size, name),
-        subtotals.sum(each => each.charge(name)),
-      )
-    }
-  }
-
-  var cells = cells_of(subtotals)
-  cells.sort_by(cell => cell.name)
-  shares = ratio.shares(cells.map(cell => cell.units), subtotals.sum(each => each.net))
-  prove every name: Text {
-    ratio.is_near(shares_named(cells, shares, cells.size, name), units_named(cells, name))
-  } by {
-    name_is_rounded_once(ratio, cells, shares, subtotals.sum(each => each.net), name)
+// Lays out a share for each cell as a row of charges for each subtotal.
+fn rows_of(subtotals: [Subtotal], cells: [Cell], shares: [Int]) -> List<List<Int>> {
+  proved require shares.size == cells.size and every cell in cells { cell.is_in(subtotals) }
+  claim result.size == subtotals.size and result.sum(row => row.sum()) == shares.sum()
+  claim every name: Text {
+    charge_in_rows(subtotals, result, subtotals.size, name)
+      == shares_named(cells, shares, cells.size, name)
   }
 
   var rows = subtotals.map(subtotal => List.filled(subtotal.charges.size, 0))
