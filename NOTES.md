@@ -1,18 +1,14 @@
 # Notes
 
 ## Open questions
-SPEC.md leaves these open. Each says what the package does today.
-
-- **Should a run of reversals stay near its share of the original?** It doesn't. Each is a share of
-  what's left, so rounding can lean one way for a long time. Of 1000 items for 2000 + 400 VAT, the
-  first 200 that come back one by one get no VAT, and not 80. The later ones make it up. The
-  alternative is to keep the original amount in a balance, which changes what's saved.
+None.
 
 ## Rules that must always hold
 1. The net plus every charge is exactly the gross.
 2. The figure that I fixed never moves to absorb rounding.
 3. Partial reversals that together cover an amount cancel its net, each charge and its gross to
-   zero, and I can never reverse more than is left.
+   zero. No reversal gives back less than nothing, or more than is left, of any of them, and a refund
+   gives exactly the figure that I asked for.
 4. Adding amounts, or multiplying one by a whole number, never gains or loses a minor unit.
 5. Each charge is what I defined: its rate, on its base, rounded my way. That holds when an amount
    is priced, in `rounded_once`, and after a discount unless it would break rule 6, which wins. Sums
@@ -58,17 +54,27 @@ SPEC.md leaves these open. Each says what the package does today.
   With two charges of 9%, 1 off 849 + 77 + 77 gives 849 + 76 + 77, though a gross of 1002 is priced
   as 850 + 76 + 76. `rounded_once` then gives the charges at their rates.
 - A partial reversal gives back part of a flat charge, in proportion.
-- In a reversal or `times_ratio`, each charge is less than a minor unit from its exact share,
-  whatever its own rounding is. Two equal charges may then differ by one.
+- In `times_ratio` or a balance's first reversal, each charge is less than a minor unit from its
+  exact share, whatever its own rounding is. Two equal charges may then differ by one.
 - In such a share, a tie in the gross goes away from zero, and a tie in the net goes the same way.
   If the gross is 0, the first component that isn't 0 decides.
 - While only items have come back, the gross given back so far is their share of the original gross,
   to the nearest unit, with a tie away from zero.
 - A refund by money doesn't change the count of items. They share the gross that it left, in the
   same way.
+- After any mix of returns and refunds, the net and each charge given back so far are each less than
+  two minor units from their share of the original. That share is the gross given back so far over
+  the original gross.
+- To keep to that, a later refund of the net may take the charges on up to one more unit of net.
+- That isn't asked of an amount whose components differ in sign, counting each schedule's
+  separately. Each of its reversals is less than a unit from its share of what was left.
+- Items of an undiscounted whole multiple come back exactly as they were priced.
 - A refund of 0, of either figure, always succeeds, gives nothing and changes nothing. So it doesn't
   cover a free thing, whose charges are reversed by its items or its gross.
-- A saved balance is refused if it has no items but isn't canceled.
+- A balance remembers its original and the gross that its items share. `==` sees both, and both are
+  saved, so saving changes no later answer. If they're missing, what's left counts as the original.
+- A saved balance is refused if it has no items but isn't canceled, if what's left isn't part of its
+  original, or if its gross isn't what its returns would have left.
 - A free thing's gross counts toward a total by its unrounded net, which may not be quite 0. It
   counts as 0 only where the thing's own charges would otherwise change.
 - Rounding a fixed gross on the total can make part of a sale negative, if the lines had next to no

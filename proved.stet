@@ -1,8 +1,8 @@
 // Laws about several calls. This file is only here for its proofs, and users can't import it.
 
 import big
-import ./core/amount { Amount, is_canceled }
-import ./core/balance { Balance, is_part_of, is_within }
+import ./core/amount { Amount, is_canceled, is_part_of, is_within }
+import ./core/balance { Balance }
 import ./core/subtotal { Figure }
 
 // Refunds that add up to the net, or to the gross, cancel every component, unless that figure is 0.

@@ -6,9 +6,9 @@ import ./charge { Charge, Percent }
 import ./discount
 import ./fraction { Fraction }
 import ./pricing
-import ./problem { Problem, check_part }
+import ./problem { Problem, check_part, is_part }
 import ./rounding { is_percent_of, to_units }
-import ./scaling { Ratio, multiplied, scaled }
+import ./scaling { Ratio, apportioned, listed, multiplied, scaled }
 import ./schedule { Schedule }
 import ./subtotal { Figure, Subtotal, merged }
 
@@ -254,6 +254,59 @@ fn Amount.is_credit(self) -> Bool {
   if @gross != 0 { return @gross < 0 }
   if @net != 0 { return @net < 0 }
   @charges().values().first_where(units => units != 0) is some(first) and first < 0
+}
+
+// Whether no two components differ in sign, counting each schedule's separately.
+internal fn Amount.has_one_sign(self) -> Bool {
+  claim if result { totals_have_one_sign(self) }
+
+  @subtotals.all(each => each.net >= 0 and each.charges.all(units => units >= 0))
+    or @subtotals.all(each => each.net <= 0 and each.charges.all(units => units <= 0))
+}
+
+internal spec fn totals_have_one_sign(amount: Amount) -> Bool {
+  (0 <= amount.net <= amount.gross
+      and every name: Text { 0 <= amount.charged(name) <= amount.gross })
+    or (amount.gross <= amount.net <= 0
+      and every name: Text { amount.gross <= amount.charged(name) <= 0 })
+}
+
+// Each component of `part` is between zero and that of `whole`.
+pub spec fn is_part_of(part: Amount, whole: Amount) -> Bool {
+  is_within(part.net, whole.net)
+    and is_within(part.gross, whole.gross)
+    and every name: Text { is_within(part.charged(name), whole.charged(name)) }
+}
+
+pub spec fn is_within(units: Int, limit: Int) -> Bool { min(limit, 0) <= units <= max(limit, 0) }
+
+// Whether it has the schedules of `whole`, and between none and all of each component, both under
+// each schedule and in total.
+internal fn Amount.could_be_left_of(self, whole: Amount) -> Bool {
+  claim if result { is_part_of(self, whole) }
+
+  if @fixed != whole.fixed or @subtotals.size != whole.subtotals.size { return false }
+  for at, subtotal in @subtotals {
+    if not subtotal.is_part_of(whole.subtotals[at]) { return false }
+  }
+
+  limits = whole.charges()
+  is_part(@net, whole.net)
+    and is_part(@gross, whole.gross)
+    and @charges().all((name, units) => is_part(units, limits[name]))
+}
+
+// Returns a part of what's `left` of this amount, which has that net and those charges. It's
+// positive, even if this is a credit.
+internal fn Amount.part(self, left: Amount, net: Int, names: [Text], charges: [Int]) -> Amount
+    fails Problem {
+  proved require names.all_distinct(name => name)
+  claim if succeeds { result.net == net and result.gross == net + charges.sum() }
+  claim if succeeds {
+    every name: Text { result.charged(name) == listed(names, charges, name) }
+  }
+
+  Amount.of(@fixed, apportioned(@subtotals, left.subtotals, net, names, charges))
 }
 
 // Returns the amount that cancels this one.

@@ -5,14 +5,34 @@
 // away. A tiny component that was rounded up stays ahead for a long time, and the others have to
 // fall behind to make up for it.
 
+part proofs/apportion
+
 // The net or a charge, without its sign, and how much of it has been given back.
 internal data Component { whole: Int, given: Int } where 0 <= given <= whole
 
+internal fn Component.new(whole: Int, left: Int) -> Component {
+  Component { whole: whole.abs(), given: whole.abs() - left.abs() }
+}
+
 // Its share, rounded down, once `reached` of a gross of `total` has been given back.
-fn Component.share(self, reached: Int, total: Int) -> Int { Int(i128(@whole) * reached / total) }
+fn Component.share(self, reached: Int, total: Int) -> Int {
+  require 0 <= reached <= total, total > 0
+  claim result == share_of(@whole, reached, total) and 0 <= result <= @whole
+
+  Int(i128(@whole) * reached / total)
+}
+
+internal spec fn share_of(whole: Int, reached: Int, total: Int) -> Int {
+  claim if total > 0 { result * total <= whole * reached < result * total + total }
+
+  if total > 0 { (whole * reached).floor_div(total) } else { 0 }
+}
 
 // What that rounding drops, in parts of `total`.
 fn Component.remainder(self, reached: Int, total: Int) -> Int {
+  require 0 <= reached <= total, total > 0
+  claim result == @whole * reached - share_of(@whole, reached, total) * total
+
   Int(i128(@whole) * reached % total)
 }
 
@@ -21,9 +41,27 @@ fn Component.deadline(self, units: Int, total: Int) -> Int {
   if units == @whole { total } else { Int((i128(units + 1) * total - 1) / @whole) }
 }
 
+// They're the same components, and nothing that was given has been taken away.
+internal spec fn follows(after: [Component], before: [Component]) -> Bool {
+  after.size == before.size and every at in 0..before.size {
+    after[at].whole == before[at].whole and after[at].given >= before[at].given
+  }
+}
+
+internal spec fn are_all_given(components: [Component]) -> Bool {
+  every each in components { each.given == each.whole }
+}
+
 // Gives back `units` more of the components' total.
 internal fn give_gross(components: [Component], units: Int) -> List<Component> {
-  require 0 < units <= components.sum(each => each.whole) - components.sum(each => each.given)
+  require 0 <= units <= components.sum(each => each.whole) - components.sum(each => each.given)
+  claim follows(result, components)
+  claim result.sum(each => each.given) == components.sum(each => each.given) + units
+  claim if result.sum(each => each.given) == components.sum(each => each.whole) {
+    are_all_given(result)
+  }
+
+  if units == 0 { return components }
 
   reached = components.sum(each => each.given) + units
   allot(components, reached, reached, components.sum(each => each.whole))
@@ -33,6 +71,8 @@ internal fn give_gross(components: [Component], units: Int) -> List<Component> {
 // it.
 internal fn give_net(components: [Component], units: Int) -> List<Component> {
   require not components.is_empty(), 0 < units <= components[0].whole - components[0].given
+  claim follows(result, components) and result[0].given == components[0].given + units
+  claim if result[0].given == result[0].whole { are_all_given(result) }
 
   net = Component { ..components[0], given: components[0].given + units }
   charges = components[1..]
@@ -54,6 +94,12 @@ internal fn give_net(components: [Component], units: Int) -> List<Component> {
 
 // Brings what's been given up to `units` in all, going by each component's share at `reached`.
 fn allot(components: [Component], units: Int, reached: Int, total: Int) -> List<Component> {
+  require 0 <= reached <= total, total > 0
+  proved require units >= components.sum(each => each.given)
+  proved require (units - 1) * total < components.sum(each => each.whole) * reached
+    or units <= components.sum(each => max(each.given, share_of(each.whole, reached, total) - 1))
+  claim follows(result, components) and result.sum(each => each.given) == units
+
   floors = shares(components, reached, total)
   if units >= floors.sum() {
     // The largest remainders are rounded up.
@@ -61,6 +107,7 @@ fn allot(components: [Component], units: Int, reached: Int, total: Int) -> List<
       max(each.given, each.share(reached, total) + each.remainder(reached, total).sign())
     })
 
+    proof ceilings_cover(components, ceilings, reached, total)
     ranks = components.map(each => -each.remainder(reached, total))
     return top_up(components, floors, ceilings, ranks, units)
   }
@@ -76,11 +123,15 @@ fn allot(components: [Component], units: Int, reached: Int, total: Int) -> List<
 
 // What each has given once it has its share, rounded down.
 fn shares(components: [Component], reached: Int, total: Int) -> List<Int> {
+  claim result == components.map(each => max(each.given, share_of(each.whole, reached, total)))
+
   components.map(each => max(each.given, each.share(reached, total)))
 }
 
 // What each must have given to be less than two units behind.
 fn minimums(components: [Component], reached: Int, total: Int) -> List<Int> {
+  claim result == components.map(each => max(each.given, share_of(each.whole, reached, total) - 1))
+
   components.map(each => max(each.given, each.share(reached, total) - 1))
 }
 
@@ -93,16 +144,32 @@ fn top_up(
   ranks: [Int],
   units: Int,
 ) -> List<Component> {
+  require lows.size == components.size, highs.size == lows.size, ranks.size == lows.size
+  proved require every at in 0..lows.size { lows[at] <= highs[at] }
+  proved require lows.sum() <= units <= highs.sum()
+  claim result.size == components.size and result.sum(each => each.given) == units
+  claim every at in 0..result.size {
+    result[at].whole == components[at].whole and lows[at] <= result[at].given <= highs[at]
+  }
+
   var order = List.filled_by(components.size, at => at)
+  prove every at in 0..lows.size { order[at] == at and order.has(at) }
   order.sort_by(at => ranks[at])
+  prove every at in 0..lows.size { order.has(at) }
 
   var givens = copy lows, spare = units - lows.sum()
-  for at in order {
+  for done, at in order {
+    invariant givens.size == lows.size and spare >= 0 and givens.sum() + spare == units
+    invariant every each in 0..lows.size { lows[each] <= givens[each] <= highs[each] }
+    invariant spare == 0 or every each in order[..done] { givens[each] == highs[each] }
+
     extra = min(spare, highs[at] - givens[at])
     givens[at] += extra
     spare -= extra
   }
 
+  prove spare == 0 or every at in 0..lows.size { givens[at] == highs[at] }
+  prove spare == 0
   List.filled_by(components.size, at => Component {
     whole: components[at].whole,
     given: givens[at],

@@ -4,14 +4,20 @@ part proofs/balance
 
 import big
 import json { Json }
-import ./amount { Amount, add_up, is_canceled, is_share }
+import ./amount { Amount, add_up, is_canceled, is_part_of, is_share }
 import ./problem { Problem, check_part }
+import ./reversing { Portion, goes_by_what_is_left, take_off }
 import ./subtotal { Figure }
 
 // What's left of an amount after its reversals so far.
-pub type Balance { pub readonly remaining: Amount, pub readonly items: Int, lot: Lot }
-  where items >= 0
+pub type Balance {
+  pub readonly remaining: Amount,
+  pub readonly items: Int,
+  original: Amount,
+  lot: Lot,
+} where items >= 0
   claim if @items == 0 { is_canceled(@remaining) }
+  claim is_part_of(@remaining, @original)
   claim @items <= @lot.items and @lot.leaves(@remaining.gross, @items)
 
 // A gross that some items share equally. It's what the last refund left, or else the original.
@@ -39,7 +45,7 @@ pub Balance is Equal
 pub fn Balance.new(take amount: Amount, items: Int = 1) -> Balance {
   require items >= 1
 
-  Balance { lot: Lot { gross: amount.gross, items }, remaining: amount, items }
+  Balance { lot: Lot { gross: amount.gross, items }, original: amount, remaining: amount, items }
 }
 
 // Takes back `count` of the items that are left. Returns the reversal, which for a sale is
@@ -52,7 +58,10 @@ pub fn Balance.reverse_items(edit self, count: Int) -> Amount fails Problem {
   }
 
   claim if succeeds { is_part_of(@remaining, old @remaining) }
-  claim if succeeds and old @items > 0 { is_share(result, old @remaining, -count, old @items) }
+  claim if succeeds and old @items > 0 and goes_by_what_is_left(old @remaining, @original) {
+    is_share(result, old @remaining, -count, old @items)
+  }
+
   claim if count == 0 { succeeds and is_canceled(result) }
   claim if succeeds and @items == 0 { is_canceled(@remaining) }
 
@@ -61,7 +70,14 @@ pub fn Balance.reverse_items(edit self, count: Int) -> Amount fails Problem {
 
   gross_left = @lot.gross_left(@items - count)
   proof return_is_near(@lot, @remaining.gross, @items, gross_left, @items - count)
-  reversal = reverse_share(edit @remaining, :gross, @remaining.gross - gross_left, count, @items)
+  portion = Portion {
+    figure: :gross,
+    units: @remaining.gross - gross_left,
+    part: count,
+    whole: @items,
+  }
+
+  reversal = take_off(edit @remaining, @original, portion)
   @items -= count
   reversal
 }
@@ -80,7 +96,9 @@ pub fn Balance.reverse(edit self, figure: Figure, units: Int) -> Amount fails Pr
 
   claim @items == old @items
   claim if succeeds { is_part_of(@remaining, old @remaining) }
-  claim if succeeds and before != 0 { is_share(result, old @remaining, -units.abs(), before.abs()) }
+  claim if succeeds and before != 0 and goes_by_what_is_left(old @remaining, @original) {
+    is_share(result, old @remaining, -units.abs(), before.abs())
+  }
 
   claim if succeeds and units == before and units != 0 { is_canceled(@remaining) }
   claim if units == 0 { succeeds and is_canceled(result) }
@@ -90,52 +108,26 @@ pub fn Balance.reverse(edit self, figure: Figure, units: Int) -> Amount fails Pr
 
   left = @remaining.figure(figure)
   check_part(units, left)
-  reversal = reverse_share(edit @remaining, figure, units, units.abs(), left.abs())
+  portion = Portion { figure, units, part: units.abs(), whole: left.abs() }
+  reversal = take_off(edit @remaining, @original, portion)
   @lot = Lot { gross: @remaining.gross, items: @items }
   reversal
 }
 
-// Reverses exactly `units` of `figure`, which is about `part / whole` of what's left.
-fn reverse_share(
-  edit remaining: Amount,
-  figure: Figure,
-  units: Int,
-  part: Int,
-  whole: Int,
-) -> Amount {
-  proved require 0 <= part <= whole
-  proved require (units * whole - remaining.figure(figure) * part).abs() < whole
-  claim result.figure(figure) == -units and add_up(old remaining, result, remaining)
-  claim is_part_of(remaining, old remaining)
-  claim is_share(result, old remaining, -part, whole)
-  claim if part == whole { is_canceled(remaining) }
-
-  {
-    reversal = remaining.times_ratio_giving(-part, whole, figure, -units)
-    remaining = remaining.plus(reversal)
-    reversal
-  } catch _ {
-    panic("no part of an amount is larger than the whole")
-  }
+// `original` and `lot` are left out if they're just what's left. Earlier versions never wrote them.
+internal data SavedBalance is Json {
+  remaining: Amount,
+  items: Int,
+  original: Amount? = none,
+  lot: Lot? = none,
 }
-
-// Each component of `part` is between zero and that of `whole`.
-pub spec fn is_part_of(part: Amount, whole: Amount) -> Bool {
-  is_within(part.net, whole.net)
-    and is_within(part.gross, whole.gross)
-    and every name: Text { is_within(part.charged(name), whole.charged(name)) }
-}
-
-pub spec fn is_within(units: Int, limit: Int) -> Bool { min(limit, 0) <= units <= max(limit, 0) }
-
-// `lot` is left out if it's just what's left, and earlier versions never wrote it.
-internal data SavedBalance is Json { remaining: Amount, items: Int, lot: Lot? = none }
 
 pub Balance is StandIn {
   fn stand_in(self) -> SavedBalance {
     SavedBalance {
       remaining: @remaining,
       items: @items,
+      original: if @original == @remaining { none } else { @original },
       lot: if @lot.items == @items { none } else { @lot },
     }
   }
@@ -144,9 +136,11 @@ pub Balance is StandIn {
 
   fn from_stand_in(take saved: SavedBalance) -> Balance? {
     SavedBalance { remaining, items, .. } = saved
+    original = saved.original else remaining
     lot = saved.lot else Lot { gross: remaining.gross, items }
     if items < 0 or (items == 0 and not remaining.is_zero()) { return none }
     if items > lot.items or remaining.gross != lot.gross_left(items) { return none }
-    Balance { remaining, items, lot }
+    if not remaining.could_be_left_of(original) { return none }
+    Balance { remaining, items, original, lot }
   }
 }

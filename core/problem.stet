@@ -24,7 +24,9 @@ pub Problem is Shown {
   }
 }
 
-// Refuses a `part` that isn't between 0 and `whole`, which may be negative.
+// Whether `part` is between 0 and `whole`, which may be negative.
+internal fn is_part(part: Int, whole: Int) -> Bool { min(whole, 0) <= part <= max(whole, 0) }
+
 internal fn check_part(part: Int, whole: Int) fails Problem {
-  if part < min(whole, 0) or part > max(whole, 0) { fail :out_of_range(whole) }
+  if not is_part(part, whole) { fail :out_of_range(whole) }
 }

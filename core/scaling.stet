@@ -1,7 +1,8 @@
-// Multiplies an amount's components, so that they still add up.
+// Multiplies or divides up an amount's components, so that they still add up.
 
 part proofs/scaling
 
+import ./apportion { Component, give_gross }
 import ./problem { Problem }
 import ./subtotal { Subtotal, narrow }
 
@@ -85,6 +86,72 @@ internal fn scaled(subtotals: [Subtotal], ratio: Ratio) -> List<Subtotal> fails 
   }
 
   refilled(subtotals, nets, rows_of(subtotals, cells, shares))
+}
+
+// Splits `net`, and each of the named `charges`, among the schedules that have some `left`. No
+// figure has a sign, and each schedule stays near its share of the `original`.
+internal fn apportioned(
+  original: [Subtotal],
+  left: [Subtotal],
+  net: Int,
+  names: [Text],
+  charges: [Int],
+) -> List<Subtotal> fails Problem {
+  require charges.size == names.size
+  proved require names.all_distinct(name => name)
+  claim if succeeds {
+    result.sum(each => each.net) == net and result.sum(each => each.gross) == net + charges.sum()
+  }
+
+  claim if succeeds {
+    every name: Text {
+      result.sum(each => each.charge(name)) == listed(names, charges, name)
+    }
+  }
+
+  nets = List.filled_by(original.size, at => Component.new(original[at].net, left[at].net))
+  groups = cells_of(original).group_by(cell => cell.name)
+  var cells = List<Cell>(), shares = List<Int>()
+  for done, name in names {
+    invariant shares.size == cells.size and shares.sum() == charges[..done].sum()
+    invariant every cell in cells { cell.is_in(original) }
+    invariant every other: Text {
+      shares_named(cells, shares, cells.size, other) == listed(names[..done], charges, other)
+    }
+
+    group = groups[name]
+    prove every cell in group { cell.name == name and cell.is_in(original) }
+    parts = group.map(cell => Component.new(cell.units, left[cell.row].charges[cell.column]))
+    added = split(parts, charges[done])
+    prove every other: Text {
+      shares_named(cells + group, shares + added, cells.size + group.size, other)
+        == shares_named(cells, shares, cells.size, other)
+          + (if other == name { charges[done] } else { 0 })
+    } by {
+      group_is_added(cells, shares, group, added, group.size, name, other)
+    }
+
+    cells.extend(group)
+    shares.extend(added)
+  }
+
+  refilled(original, split(nets, net), rows_of(original, cells, shares))
+}
+
+// The figure that's in the same place as `name`, or else 0.
+internal spec fn listed(names: [Text], figures: [Int], name: Str) -> Int {
+  at = names.find_where(each => each == name) else return 0
+  figures.get(at) else 0
+}
+
+// Returns how many of `units` each part gives back.
+fn split(parts: [Component], units: Int) -> List<Int> {
+  claim result.size == parts.size and result.sum() == units
+
+  if parts.size == 1 { return [units] }
+
+  after = give_gross(parts, units)
+  List.filled_by(parts.size, at => after[at].given - parts[at].given)
 }
 
 // Gives each subtotal's schedule a new net and a new row of charges.

@@ -1,7 +1,7 @@
 // The part of an amount that was priced under one schedule.
 
 import json { Json }
-import ./problem { Problem }
+import ./problem { Problem, is_part }
 import ./schedule { Schedule }
 
 // The figure before the charges, or the one after them.
@@ -54,6 +54,16 @@ internal spec fn Subtotal.charge_among(self, count: Int, name: Str) -> Int {
 // The sum of the net and the charges, taken without their signs.
 internal fn Subtotal.magnitude(self) -> i128 {
   i128(@net).abs() + @charges.sum(charge => i128(charge).abs())
+}
+
+// Whether it has the schedule of `whole`, and between none and all of each component.
+internal fn Subtotal.is_part_of(self, whole: Subtotal) -> Bool {
+  if @schedule != whole.schedule or not is_part(@net, whole.net) { return false }
+  for at, units in @charges {
+    if not is_part(units, whole.charges[at]) { return false }
+  }
+
+  true
 }
 
 // Adds up the subtotals that share a schedule. The result is sorted by schedule, so it doesn't

@@ -35,6 +35,12 @@ test "and 200 returns whose gross needs no rounding" {
   expect given.gross == 400 and 65 <= given.charge("VAT") <= 68
 }
 
+test "each schedule of an order gives back its own share" {
+  order = Amount.from_net(2000, vat(20)).plus(Amount.from_net(400, vat(5)))
+  var balance = Balance.new(order, items: 1000)
+  expect return_singly(edit balance, 250) == order.times_ratio(1, 4)
+}
+
 test "what's left of a balance that an earlier version saved counts as its original" {
   var balance = json.decode<Balance>(
     `{"remaining":{"fixed":"net","subtotals":[{"schedule":[{"name":"VAT","rule":{"percent":`

@@ -1,3 +1,4 @@
+import json
 import netgross { Amount, Balance, Figure }
 import ./samples { Line, basket, has_nothing_negative, vat, wine }
 
@@ -83,6 +84,32 @@ test "any mix of reversals cancels once all the items are back" (
   for step in steps { total = total.plus(take_step(edit balance, step)) }
 
   expect total.plus(balance.reverse_items(balance.items)).is_zero()
+}
+
+test "a first reversal is the amount's plain share" (fixed: Figure, lines: [Line], step: Step) {
+  amount = basket(fixed, lines)
+  var balance = Balance.new(amount, items: 255)
+  reversal = take_step(edit balance, step)
+  (part, whole) = match step {
+    :items(count) => (Int(count), 255)
+    :units(figure, _) => (reversal.figure(figure).abs(), amount.figure(figure).abs())
+  }
+
+  expect reversal == if part == 0 { amount.times(0) } else { amount.times_ratio(-part, whole) }
+}
+
+test "saving a balance between reversals changes none of them" (
+  fixed: Figure,
+  lines: [Line; 3],
+  steps: [Step],
+) {
+  var kept = Balance.new(basket(fixed, lines), items: 100), saved = json.encode(kept)
+  for step in steps {
+    var opened = json.decode<Balance>(saved)
+    expect take_step(edit opened, step) == take_step(edit kept, step)
+
+    saved = json.encode(opened)
+  }
 }
 
 test "a return between two refunds leaves nothing for the last item" {

@@ -20,6 +20,17 @@ test "a balance is written with its count of items" {
   expect json.encode(balance) == saved and json.decode<Balance>(saved) == balance
 }
 
+test "and once it's partly reversed, with its original and the gross that its items share" {
+  var balance = Balance.new(Amount.from_net(500, wine()), items: 3)
+  _ = balance.reverse_items(1)
+  saved = `{"remaining":`
+    + json.encode(balance.remaining)
+    + `,"items":2,"original":`
+    + saved_bottle()
+    + `,"lot":{"gross":920,"items":3}}`
+  expect json.encode(balance) == saved and json.decode<Balance>(saved) == balance
+}
+
 test "a balance reads back as it was" (fixed: Figure, lines: [Line]) {
   var balance = Balance.new(basket(fixed, lines), items: 3)
   _ = balance.reverse_items(1)
@@ -85,6 +96,37 @@ test "nor a gross that its returns wouldn't have left" {
 
   damaged = json.encode(balance).replace(`{"gross":920,"items":3}`, lot)
   expect json.decode<Balance>(damaged) fails json.Error { .. }
+}
+
+fn read_balance(remaining: Amount, original: Amount) -> Balance {
+  json.decode<Balance>(
+    `{"remaining":`
+      + json.encode(remaining)
+      + `,"items":2,"original":`
+      + json.encode(original)
+      + "}"
+  )
+}
+
+test "nor anything that its original didn't have" {
+  bottle = Amount.from_net(500, wine())
+  glass = Amount.from_net(200, vat(20))
+  original = each(
+    bottle.times(2),
+    bottle.plus(glass).negated(),
+    bottle.plus(glass).with_fixed(:gross),
+    bottle.times(2).plus(Amount.from_net(199, vat(20))),
+    bottle.plus(Amount.from_net(900, vat(21))),
+  )
+
+  expect read_balance(bottle.plus(glass), original) fails json.Error { .. }
+}
+
+test "one that was edited to be out of proportion catches up" {
+  var balance =
+    read_balance(Amount.from_net(100, wine()).times(2), Amount.from_net(500, wine()).times(2))
+  expect "{balance.reverse(:gross, 100)}" == "0 net + -100 Duty + 0 VAT = -100 gross"
+  expect "{balance.reverse_items(2)}" == "-200 net + -434 Duty + -146 VAT = -780 gross"
 }
 
 test "a damaged amount is refused" {

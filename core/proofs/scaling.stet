@@ -121,3 +121,43 @@ proof fn one_cell_changes(
     row => charge_in_row(subtotals, before, row, name),
   )
 }
+
+// Cells of one name add their shares to that name alone.
+proof fn group_is_added(
+  cells: [Cell],
+  shares: [Int],
+  group: [Cell],
+  added: [Int],
+  count: Int,
+  name: Str,
+  other: Str,
+) {
+  require shares.size == cells.size, added.size == group.size, 0 <= count <= group.size
+  require every cell in group { cell.name == name }
+  claim shares_named(cells + group, shares + added, cells.size + count, other)
+    == shares_named(cells, shares, cells.size, other)
+      + (if other == name { added[..count].sum() } else { 0 })
+
+  if count > 0 {
+    group_is_added(cells, shares, group, added, count - 1, name, other)
+  } else {
+    later_cells_are_ignored(cells, shares, group, added, cells.size, other)
+  }
+}
+
+proof fn later_cells_are_ignored(
+  cells: [Cell],
+  shares: [Int],
+  group: [Cell],
+  added: [Int],
+  count: Int,
+  name: Str,
+) {
+  require shares.size == cells.size, 0 <= count <= cells.size
+  claim shares_named(cells + group, shares + added, count, name)
+    == shares_named(cells, shares, count, name)
+
+  if count > 0 {
+    later_cells_are_ignored(cells, shares, group, added, count - 1, name)
+  }
+}

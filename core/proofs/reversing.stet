@@ -1,0 +1,137 @@
+// Why a reversal never gives back more than is left.
+
+part of reversing
+
+spec fn undoes_part_of(reversal: Amount, left: Amount) -> Bool {
+  is_within(-reversal.net, left.net)
+    and is_within(-reversal.gross, left.gross)
+    and every name: Text { is_within(-reversal.charged(name), left.charged(name)) }
+}
+
+spec fn undoes(reversal: Amount, left: Amount) -> Bool {
+  reversal.net == -left.net
+    and reversal.gross == -left.gross
+    and every name: Text { reversal.charged(name) == -left.charged(name) }
+}
+
+proof fn share_is_within(share: Int, units: Int, part: Int, whole: Int) {
+  require 0 <= part <= whole, (share * whole - units * part).abs() < whole
+  claim is_within(share, units) and (part < whole or share == units)
+}
+
+proof fn share_undoes_part(share: Amount, left: Amount, part: Int, whole: Int) {
+  require 0 <= part <= whole, is_share(share, left, -part, whole)
+  claim undoes_part_of(share, left) and (part < whole or undoes(share, left))
+
+  share_is_within(-share.net, left.net, part, whole)
+  share_is_within(-share.gross, left.gross, part, whole)
+  prove every name: Text {
+    is_within(-share.charged(name), left.charged(name))
+      and (part < whole or share.charged(name) == -left.charged(name))
+  } by {
+    share_is_within(-share.charged(name), left.charged(name), part, whole)
+  }
+}
+
+// Every charge that isn't 0 is named, and none twice.
+spec fn lists_charges(names: [Text], amount: Amount) -> Bool {
+  names.all_distinct(name => name)
+    and every name: Text { names.has(name) or amount.charged(name) == 0 }
+}
+
+spec fn describe(components: [Component], names: [Text], original: Amount, left: Amount) -> Bool {
+  components.size == names.size + 1
+    and describes(components[0], original.net, left.net)
+    and every at in 0..names.size {
+      describes(components[at + 1], original.charged(names[at]), left.charged(names[at]))
+    }
+}
+
+spec fn describes(component: Component, whole: Int, left: Int) -> Bool {
+  component.whole == whole.abs() and component.given == whole.abs() - left.abs()
+}
+
+proof fn charges_add_up(names: [Text], amount: Amount, charges: Map<Text, Int>) {
+  require lists_charges(names, amount), amount.net + charges.values().sum() == amount.gross
+  require every name: Text { (charges.get(name) else 0) == amount.charged(name) }
+  require (amount.net >= 0 and every name: Text { amount.charged(name) >= 0 })
+    or (amount.net <= 0 and every name: Text { amount.charged(name) <= 0 })
+  claim amount.net.abs() + names.sum(name => amount.charged(name).abs()) == amount.gross.abs()
+
+  keys = charges.keys()
+  prove charges.values().sum() == keys.sum(key => amount.charged(key))
+  prove lists_charges(keys, amount)
+  prove every name in names {
+    amount.charged(name) == keys.sum(key => if key == name { amount.charged(name) } else { 0 })
+  } by {
+    is_listed_once(keys, name, amount.charged(name))
+  }
+
+  prove every key in keys {
+    amount.charged(key) == names.sum(name => if key == name { amount.charged(name) } else { 0 })
+  } by {
+    is_listed_once(names, key, amount.charged(key))
+  }
+
+  sum_by_rows_or_columns(
+    names,
+    keys,
+    (name, key) => if key == name { amount.charged(name) } else { 0 },
+    name => amount.charged(name),
+    key => amount.charged(key),
+  )
+}
+
+proof fn is_listed_once(names: [Text], name: Text, units: Int) {
+  require names.all_distinct(each => each)
+  claim names.sum(each => if each == name { units } else { 0 })
+    == if names.has(name) { units } else { 0 }
+
+  if names.size > 0 { is_listed_once(names[..names.size - 1], name, units) }
+}
+
+// Whether `reversal` gives back just what `after` has given and `before` hasn't.
+spec fn is_step(
+  reversal: Amount,
+  original: Amount,
+  names: [Text],
+  before: [Component],
+  after: [Component],
+) -> Bool {
+  before.size == names.size + 1
+    and follows(after, before)
+    and paid(reversal.net, original) == after[0].given - before[0].given
+    and paid(reversal.gross, original)
+      == after.sum(each => each.given) - before.sum(each => each.given)
+    and every at in 0..names.size {
+      paid(reversal.charged(names[at]), original) == after[at + 1].given - before[at + 1].given
+    }
+    and every name: Text { names.has(name) or reversal.charged(name) == 0 }
+}
+
+spec fn paid(units: Int, original: Amount) -> Int {
+  if original.gross < 0 { units } else { -units }
+}
+
+proof fn step_undoes_part(
+  reversal: Amount,
+  original: Amount,
+  left: Amount,
+  names: [Text],
+  before: [Component],
+  after: [Component],
+) {
+  require totals_have_one_sign(original), is_part_of(left, original), lists_charges(names, original)
+  require describe(before, names, original, left), is_step(reversal, original, names, before, after)
+  require before.sum(each => each.whole) == original.gross.abs()
+  require before.sum(each => each.given) == original.gross.abs() - left.gross.abs()
+  claim undoes_part_of(reversal, left)
+  claim if are_all_given(after) { undoes(reversal, left) }
+
+  prove before.sum(each => each.given)
+    <= after.sum(each => each.given)
+    <= before.sum(each => each.whole)
+  prove if are_all_given(after) {
+    after.sum(each => each.given) == before.sum(each => each.whole)
+  }
+}

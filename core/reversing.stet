@@ -1,0 +1,104 @@
+// Decides how much of each component one reversal gives back.
+
+part proofs/reversing
+
+import ./amount {
+  Amount, add_up, is_canceled, is_part_of, is_share, is_within, totals_have_one_sign,
+}
+import ./apportion { Component, are_all_given, follows, give_gross, give_net }
+import ./problem { Problem }
+import ./subtotal { Figure }
+
+// Exactly `units` of `figure`, which is about `part / whole` of what's left.
+internal data Portion { figure: Figure, units: Int, part: Int, whole: Int } where 0 < part <= whole
+
+// Takes `portion` off what's left of `original`, and returns the reversal.
+internal fn take_off(edit left: Amount, original: Amount, portion: Portion) -> Amount {
+  proved require is_part_of(left, original)
+  proved require (portion.units * portion.whole - left.figure(portion.figure) * portion.part).abs()
+    < portion.whole
+  claim result.figure(portion.figure) == -portion.units and add_up(old left, result, left)
+  claim is_part_of(left, old left)
+  claim if portion.part == portion.whole { is_canceled(left) }
+  claim if goes_by_what_is_left(old left, original) {
+    is_share(result, old left, -portion.part, portion.whole)
+  }
+
+  Portion { figure, units, part, whole } = portion
+  proof share_is_within(units, left.figure(figure), part, whole)
+  {
+    // A first reversal has no earlier rounding to make up for. Where signs differ, the gross may be
+    // next to nothing, so it can't say how much of the original should be back.
+    reversal = if left == original or not original.has_one_sign() {
+      share = left.times_ratio_giving(-part, whole, figure, -units)
+      proof share_undoes_part(share, left, part, whole)
+      share
+    } else {
+      in_proportion(original, left, figure, units.abs())
+    }
+
+    left = left.plus(reversal)
+    reversal
+  } catch _ {
+    panic("no part of an amount is larger than the whole")
+  }
+}
+
+internal spec fn goes_by_what_is_left(left: Amount, original: Amount) -> Bool {
+  left == original or not original.has_one_sign()
+}
+
+// Returns the reversal of `units` that keeps each component near its share of the original.
+fn in_proportion(original: Amount, left: Amount, figure: Figure, units: Int) -> Amount
+    fails Problem {
+  proved require totals_have_one_sign(original) and is_part_of(left, original)
+  claim if succeeds {
+    undoes_part_of(result, left) and result.figure(figure).abs() == units
+  }
+
+  claim if succeeds and units == left.figure(figure).abs() { undoes(result, left) }
+
+  (names, before) = components_of(original, left)
+  after = match figure {
+    :net => give_net(before, units)
+    :gross => give_gross(before, units)
+  }
+
+  given = List.filled_by(before.size, at => after[at].given - before[at].given)
+  prove given.sum() == after.sum(each => each.given) - before.sum(each => each.given)
+  prove before.sum(each => each.given)
+    <= after.sum(each => each.given)
+    <= before.sum(each => each.whole)
+  part = original.part(left, given[0], names, given[1..])
+  prove part.gross == given.sum()
+  prove every at in 0..names.size {
+    part.charged(names[at]) == after[at + 1].given - before[at + 1].given
+  }
+
+  prove every name: Text { names.has(name) or part.charged(name) == 0 }
+  prove part.figure(figure) == units
+  prove if units == left.figure(figure).abs() { are_all_given(after) }
+  reversal = if original.gross < 0 { part } else { part.negated() }
+  proof step_undoes_part(reversal, original, left, names, before, after)
+  reversal
+}
+
+// Returns the names of the charges, and a component for the net and then for each of those.
+fn components_of(original: Amount, left: Amount) -> (List<Text>, List<Component>) {
+  proved require totals_have_one_sign(original) and is_part_of(left, original)
+  claim lists_charges(result.0, original) and describe(result.1, result.0, original, left)
+  claim result.1.sum(each => each.whole) == original.gross.abs()
+  claim result.1.sum(each => each.given) == original.gross.abs() - left.gross.abs()
+
+  wholes = original.charges()
+  lefts = left.charges()
+  names = wholes.keys()
+  charges = names.map(name => Component.new(wholes[name], lefts[name]))
+  prove lists_charges(names, original) and lists_charges(names, left)
+  proof charges_add_up(names, original, wholes)
+  proof charges_add_up(names, left, lefts)
+  prove charges.sum(each => each.whole) == names.sum(name => original.charged(name).abs())
+  prove charges.sum(each => each.given)
+    == names.sum(name => original.charged(name).abs()) - names.sum(name => left.charged(name).abs())
+  (names, [Component.new(original.net, left.net)] + charges)
+}
