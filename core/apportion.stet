@@ -38,6 +38,9 @@ fn Component.remainder(self, reached: Int, total: Int) -> Int {
 
 // The most of the gross that can be given back before its share is more than `units`.
 fn Component.deadline(self, units: Int, total: Int) -> Int {
+  require 0 <= units <= @whole, total > 0
+  claim is_deadline(result, @whole, units, total)
+
   if units == @whole { total } else { Int((i128(units + 1) * total - 1) / @whole) }
 }
 
@@ -48,6 +51,28 @@ internal spec fn follows(after: [Component], before: [Component]) -> Bool {
   }
 }
 
+// What a component must have given to be less than two units behind.
+internal spec fn minimum(whole: Int, given: Int, reached: Int, total: Int) -> Int {
+  max(given, share_of(whole, reached, total) - 1)
+}
+
+// None is two units ahead, and every gross from here on is enough to give each its minimum.
+internal spec fn can_keep_up(components: [Component], reached: Int, total: Int) -> Bool {
+  opaque
+
+  every each in components { (each.given - 2) * total < each.whole * reached }
+    and every later in reached..=total {
+      components.sum(each => minimum(each.whole, each.given, later, total)) <= later
+    }
+}
+
+internal spec fn still_keep_up(after: [Component], before: [Component]) -> Bool {
+  total = before.sum(each => each.whole)
+  if can_keep_up(before, before.sum(each => each.given), total) {
+    can_keep_up(after, after.sum(each => each.given), total)
+  }
+}
+
 internal spec fn are_all_given(components: [Component]) -> Bool {
   every each in components { each.given == each.whole }
 }
@@ -55,7 +80,7 @@ internal spec fn are_all_given(components: [Component]) -> Bool {
 // Gives back `units` more of the components' total.
 internal fn give_gross(components: [Component], units: Int) -> List<Component> {
   require 0 <= units <= components.sum(each => each.whole) - components.sum(each => each.given)
-  claim follows(result, components)
+  claim follows(result, components) and still_keep_up(result, components)
   claim result.sum(each => each.given) == components.sum(each => each.given) + units
   claim if result.sum(each => each.given) == components.sum(each => each.whole) {
     are_all_given(result)
@@ -64,7 +89,10 @@ internal fn give_gross(components: [Component], units: Int) -> List<Component> {
   if units == 0 { return components }
 
   reached = components.sum(each => each.given) + units
-  allot(components, reached, reached, components.sum(each => each.whole))
+  total = components.sum(each => each.whole)
+  after = allot(components, reached, reached, total)
+  proof fair_steps_keep_up(after, components, reached, total)
+  after
 }
 
 // Gives back `units` more of the net, which is the first component, and the charges that go with
@@ -72,6 +100,7 @@ internal fn give_gross(components: [Component], units: Int) -> List<Component> {
 internal fn give_net(components: [Component], units: Int) -> List<Component> {
   require not components.is_empty(), 0 < units <= components[0].whole - components[0].given
   claim follows(result, components) and result[0].given == components[0].given + units
+  claim still_keep_up(result, components)
   claim if result[0].given == result[0].whole { are_all_given(result) }
 
   net = Component { ..components[0], given: components[0].given + units }
@@ -80,16 +109,24 @@ internal fn give_net(components: [Component], units: Int) -> List<Component> {
   nearest =
     total.mul_div(net.given, net.whole, :half_up) else panic("a part fits if its whole does")
 
+  proof whole_net_takes_all(net, charges, nearest, total)
   charged = nearest - net.given
   is_enough = charged >= minimums(charges, nearest, total).sum()
     and charged >= shares(charges, nearest, total).sum() - 1
-  if is_enough { return [net] + allot(charges, charged, nearest, total) }
+  if is_enough {
+    allotted = allot(charges, charged, nearest, total)
+    proof nearest_keeps_up(net, allotted, components, nearest, total)
+    proof all_or_less_is_given(allotted, charges)
+    return [net] + allotted
+  }
 
   // One charge that goes short can always catch up, but several may not, as the net has jumped the
   // queue. So the gross goes on to the net's deadline, by which time it would have had its turn.
   deadline = net.deadline(net.given, total)
   needed = max(deadline - net.given, minimums(charges, deadline, total).sum())
-  [net] + allot(charges, needed, deadline, total)
+  allotted = allot(charges, needed, deadline, total)
+  proof deadline_keeps_up(net, allotted, components, deadline, total)
+  [net] + allotted
 }
 
 // Brings what's been given up to `units` in all, going by each component's share at `reached`.
@@ -97,8 +134,11 @@ fn allot(components: [Component], units: Int, reached: Int, total: Int) -> List<
   require 0 <= reached <= total, total > 0
   proved require units >= components.sum(each => each.given)
   proved require (units - 1) * total < components.sum(each => each.whole) * reached
-    or units <= components.sum(each => max(each.given, share_of(each.whole, reached, total) - 1))
+    or units <= components.sum(each => minimum(each.whole, each.given, reached, total))
   claim follows(result, components) and result.sum(each => each.given) == units
+  claim if units >= components.sum(each => minimum(each.whole, each.given, reached, total)) {
+    is_fair(result, components, reached, total)
+  }
 
   floors = shares(components, reached, total)
   if units >= floors.sum() {
@@ -109,13 +149,19 @@ fn allot(components: [Component], units: Int, reached: Int, total: Int) -> List<
 
     proof ceilings_cover(components, ceilings, reached, total)
     ranks = components.map(each => -each.remainder(reached, total))
-    return top_up(components, floors, ceilings, ranks, units)
+    after = top_up(components, floors, ceilings, ranks, units)
+    proof none_short_is_fair(after, components, reached, total)
+    return after
   }
 
   // Some are ahead, so others go a unit short. Those are the ones that can wait longest for it.
   least = minimums(components, reached, total)
   deadlines = components.map(each => each.deadline(each.share(reached, total), total))
-  if units >= least.sum() { return top_up(components, least, floors, deadlines, units) }
+  if units >= least.sum() {
+    after = top_up(components, least, floors, deadlines, units)
+    proof deadline_order_is_fair(after, components, deadlines, reached, total)
+    return after
+  }
 
   // Only a saved balance that's been edited can be this far behind.
   top_up(components, components.map(each => each.given), least, deadlines, units)
@@ -128,9 +174,8 @@ fn shares(components: [Component], reached: Int, total: Int) -> List<Int> {
   components.map(each => max(each.given, each.share(reached, total)))
 }
 
-// What each must have given to be less than two units behind.
 fn minimums(components: [Component], reached: Int, total: Int) -> List<Int> {
-  claim result == components.map(each => max(each.given, share_of(each.whole, reached, total) - 1))
+  claim result == components.map(each => minimum(each.whole, each.given, reached, total))
 
   components.map(each => max(each.given, each.share(reached, total) - 1))
 }
@@ -152,6 +197,14 @@ fn top_up(
     result[at].whole == components[at].whole and lows[at] <= result[at].given <= highs[at]
   }
 
+  claim every raised in 0..result.size {
+    every passed in 0..result.size {
+      if result[raised].given > lows[raised] and result[passed].given < highs[passed] {
+        ranks[raised] <= ranks[passed]
+      }
+    }
+  }
+
   var order = List.filled_by(components.size, at => at)
   prove every at in 0..lows.size { order[at] == at and order.has(at) }
   order.sort_by(at => ranks[at])
@@ -162,6 +215,21 @@ fn top_up(
     invariant givens.size == lows.size and spare >= 0 and givens.sum() + spare == units
     invariant every each in 0..lows.size { lows[each] <= givens[each] <= highs[each] }
     invariant spare == 0 or every each in order[..done] { givens[each] == highs[each] }
+    invariant every raised in 0..lows.size {
+      every passed in 0..lows.size {
+        if givens[raised] > lows[raised] and givens[passed] < highs[passed] {
+          ranks[raised] <= ranks[passed]
+        }
+      }
+    }
+
+    prove every each in order {
+      spare == 0 or givens[each] == highs[each] or ranks[at] <= ranks[each]
+    }
+
+    prove every each in 0..lows.size {
+      spare == 0 or givens[each] == highs[each] or ranks[at] <= ranks[each]
+    }
 
     extra = min(spare, highs[at] - givens[at])
     givens[at] += extra
