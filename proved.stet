@@ -1,8 +1,9 @@
 // Laws about several calls. This file is only here for its proofs, and users can't import it.
 
 import big
-import ./core/amount { Amount, is_canceled, is_part_of, is_within }
-import ./core/balance { Balance }
+import ./core/amount { Amount, is_canceled, is_part_of, is_within, parts_have_one_sign }
+import ./core/balance { Balance, tracks }
+import ./core/reversing { is_in_proportion }
 import ./core/subtotal { Figure }
 
 // Refunds that add up to the net, or to the gross, cancel every component, unless that figure is 0.
@@ -73,6 +74,9 @@ pub type Part = returned(Int) | refunded(Figure, Int)
 pub fn reverse_in_parts(amount: Amount, items: Int, parts: [Part]) -> List<Amount> {
   require items >= 1
   claim if succeeds { stay_within(result, amount) }
+  claim if succeeds and parts_have_one_sign(amount) and amount.gross != 0 {
+    stay_in_proportion(result, amount)
+  }
 
   // They cancel every component once all the items are back, or a refund takes the last of its
   // figure. Unless the components differ in sign, they also do so whenever they cover the gross.
@@ -92,6 +96,7 @@ pub fn reverse_in_parts(amount: Amount, items: Int, parts: [Part]) -> List<Amoun
   for done, part in parts {
     invariant leave(reversals, amount, balance.remaining) and is_part_of(balance.remaining, amount)
     invariant balance.items == items - parts[..done].sum(each => items_in(each))
+    invariant tracks(balance, amount)
     invariant if balance.items == 0 { is_canceled(balance.remaining) }
     invariant if done > 0
         and parts[done - 1] is :refunded(figure, units)
@@ -104,6 +109,12 @@ pub fn reverse_in_parts(amount: Amount, items: Int, parts: [Part]) -> List<Amoun
       :returned(count) => balance.reverse_items(count)
       :refunded(figure, units) => balance.reverse(figure, units)
     })
+  }
+
+  prove if parts_have_one_sign(amount) and amount.gross != 0 {
+    stay_in_proportion(reversals, amount)
+  } by {
+    proportion_carries_over(reversals, amount, balance.remaining)
   }
 
   // These add up to the gross less the net, and numbers of one sign only come to 0 if each is 0.
@@ -145,6 +156,19 @@ spec fn stay_within(reversals: [Amount], amount: Amount) -> Bool {
     }
 }
 
+// Together they give back less than two minor units from each component's share, which is the gross
+// that they give back over the amount's.
+spec fn stay_in_proportion(reversals: [Amount], amount: Amount) -> Bool {
+  gross = reversals.sum(each => each.gross)
+  limit = 2 * amount.gross.abs()
+  (reversals.sum(each => each.net) * amount.gross - amount.net * gross).abs() < limit
+    and every name: Text {
+      (
+        reversals.sum(each => each.charged(name)) * amount.gross - amount.charged(name) * gross
+      ).abs() < limit
+    }
+}
+
 spec fn cancel(reversals: [Amount], amount: Amount) -> Bool {
   amount.net + reversals.sum(each => each.net) == 0
     and amount.gross + reversals.sum(each => each.gross) == 0
@@ -159,4 +183,16 @@ spec fn leave(reversals: [Amount], amount: Amount, left: Amount) -> Bool {
     and every name: Text {
       amount.charged(name) + reversals.sum(each => each.charged(name)) == left.charged(name)
     }
+}
+
+proof fn proportion_carries_over(reversals: [Amount], amount: Amount, left: Amount) {
+  require leave(reversals, amount, left), is_in_proportion(left, amount)
+  claim stay_in_proportion(reversals, amount)
+
+  gross = reversals.sum(each => each.gross)
+  prove every name: Text {
+    reversals.sum(each => each.charged(name)) * amount.gross - amount.charged(name) * gross
+      == amount.charged(name) * (amount.gross - left.gross)
+        - (amount.charged(name) - left.charged(name)) * amount.gross
+  }
 }

@@ -1,5 +1,7 @@
 // A net, its charges and their gross, in whole minor units.
 
+part proofs/amount
+
 import big
 import json { Json }
 import ./charge { Charge, Percent }
@@ -256,12 +258,19 @@ fn Amount.is_credit(self) -> Bool {
   @charges().values().first_where(units => units != 0) is some(first) and first < 0
 }
 
-// Whether no two components differ in sign, counting each schedule's separately.
 internal fn Amount.has_one_sign(self) -> Bool {
-  claim if result { totals_have_one_sign(self) }
+  claim result == parts_have_one_sign(self)
 
   @subtotals.all(each => each.net >= 0 and each.charges.all(units => units >= 0))
     or @subtotals.all(each => each.net <= 0 and each.charges.all(units => units <= 0))
+}
+
+// No two components differ in sign, counting each schedule's separately.
+pub spec fn parts_have_one_sign(amount: Amount) -> Bool {
+  claim if result { totals_have_one_sign(amount) }
+
+  amount.subtotals.all(each => each.net >= 0 and each.charges.all(units => units >= 0))
+    or amount.subtotals.all(each => each.net <= 0 and each.charges.all(units => units <= 0))
 }
 
 internal spec fn totals_have_one_sign(amount: Amount) -> Bool {

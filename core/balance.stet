@@ -6,7 +6,7 @@ import big
 import json { Json }
 import ./amount { Amount, add_up, is_canceled, is_part_of, is_share }
 import ./problem { Problem, check_part }
-import ./reversing { Portion, goes_by_what_is_left, take_off }
+import ./reversing { Portion, goes_by_what_is_left, is_on_track, take_off }
 import ./subtotal { Figure }
 
 // What's left of an amount after its reversals so far.
@@ -41,9 +41,15 @@ fn Lot.gross_left(self, items: Int) -> Int {
 
 pub Balance is Equal
 
+// This isn't a claim on the type, since a reader has no quick way to test it.
+pub spec fn tracks(balance: Balance, original: Amount) -> Bool {
+  balance.original == original and is_on_track(balance.remaining, original)
+}
+
 // `items` is how many equal things the amount paid for. Only `reverse_items` uses it.
 pub fn Balance.new(take amount: Amount, items: Int = 1) -> Balance {
   require items >= 1
+  claim tracks(result, old amount)
 
   Balance { lot: Lot { gross: amount.gross, items }, original: amount, remaining: amount, items }
 }
@@ -62,6 +68,7 @@ pub fn Balance.reverse_items(edit self, count: Int) -> Amount fails Problem {
     is_share(result, old @remaining, -count, old @items)
   }
 
+  claim if tracks(old self, old @original) { tracks(self, old @original) }
   claim if count == 0 { succeeds and is_canceled(result) }
   claim if succeeds and @items == 0 { is_canceled(@remaining) }
 
@@ -101,6 +108,7 @@ pub fn Balance.reverse(edit self, figure: Figure, units: Int) -> Amount fails Pr
   }
 
   claim if succeeds and units == before and units != 0 { is_canceled(@remaining) }
+  claim if tracks(old self, old @original) { tracks(self, old @original) }
   claim if units == 0 { succeeds and is_canceled(result) }
   claim if units == 0 { self == old self }
 

@@ -1,11 +1,15 @@
 // Decides how much of each component one reversal gives back.
 
-part proofs/reversing
+part proofs/proportion, proofs/reversing
 
 import ./amount {
-  Amount, add_up, is_canceled, is_part_of, is_share, is_within, totals_have_one_sign,
+  Amount, add_up, charge_names, is_canceled, is_part_of, is_share, is_within, named_charges_add_up,
+  parts_have_one_sign, totals_have_one_sign,
 }
-import ./apportion { Component, are_all_given, follows, give_gross, give_net }
+import ./apportion {
+  Component, are_all_given, can_keep_up, follows, give_gross, give_net, minimum, share_of,
+  still_keep_up, sum_is_bounded,
+}
 import ./problem { Problem }
 import ./subtotal { Figure }
 
@@ -24,6 +28,8 @@ internal fn take_off(edit left: Amount, original: Amount, portion: Portion) -> A
     is_share(result, old left, -portion.part, portion.whole)
   }
 
+  claim if is_on_track(old left, original) { is_on_track(left, original) }
+
   Portion { figure, units, part, whole } = portion
   proof share_is_within(units, left.figure(figure), part, whole)
   {
@@ -37,7 +43,14 @@ internal fn take_off(edit left: Amount, original: Amount, portion: Portion) -> A
       in_proportion(original, left, figure, units.abs())
     }
 
+    spec before = left
     left = left.plus(reversal)
+    prove if before == original { is_on_track(left, original) } by {
+      if parts_have_one_sign(original) and original.gross != 0 {
+        share_is_on_track(reversal, original, left, part, whole)
+      }
+    }
+
     reversal
   } catch _ {
     panic("no part of an amount is larger than the whole")
@@ -45,7 +58,32 @@ internal fn take_off(edit left: Amount, original: Amount, portion: Portion) -> A
 }
 
 internal spec fn goes_by_what_is_left(left: Amount, original: Amount) -> Bool {
-  left == original or not original.has_one_sign()
+  left == original or not parts_have_one_sign(original)
+}
+
+// What's been given back of the net and each charge is less than two minor units from its share of
+// the original, going by how much of the gross has been given back.
+pub spec fn is_in_proportion(left: Amount, original: Amount) -> Bool {
+  given = original.gross - left.gross
+  is_near_share(original.net - left.net, original.net, given, original.gross) and every name: Text {
+    is_near_share(
+      original.charged(name) - left.charged(name),
+      original.charged(name),
+      given,
+      original.gross,
+    )
+  }
+}
+
+spec fn is_near_share(units: Int, whole: Int, gross: Int, whole_gross: Int) -> Bool {
+  (units * whole_gross - whole * gross).abs() < 2 * whole_gross.abs()
+}
+
+// If the original is one that has to stay in proportion, then it is, and it can go on being so.
+pub spec fn is_on_track(left: Amount, original: Amount) -> Bool {
+  if parts_have_one_sign(original) and original.gross != 0 and left != original {
+    can_stay_in_proportion(left, original)
+  }
 }
 
 // Returns the reversal of `units` that keeps each component near its share of the original.
@@ -57,6 +95,11 @@ fn in_proportion(original: Amount, left: Amount, figure: Figure, units: Int) -> 
   }
 
   claim if succeeds and units == left.figure(figure).abs() { undoes(result, left) }
+  claim if succeeds and original.gross != 0 and can_stay_in_proportion(left, original) {
+    every later: Amount {
+      if add_up(left, result, later) { can_stay_in_proportion(later, original) }
+    }
+  }
 
   (names, before) = components_of(original, left)
   after = match figure {
@@ -80,6 +123,14 @@ fn in_proportion(original: Amount, left: Amount, figure: Figure, units: Int) -> 
   prove if units == left.figure(figure).abs() { are_all_given(after) }
   reversal = if original.gross < 0 { part } else { part.negated() }
   proof step_undoes_part(reversal, original, left, names, before, after)
+  prove if original.gross != 0 and can_stay_in_proportion(left, original) {
+    every later: Amount {
+      if add_up(left, reversal, later) { can_stay_in_proportion(later, original) }
+    }
+  } by {
+    step_stays_on_track(reversal, original, left, names, before, after)
+  }
+
   reversal
 }
 
@@ -95,8 +146,8 @@ fn components_of(original: Amount, left: Amount) -> (List<Text>, List<Component>
   names = wholes.keys()
   charges = names.map(name => Component.new(wholes[name], lefts[name]))
   prove lists_charges(names, original) and lists_charges(names, left)
-  proof charges_add_up(names, original, wholes)
-  proof charges_add_up(names, left, lefts)
+  proof charges_add_up(names, original)
+  proof charges_add_up(names, left)
   prove charges.sum(each => each.whole) == names.sum(name => original.charged(name).abs())
   prove charges.sum(each => each.given)
     == names.sum(name => original.charged(name).abs()) - names.sum(name => left.charged(name).abs())

@@ -51,34 +51,40 @@ spec fn describes(component: Component, whole: Int, left: Int) -> Bool {
   component.whole == whole.abs() and component.given == whole.abs() - left.abs()
 }
 
-proof fn charges_add_up(names: [Text], amount: Amount, charges: Map<Text, Int>) {
-  require lists_charges(names, amount), amount.net + charges.values().sum() == amount.gross
-  require every name: Text { (charges.get(name) else 0) == amount.charged(name) }
+proof fn charges_add_up(names: [Text], amount: Amount) {
+  require lists_charges(names, amount)
   require (amount.net >= 0 and every name: Text { amount.charged(name) >= 0 })
     or (amount.net <= 0 and every name: Text { amount.charged(name) <= 0 })
   claim amount.net.abs() + names.sum(name => amount.charged(name).abs()) == amount.gross.abs()
 
-  keys = charges.keys()
-  prove charges.values().sum() == keys.sum(key => amount.charged(key))
-  prove lists_charges(keys, amount)
+  named_charges_add_up(charge_names(amount), amount)
+  lists_agree(names, charge_names(amount), amount, name => amount.charged(name))
+}
+
+// A sum over an amount's charges doesn't depend on how they're listed.
+proof fn lists_agree(names: [Text], others: [Text], amount: Amount, f: fn(Text) -> Int) {
+  require lists_charges(names, amount), lists_charges(others, amount)
+  require every name: Text { amount.charged(name) != 0 or f(name) == 0 }
+  claim names.sum(f) == others.sum(f)
+
   prove every name in names {
-    amount.charged(name) == keys.sum(key => if key == name { amount.charged(name) } else { 0 })
+    f(name) == others.sum(other => if other == name { f(name) } else { 0 })
   } by {
-    is_listed_once(keys, name, amount.charged(name))
+    is_listed_once(others, name, f(name))
   }
 
-  prove every key in keys {
-    amount.charged(key) == names.sum(name => if key == name { amount.charged(name) } else { 0 })
+  prove every other in others {
+    f(other) == names.sum(name => if other == name { f(name) } else { 0 })
   } by {
-    is_listed_once(names, key, amount.charged(key))
+    is_listed_once(names, other, f(other))
   }
 
   sum_by_rows_or_columns(
     names,
-    keys,
-    (name, key) => if key == name { amount.charged(name) } else { 0 },
-    name => amount.charged(name),
-    key => amount.charged(key),
+    others,
+    (name, other) => if other == name { f(name) } else { 0 },
+    f,
+    f,
   )
 }
 
