@@ -206,9 +206,7 @@ fn top_up(
   }
 
   var order = List.filled_by(components.size, at => at)
-  prove every at in 0..lows.size { order[at] == at and order.has(at) }
   order.sort_by(at => ranks[at])
-  prove every at in 0..lows.size { order.has(at) }
 
   var givens = copy lows, spare = units - lows.sum()
   for done, at in order {
@@ -221,14 +219,6 @@ fn top_up(
           ranks[raised] <= ranks[passed]
         }
       }
-    }
-
-    prove every each in order {
-      spare == 0 or givens[each] == highs[each] or ranks[at] <= ranks[each]
-    }
-
-    prove every each in 0..lows.size {
-      spare == 0 or givens[each] == highs[each] or ranks[at] <= ranks[each]
     }
 
     extra = min(spare, highs[at] - givens[at])

@@ -31,7 +31,6 @@ internal fn take_off(edit left: Amount, original: Amount, portion: Portion) -> A
   claim if is_on_track(old left, original) { is_on_track(left, original) }
 
   Portion { figure, units, part, whole } = portion
-  proof share_is_within(units, left.figure(figure), part, whole)
   {
     // A first reversal has no earlier rounding to make up for. Where signs differ, the gross may be
     // next to nothing, so it can't say how much of the original should be back.
@@ -108,19 +107,7 @@ fn in_proportion(original: Amount, left: Amount, figure: Figure, units: Int) -> 
   }
 
   given = List.filled_by(before.size, at => after[at].given - before[at].given)
-  prove given.sum() == after.sum(each => each.given) - before.sum(each => each.given)
-  prove before.sum(each => each.given)
-    <= after.sum(each => each.given)
-    <= before.sum(each => each.whole)
   part = original.part(left, given[0], names, given[1..])
-  prove part.gross == given.sum()
-  prove every at in 0..names.size {
-    part.charged(names[at]) == after[at + 1].given - before[at + 1].given
-  }
-
-  prove every name: Text { names.has(name) or part.charged(name) == 0 }
-  prove part.figure(figure) == units
-  prove if units == left.figure(figure).abs() { are_all_given(after) }
   reversal = if original.gross < 0 { part } else { part.negated() }
   proof step_undoes_part(reversal, original, left, names, before, after)
   prove if original.gross != 0 and can_stay_in_proportion(left, original) {

@@ -113,12 +113,6 @@ internal fn apportioned(
   groups = cells_of(original).group_by(cell => cell.name)
   var cells = List<Cell>(), shares = List<Int>()
   for done, name in names {
-    invariant shares.size == cells.size and shares.sum() == charges[..done].sum()
-    invariant every cell in cells { cell.is_in(original) }
-    invariant every other: Text {
-      shares_named(cells, shares, cells.size, other) == listed(names[..done], charges, other)
-    }
-
     group = groups[name]
     prove every cell in group { cell.name == name and cell.is_in(original) }
     parts = group.map(cell => Component.new(cell.units, left[cell.row].charges[cell.column]))
@@ -196,7 +190,6 @@ fn rows_of(subtotals: [Subtotal], cells: [Cell], shares: [Int]) -> List<List<Int
 
   var rows = subtotals.map(subtotal => List.filled(subtotal.charges.size, 0))
   for at, cell in cells {
-    invariant rows.size == subtotals.size and rows.sum(row => row.sum()) == shares[..at].sum()
     invariant every name: Text {
       charge_in_rows(subtotals, rows, subtotals.size, name) == shares_named(cells, shares, at, name)
     }

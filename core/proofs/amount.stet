@@ -64,11 +64,5 @@ proof fn first_charges_add_up(names: [Text], subtotal: Subtotal, count: Int) {
 
   if count > 0 and names.find(subtotal.schedule.charges[count - 1].name) is some(at) {
     first_charges_add_up(names, subtotal, count - 1)
-    sum_differs_at(
-      names,
-      at,
-      name => subtotal.charge_among(count, name),
-      name => subtotal.charge_among(count - 1, name),
-    )
   }
 }

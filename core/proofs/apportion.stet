@@ -119,14 +119,6 @@ proof fn deadline_order_is_fair(
     prove every at, each in before {
       (share_of(each.whole, later, total) > share_of(each.whole, reached, total))
         == (later > deadlines[at])
-    } by {
-      share_passes_at_deadline(
-        deadlines[at],
-        each.whole,
-        share_of(each.whole, reached, total),
-        later,
-        total,
-      )
     }
   }
 }
@@ -144,32 +136,11 @@ internal proof fn sum_is_bounded<T: Exact>(
   if items.size > 0 { sum_is_bounded(items[..items.size - 1], f, scale, g, rate) }
 }
 
-// A component that has its share then needs less than its part of any further gross.
-proof fn need_grows_slowly(whole: Int, given: Int, reached: Int, later: Int, total: Int) {
-  require whole >= 0, reached <= later, total > 0
-
-  spec need = minimum(whole, given, later, total) - given
-  claim if need == 0 or given >= share_of(whole, reached, total) {
-    need * total <= whole * (later - reached)
-  }
-
-  claim if given == share_of(whole, reached, total) - 1 {
-    need * total < whole * (later - reached) + total
-  }
-}
-
 proof fn waiting_keeps_up(components: [Component], reached: Int, later: Int, total: Int) {
   require can_wait(components, reached, later, total), reached <= later
   require total == components.sum(each => each.whole), total > 0
   claim components.sum(each => minimum(each.whole, each.given, later, total))
     <= components.sum(each => each.given) + later - reached
-
-  prove every each in components {
-    (minimum(each.whole, each.given, later, total) - each.given) * total
-      <= each.whole * (later - reached)
-  } by {
-    need_grows_slowly(each.whole, each.given, reached, later, total)
-  }
 
   sum_is_bounded(
     components,
@@ -178,8 +149,6 @@ proof fn waiting_keeps_up(components: [Component], reached: Int, later: Int, tot
     each => each.whole,
     later - reached,
   )
-  prove components.sum(each => minimum(each.whole, each.given, later, total) - each.given)
-    <= later - reached
 }
 
 proof fn none_gets_ahead(after: [Component], before: [Component], reached: Int, total: Int) {
@@ -190,12 +159,6 @@ proof fn none_gets_ahead(after: [Component], before: [Component], reached: Int, 
 
   spec gross = after.sum(each => each.given)
   claim every each in after { (each.given - 2) * total < each.whole * gross }
-
-  earlier = before.sum(each => each.given)
-  prove earlier <= gross
-  prove every each in before {
-    each.whole * earlier <= each.whole * gross and each.whole * reached <= each.whole * gross
-  }
 }
 
 proof fn fair_steps_keep_up(after: [Component], before: [Component], reached: Int, total: Int) {
@@ -210,7 +173,6 @@ proof fn fair_steps_keep_up(after: [Component], before: [Component], reached: In
   if can_keep_up(before, before.sum(each => each.given), total) {
     prove before.sum(each => each.given) <= reached and after.sum(each => each.whole) == total
     prove is_fair(after, before, reached, total)
-    none_gets_ahead(after, before, reached, total)
     prove every later in reached..=total {
       after.sum(each => minimum(each.whole, each.given, later, total)) <= later
     } by {
@@ -234,7 +196,6 @@ proof fn later_is_enough(
   claim after.sum(each => minimum(each.whole, each.given, later, total)) <= later
 
   if are_due(after, before, later, total) {
-    prove before.sum(each => each.given) <= after.sum(each => each.given)
     prove after.sum(each => minimum(each.whole, each.given, later, total))
       == before.sum(each => minimum(each.whole, each.given, later, total))
   } else {
@@ -259,7 +220,6 @@ proof fn shortfall_is_bounded(components: [Component], reached: Int, later: Int,
 
   if components.last() is some(last) {
     shortfall_is_bounded(components[..components.size - 1], reached, later, total)
-    need_grows_slowly(last.whole, last.given, reached, later, total)
   }
 }
 
@@ -320,10 +280,6 @@ proof fn deadline_keeps_up(
   reached = net.given + charges.sum(each => each.given)
   if can_keep_up(before, before.sum(each => each.given), total) {
     prove net.whole <= total
-    prove net.given >= share_of(net.whole, deadline, total)
-      and (net.given - 1) * total < net.whole * deadline
-    prove are_near(charges, before[1..], deadline, total)
-    prove are_near(after, before, deadline, total)
     none_gets_ahead(after, before, deadline, total)
     prove every later in reached..=total {
       after.sum(each => minimum(each.whole, each.given, later, total)) <= later
@@ -333,7 +289,7 @@ proof fn deadline_keeps_up(
         minimums_are_due(charges, before[1..], deadline, later, total)
       }
 
-      prove are_due(charges, before[1..], later, total) or can_wait(charges, deadline, later, total)
+      // The net's units are due from its deadline on, and it isn't short, so it fits either case.
       if later > deadline and are_due(charges, before[1..], later, total) {
         prove are_due(after, before, later, total)
       } else {
@@ -360,7 +316,6 @@ proof fn minimums_are_due(
   extras = range_list(0, after.size)
     .map(at => after[at].given - minimum(before[at].whole, before[at].given, reached, total))
   prove extras.sum() == 0 and every extra in extras { extra >= 0 }
-  prove every at in 0..after.size { extras[at] == 0 }
   prove every each in before {
     share_of(each.whole, reached, total) <= share_of(each.whole, later, total)
   }

@@ -12,7 +12,4 @@ proof fn return_is_near(lot: Lot, gross: Int, items: Int, later_gross: Int, late
   error = gross * lot.items - lot.gross * items
   later_error = later_gross * lot.items - lot.gross * later_items
   prove -lot.items <= 2 * error <= lot.items and -lot.items <= 2 * later_error <= lot.items
-  prove -lot.items * items < error * later_items - later_error * items < lot.items * items
-  prove (gross * later_items - later_gross * items) * lot.items
-    == error * later_items - later_error * items
 }

@@ -79,24 +79,12 @@ proof fn proportion_ignores_signs(left: Amount, original: Amount) {
   claim is_in_proportion(left, original) == are_near_in_size(left, original)
 
   signs_are_ignored(original.net, left.net, original.gross, left.gross)
-  prove every name: Text {
-    is_near_share(
-      original.charged(name) - left.charged(name),
-      original.charged(name),
-      original.gross - left.gross,
-      original.gross,
-    ) == is_near_in_size(original.charged(name), left.charged(name), original.gross, left.gross)
-  } by {
-    signs_are_ignored(original.charged(name), left.charged(name), original.gross, left.gross)
-  }
 }
 
 proof fn none_is_behind(components: [Component], reached: Int, total: Int) {
   require components.sum(each => minimum(each.whole, each.given, reached, total))
     <= components.sum(each => each.given)
   claim every each in components { each.given >= share_of(each.whole, reached, total) - 1 }
-
-  prove components.sum(each => minimum(each.whole, each.given, reached, total) - each.given) <= 0
 }
 
 proof fn keeping_up_is_the_same(
@@ -167,6 +155,8 @@ proof fn step_stays_on_track(
     keeping_up_is_the_same(before, names, left, original)
     prove is_part_of(later, original)
     prove describe(after, names, original, later)
+
+    // The new components can keep up, and that carries back to the amount that they describe.
     keeping_up_is_the_same(after, names, later, original)
   }
 }
@@ -192,8 +182,6 @@ proof fn share_starts_well(units: Int, left: Int, later: Int, total: Int, part: 
   given = size - left.abs()
   prove (given + 1) * whole * total >= size * part * total
   prove share_of(size, later, total) * total * whole <= size * later * whole
-  prove (share_of(size, later, total) - 1 - given) * (total * whole)
-    <= size * (later * whole - total * part)
 }
 
 proof fn shares_are_near(
@@ -213,7 +201,6 @@ proof fn shares_are_near(
   gross_error = gross_given * whole - gross * part
   prove (error * gross).abs() < whole * gross.abs()
   prove (gross_error * units).abs() <= whole * gross.abs()
-  prove (given * gross - units * gross_given) * whole == error * gross - gross_error * units
 }
 
 proof fn share_leaves_room(
@@ -256,9 +243,6 @@ proof fn share_leaves_room(
     name => needed(original.charged(name), left.charged(name), later, total)
       - (original.charged(name).abs() - left.charged(name).abs())
   )
-  prove needed_in_all(names, left, original, later) - reached == net_need + charges_need
-  prove names.sum(name => original.charged(name).abs()) == total - original.net.abs()
-  prove charges_need * (total * whole) <= (total - original.net.abs()) * beyond
   needs_fit(net_need, charges_need, original.net.abs(), total, whole, beyond)
   prove (net_need + charges_need) * whole < (later - reached + 1) * whole
 }

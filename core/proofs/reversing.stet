@@ -24,7 +24,6 @@ proof fn share_undoes_part(share: Amount, left: Amount, part: Int, whole: Int) {
   claim undoes_part_of(share, left) and (part < whole or undoes(share, left))
 
   share_is_within(-share.net, left.net, part, whole)
-  share_is_within(-share.gross, left.gross, part, whole)
   prove every name: Text {
     is_within(-share.charged(name), left.charged(name))
       and (part < whole or share.charged(name) == -left.charged(name))
@@ -69,8 +68,6 @@ proof fn lists_agree(names: [Text], others: [Text], amount: Amount, f: fn(Text) 
 
   prove every name in names {
     f(name) == others.sum(other => if other == name { f(name) } else { 0 })
-  } by {
-    is_listed_once(others, name, f(name))
   }
 
   prove every other in others {

@@ -140,24 +140,5 @@ proof fn group_is_added(
 
   if count > 0 {
     group_is_added(cells, shares, group, added, count - 1, name, other)
-  } else {
-    later_cells_are_ignored(cells, shares, group, added, cells.size, other)
-  }
-}
-
-proof fn later_cells_are_ignored(
-  cells: [Cell],
-  shares: [Int],
-  group: [Cell],
-  added: [Int],
-  count: Int,
-  name: Str,
-) {
-  require shares.size == cells.size, 0 <= count <= cells.size
-  claim shares_named(cells + group, shares + added, count, name)
-    == shares_named(cells, shares, count, name)
-
-  if count > 0 {
-    later_cells_are_ignored(cells, shares, group, added, count - 1, name)
   }
 }
