@@ -52,6 +52,28 @@ pub fn return_in_parts(amount: Amount, items: Int, counts: [Int]) -> List<Amount
   reversals
 }
 
+// After a refund, the remaining items share the gross that it left.
+pub fn refund_and_return(
+  balance: Balance,
+  figure: Figure,
+  units: Int,
+  count: Int,
+) -> (Amount, Amount) {
+  require units != 0, balance.items >= 1
+  claim if succeeds {
+    big.is_rounded_quotient(
+      -result.1.gross,
+      (balance.remaining.gross + result.0.gross) * count,
+      balance.items,
+      :half_up,
+    )
+  }
+
+  var later = copy balance
+  refund = later.reverse(figure, units)
+  (refund, later.reverse_items(count))
+}
+
 // Whatever came before, items give back the same gross one by one as they would together.
 pub fn return_both_ways(balance: Balance, count: Int) -> (Amount, List<Amount>) {
   claim if succeeds { result.0.gross == result.1.sum(each => each.gross) }

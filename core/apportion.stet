@@ -190,7 +190,7 @@ fn top_up(
   units: Int,
 ) -> List<Component> {
   require lows.size == components.size, highs.size == lows.size, ranks.size == lows.size
-  proved require every at in 0..lows.size { lows[at] <= highs[at] }
+  proved require every at in 0..lows.size { 0 <= lows[at] <= highs[at] <= components[at].whole }
   proved require lows.sum() <= units <= highs.sum()
   claim result.size == components.size and result.sum(each => each.given) == units
   claim every at in 0..result.size {

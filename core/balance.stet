@@ -41,7 +41,8 @@ fn Lot.gross_left(self, items: Int) -> Int {
 
 pub Balance is Equal
 
-// This isn't a claim on the type, since a reader has no quick way to test it.
+// Whether it's what's left of `original`, and can stay in proportion to that. This isn't a claim on
+// the type, since there's no quick way to test it as a saved balance is read.
 pub spec fn tracks(balance: Balance, original: Amount) -> Bool {
   balance.original == original and is_on_track(balance.remaining, original)
 }

@@ -89,6 +89,7 @@ pub spec fn is_on_track(left: Amount, original: Amount) -> Bool {
 fn in_proportion(original: Amount, left: Amount, figure: Figure, units: Int) -> Amount
     fails Problem {
   proved require totals_have_one_sign(original) and is_part_of(left, original)
+  proved require 0 <= units <= left.figure(figure).abs()
   claim if succeeds {
     undoes_part_of(result, left) and result.figure(figure).abs() == units
   }
