@@ -7,8 +7,8 @@ None.
 1. The net plus every charge is exactly the gross.
 2. The figure that I fixed never moves to absorb rounding.
 3. Partial reversals that together cover an amount cancel its net, each charge and its gross to
-   zero. No reversal gives back less than nothing, or more than is left, of any of them, and a refund
-   gives exactly the figure that I asked for.
+   zero. No reversal gives back less than nothing, or more than is left, of any of them, and a
+   refund gives exactly the figure that I asked for.
 4. Adding amounts, or multiplying one by a whole number, never gains or loses a minor unit.
 5. Each charge is what I defined: its rate, on its base, rounded my way. That holds when an amount
    is priced, in `rounded_once`, and after a discount unless it would break rule 6, which wins. Sums
@@ -58,21 +58,13 @@ None.
   exact share, whatever its own rounding is. Two equal charges may then differ by one.
 - In such a share, a tie in the gross goes away from zero, and a tie in the net goes the same way.
   If the gross is 0, the first component that isn't 0 decides.
-- While only items have come back, the gross given back so far is their share of the original gross,
-  to the nearest unit, with a tie away from zero.
-- A refund by money doesn't change the count of items. They share the gross that it left, in the
-  same way.
-- After any mix of returns and refunds, the net and each charge given back so far are each less than
-  two minor units from their share of the original. That share is the gross given back so far over
-  the original gross.
-- To keep to that, a later refund of the net may take the charges on up to one more unit of net.
-- That isn't asked of an amount whose components differ in sign, counting each schedule's
-  separately. Each of its reversals is less than a unit from its share of what was left.
-- Items of an undiscounted whole multiple come back exactly as they were priced.
-- A refund of 0, of either figure, always succeeds, gives nothing and changes nothing. So it doesn't
-  cover a free thing, whose charges are reversed by its items or its gross.
-- A balance remembers its original and the gross that its items share. `==` sees both, and both are
-  saved, so saving changes no later answer. If they're missing, what's left counts as the original.
+- A refund by money doesn't change the count of items, so later returns are worth less.
+- To keep every component within two units of its share of the original, a refund of the net that
+  isn't a balance's first reversal may take the charges on about one more unit of net.
+- A refund of 0 doesn't cover an amount that has anything left. So a free thing's charges are
+  reversed by its items or its gross.
+- A balance remembers its original and the gross that its items share, and `==` sees both. They're
+  saved as `original` and `lot`, unless they're just what's left.
 - A saved balance is refused if it has no items but isn't canceled, if what's left isn't part of its
   original, or if its gross isn't what its returns would have left.
 - A free thing's gross counts toward a total by its unrounded net, which may not be quite 0. It
@@ -81,4 +73,5 @@ None.
   net. 300 fees of 2, with 20% VAT on each, become -100 net + 600 + 100 VAT, and a percentage of
   that net alone would be negative too.
 - The odd unit of a charge that's rounded on the total goes by the schedules' sorted order. That
-  shows only if some of them levy another charge on it, and then renaming a charge can move that one.
+  shows only if some of them levy another charge on it, and then renaming a charge can move that
+  one.
