@@ -115,6 +115,9 @@ internal fn give_net(components: [Component], units: Int) -> List<Component> {
     and charged >= shares(charges, nearest, total).sum() - 1
   if is_enough {
     allotted = allot(charges, charged, nearest, total)
+
+    // Without this, what the lemma requires is only proved by the longer search.
+    prove follows([net] + allotted, components)
     proof nearest_keeps_up(net, allotted, components, nearest, total)
     proof all_or_less_is_given(allotted, charges)
     return [net] + allotted

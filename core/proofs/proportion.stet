@@ -157,6 +157,7 @@ proof fn step_stays_on_track(
     prove describe(after, names, original, later)
 
     // The new components can keep up, and that carries back to the amount that they describe.
+    prove after.sum(each => each.given) == original.gross.abs() - later.gross.abs()
     keeping_up_is_the_same(after, names, later, original)
   }
 }
