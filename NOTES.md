@@ -1,7 +1,10 @@
 # Notes
 
 ## Open questions
-None.
+1. Should `discounted` refuse to make a charge negative? It can, on a share of a tiny gross whose
+   stacked charges are all rounded up: 4 off 1 + 1 + 1 + 2 gives 1 + -1 + -1 + 2. Amounts had to keep
+   their answers, so that stays. In an order, such a line counts as refusing its share of a voucher,
+   and is made free, so that rule 11 holds.
 
 ## Rules that must always hold
 1. The net plus every charge is exactly the gross.
@@ -17,6 +20,12 @@ None.
 7. The rounding report accounts for the whole difference between the lines and the total.
 8. What I get back in all for a number of items has the same gross whether I return them together or
    one by one.
+9. An order's totals are exactly the sum of its lines, and the order as sold plus its credit notes is
+   what's left, in every component and every row of the summary.
+10. A voucher takes off exactly its figure, and raises no component of any line.
+11. No line gives back more of any component than it was sold for, and once its items are all back,
+    nothing remains.
+12. A call that an order refuses changes nothing, and saving changes no later answer.
 
 ## Other rules that a user would notice
 - An amount doesn't know its currency. The caller keeps currencies apart.
@@ -75,3 +84,19 @@ None.
 - The odd unit of a charge that's rounded on the total goes by the schedules' sorted order. That
   shows only if some of them levy another charge on it, and then renaming a charge can move that
   one.
+- A voucher goes by its lines as they stand, so a percentage is of what earlier vouchers left. It
+  doesn't reach a line that's added later, and an empty list of labels names no lines.
+- Lines share a voucher as schedules share a discount, and a refund on the whole order by the gross
+  that each has left. Shares are rounded down, the odd units go to the largest remainders, and the
+  earlier line wins a tie.
+- Lines that would refuse their shares of a voucher are made free in the order's sequence, each if
+  enough of the voucher is left for that. It's refused if a line then still refuses its share.
+- A return of 0 items or a refund of 0 isn't listed, and doesn't stop new lines and vouchers.
+- A credit note's money is negative, and its counts of items aren't.
+- Any text is a label, even an empty one. Labels and a summary's names are compared byte by byte, so
+  "VAT" comes before "duty".
+- A saved order is refused if its totals aren't the sums of its lines, or if a line couldn't have been
+  added, has a balance that's refused, or was sold for more of any component than it was added for,
+  or with other flat charges. Vouchers aren't saved, so their rounding isn't checked again.
+- A saved credit note is refused if its total isn't the sum of its lines, if it mixes returns with
+  refunds, or if a line is repeated, gives nothing back or takes anything. It doesn't know its order.
