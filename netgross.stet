@@ -8,6 +8,7 @@ import ./core/charge
 import ./core/problem
 import ./core/schedule
 import ./core/subtotal
+import ./core/summary
 
 // A flat or percentage charge. Make one with `Charge.flat` or `Charge.percent`.
 pub type Charge = charge.Charge
@@ -28,6 +29,9 @@ pub type Problem = problem.Problem
 
 // How rounding each line differs from rounding the total.
 pub type RoundingReport = amount.RoundingReport
+
+// A charge at one rate, and its base. `Amount.summary` lists them.
+pub type SummaryRow = summary.SummaryRow
 
 // What's left of an amount that's being reversed a part at a time.
 pub type Balance = balance.Balance

@@ -13,6 +13,7 @@ import ./rounding { is_percent_of, to_units }
 import ./scaling { Ratio, apportioned, listed, multiplied, scaled }
 import ./schedule { Schedule }
 import ./subtotal { Figure, Subtotal, merged }
+import ./summary { SummaryRow, summarize }
 
 pub type Amount {
   // The figure that never absorbs rounding.
@@ -132,6 +133,10 @@ pub fn Amount.charges(self) -> Map<Text, Int> {
 
   totals
 }
+
+// Returns a row for each charge's name and rate, from the figures as they stand. Rows go by name,
+// then flat first, then rising rate. One whose figures are all 0 is left out.
+pub fn Amount.summary(self) -> List<SummaryRow> { summarize(@subtotals) }
 
 // Returns the same figures, with `fixed` as the one that stays fixed from now on.
 pub fn Amount.with_fixed(take self, fixed: Figure) -> Amount {

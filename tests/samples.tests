@@ -102,17 +102,21 @@ pub fn basket(fixed: Figure, lines: [Line]) -> Amount {
 
 // What an invoice's reader would make a percentage, from the figures on it.
 pub fn due_on(invoice: Amount, percentage: Percentage) -> Int {
+  due = base_on(invoice, percentage).mul_div(percentage.rate.units, whole_rate, percentage.rounding)
+  due else panic("a sample's charges are small")
+}
+
+pub fn base_on(invoice: Amount, percentage: Percentage) -> Int {
   shown = invoice.charges()
-  base = match percentage.on {
+  match percentage.on {
     :net => invoice.net
     :net_and(names) => invoice.net + names.sum(name => shown[name])
     :charges(names) => names.sum(name => shown[name])
   }
-
-  due = base.mul_div(percentage.rate.units, whole_rate, percentage.rounding)
-  due else panic("a sample's charges are small")
 }
 
 pub fn has_nothing_negative(amount: Amount) -> Bool {
   amount.net >= 0 and amount.charges().all((_, units) => units >= 0)
 }
+
+pub fn summary_text(amount: Amount) -> Text { amount.summary().map(row => "{row}").join("; ") }
