@@ -5,7 +5,10 @@ pub module
 import ./core/amount
 import ./core/balance
 import ./core/charge
+import ./core/line
+import ./core/order
 import ./core/problem
+import ./core/refusal
 import ./core/schedule
 import ./core/subtotal
 import ./core/summary
@@ -35,3 +38,9 @@ pub type SummaryRow = summary.SummaryRow
 
 // What's left of an amount that's being reversed a part at a time.
 pub type Balance = balance.Balance
+
+// Labeled lines that share vouchers, and are each returned or refunded at their own rates.
+pub type Order = order.Order
+pub type OrderLine = line.OrderLine
+pub type OrderError = refusal.OrderError
+pub type OrderFault = refusal.OrderFault

@@ -263,10 +263,15 @@ fn Amount.is_credit(self) -> Bool {
   @charges().values().first_where(units => units != 0) is some(first) and first < 0
 }
 
+// Counts each schedule's components separately.
+internal fn Amount.has_nothing_negative(self) -> Bool {
+  @subtotals.all(each => each.net >= 0 and each.charges.all(units => units >= 0))
+}
+
 internal fn Amount.has_one_sign(self) -> Bool {
   claim result == parts_have_one_sign(self)
 
-  @subtotals.all(each => each.net >= 0 and each.charges.all(units => units >= 0))
+  @has_nothing_negative()
     or @subtotals.all(each => each.net <= 0 and each.charges.all(units => units <= 0))
 }
 

@@ -13,7 +13,7 @@ import ./subtotal { Figure }
 pub type Balance {
   pub readonly remaining: Amount,
   pub readonly items: Int,
-  original: Amount,
+  internal readonly original: Amount,
   lot: Lot,
 } where items >= 0
   claim if @items == 0 { is_canceled(@remaining) }

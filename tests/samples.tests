@@ -1,6 +1,6 @@
 // Schedules and amounts for the other tests. Their rates are made up.
 
-import netgross { Amount, Base, Charge, Figure, Percent, Percentage, Schedule }
+import netgross { Amount, Base, Charge, Figure, Order, OrderError, Percent, Percentage, Schedule }
 
 pub fn vat(rate: Percent, rounding: Round = :half_up) -> Schedule {
   Schedule.new([Charge.percent("VAT", rate, rounding: rounding)])
@@ -120,3 +120,17 @@ pub fn has_nothing_negative(amount: Amount) -> Bool {
 }
 
 pub fn summary_text(amount: Amount) -> Text { amount.summary().map(row => "{row}").join("; ") }
+
+pub fn mixed_order() -> Order {
+  var order = Order.new(:gross)
+  order.add_line("kettle", Amount.from_gross(6000, vat(20)))
+  order.add_line("book", Amount.from_gross(2000, vat(0)))
+  order.add_line("seat", Amount.from_gross(4200, vat(5)))
+  order
+}
+
+// Returns none if the call succeeds.
+pub fn refusal<T>(call: fn() -> T fails OrderError) -> OrderError? {
+  _ = call() catch error { return error }
+  none
+}

@@ -1,0 +1,29 @@
+// Why a call on an order was refused.
+
+import ./problem { Problem }
+
+// `line` is the label of the line that's at fault, if one is.
+pub data OrderError { line: Text?, reason: OrderFault }
+
+pub type OrderFault =
+  // The order already has a line with this label.
+  | repeated_label
+  // A line needs at least one item.
+  | too_few_items
+  // The line's net or one of its charges is negative, under one of its schedules.
+  | negative_component
+  // An amount or a balance would refuse it for this reason.
+  | problem(Problem)
+
+pub OrderError is Shown {
+  fn text(self) -> Text {
+    fault = match @reason {
+      :repeated_label => "the order already has this label"
+      :too_few_items => "there has to be at least one item"
+      :negative_component => "neither the net nor a charge can be negative"
+      :problem(problem) => "{problem}"
+    }
+
+    if @line is some(label) { "line \"{label}\": {fault}" } else { fault }
+  }
+}
