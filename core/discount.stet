@@ -37,24 +37,33 @@ internal fn spread(subtotals: [Subtotal], fixed: Figure, units: Int) -> List<Sub
   discounted
 }
 
-// Shares out `units` in proportion to room. A subtotal whose share would leave too little for its
-// rounded charges gives up all its room instead, and the others share the rest.
 fn cuts_for(subtotals: [Subtotal], fixed: Figure, units: Int) -> List<Int> fails Problem {
   claim if succeeds { result.size == subtotals.size and result.sum() == units }
 
-  var rooms = subtotals.map(subtotal => room_in(subtotal, fixed))
+  rooms = subtotals.map(subtotal => room_in(subtotal, fixed))
   if units > rooms.sum(room => i128(room)) { fail :gross_too_small }
+  share_out(units, rooms, (at, cut) => is_overrun(subtotals[at], fixed, cut))
+}
 
-  var cuts = List.filled(subtotals.size, 0), left = units
+// Shares out `units` in proportion to `rooms`. If the one at a position `refuses` its share, it
+// gives up all its room instead, so long as there are units enough, and the others share the rest.
+internal fn share_out<E>(
+  units: Int,
+  take rooms: List<Int>,
+  refuses: fn(Int, Int) -> Bool fails E,
+) -> List<Int> fails E {
+  claim if succeeds { result.size == old rooms.size and result.sum() == units }
+
+  var cuts = List.filled(rooms.size, 0), left = units
   loop {
     invariant cuts.sum() + left == units
 
     shared = left
     shares = decimal.split_by_weights(shared, rooms) else panic("a discount that fits has room")
-    for at, subtotal in subtotals {
+    for at, share in shares {
       invariant cuts.sum() + left == units
 
-      if 0 < shares[at] < rooms[at] <= left and is_overrun(subtotal, fixed, shares[at]) {
+      if 0 < share < rooms[at] <= left and refuses(at, share) {
         cuts[at] += rooms[at]
         left -= rooms[at]
         rooms[at] = 0
