@@ -6,10 +6,9 @@ import big
 import json { Json }
 import ./charge { Charge, Percent }
 import ./discount
-import ./fraction { Fraction }
 import ./pricing
 import ./problem { Problem, check_part, is_part }
-import ./rounding { is_percent_of, to_units }
+import ./rounding { is_percent_of }
 import ./scaling { Ratio, apportioned, listed, multiplied, scaled }
 import ./schedule { Schedule }
 import ./subtotal { Figure, Subtotal, merged }
@@ -393,8 +392,12 @@ pub fn Amount.discounted_percent(self, rate: Percent, rounding: Round = :half_up
       and is_percent_of(@figure(@fixed) - result.figure(@fixed), @figure(@fixed), rate, rounding)
   }
 
-  if rate < 0 or rate > 100 { fail :percent_out_of_range }
-  @discounted(to_units(Fraction.whole(@figure(@fixed)).percent(rate), rounding))
+  @discounted(discount.percent_of(@figure(@fixed), rate, rounding))
+}
+
+// Returns how far the fixed figure is above a free thing's, which is all that can come off a sale.
+internal fn Amount.room(self) -> Int fails Problem {
+  @subtotals.map(subtotal => discount.room_in(subtotal, @fixed)).sum()
 }
 
 pub spec fn costs_no_more(after: Amount, before: Amount) -> Bool {

@@ -1,12 +1,21 @@
 // Takes a discount off a fixed figure, and lets the percentage charges follow.
 
 import decimal
+import ./charge { Percent }
+import ./fraction { Fraction }
 import ./pricing
 import ./problem { Problem }
+import ./rounding { to_units }
 import ./subtotal { Figure, Subtotal, narrow }
 
+// Returns what a discount of `rate` percent comes to.
+internal fn percent_of(units: Int, rate: Percent, rounding: Round) -> Int fails Problem {
+  if rate < 0 or rate > 100 { fail :percent_out_of_range }
+  to_units(Fraction.whole(units).percent(rate), rounding)
+}
+
 // How far a subtotal's fixed figure is above a free thing's. A credit has no room for a discount.
-fn room_in(subtotal: Subtotal, fixed: Figure) -> Int fails Problem {
+internal fn room_in(subtotal: Subtotal, fixed: Figure) -> Int fails Problem {
   if subtotal.net < 0 or subtotal.figure(fixed) <= 0 { return 0 }
 
   match fixed {

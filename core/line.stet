@@ -2,7 +2,8 @@
 
 import ./amount { Amount }
 import ./balance { Balance }
-import ./refusal { OrderError }
+import ./problem { Problem }
+import ./refusal { OrderError, OrderFault }
 
 pub type OrderLine {
   pub readonly label: Text,
@@ -32,3 +33,16 @@ pub fn OrderLine.as_sold(self) -> read Amount { @balance.original }
 pub fn OrderLine.remaining(self) -> read Amount { @balance.remaining }
 
 pub fn OrderLine.items_left(self) -> Int { @balance.items }
+
+internal fn OrderLine.refusal(self, reason: OrderFault) -> OrderError {
+  OrderError { line: @label, reason }
+}
+
+// This opens a new balance, so it's only for a line that has had nothing back.
+internal fn OrderLine.discounted(self, units: Int) -> OrderLine fails Problem {
+  sold = @as_sold().discounted(units)
+
+  // Charges that overrun a tiny gross can push another below zero, and a return would then cost it.
+  if not sold.has_nothing_negative() { fail :gross_too_small }
+  OrderLine { ..self, balance: Balance.new(sold, @items_left()) }
+}

@@ -12,6 +12,12 @@ pub type OrderFault =
   | too_few_items
   // The line's net or one of its charges is negative, under one of its schedules.
   | negative_component
+  // The order has no line with this label.
+  | unknown_label
+  // One call has this label twice.
+  | named_twice
+  // The line would refuse its share of the voucher, and there isn't enough to make it free.
+  | voucher_too_small
   // An amount or a balance would refuse it for this reason.
   | problem(Problem)
 
@@ -21,6 +27,10 @@ pub OrderError is Shown {
       :repeated_label => "the order already has this label"
       :too_few_items => "there has to be at least one item"
       :negative_component => "neither the net nor a charge can be negative"
+      :unknown_label => "the order has no such line"
+      :named_twice => "it's named twice"
+      :voucher_too_small =>
+        "it can't take its share of the voucher, which is too small to make it free"
       :problem(problem) => "{problem}"
     }
 

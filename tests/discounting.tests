@@ -1,7 +1,7 @@
 import netgross { Amount, Balance, Charge, Figure, Percent, Schedule }
 import ./samples {
-  Drafts, Kind, Line, Price, basket, due_on, has_nothing_negative, schedule_of, stacked, vat,
-  whole_rate, wine, with_duty,
+  Drafts, Kind, Line, Price, basket, due_on, has_nothing_negative, rounded_up, schedule_of, stacked,
+  vat, whole_rate, wine, with_duty,
 }
 
 test "a discount comes off the fixed figure, and leaves a flat charge alone" {
@@ -227,11 +227,6 @@ test "a gross can't be discounted below its charges" {
   expect bottle.discounted(600).net == 0
   expect bottle.discounted(601) fails :gross_too_small
   expect Amount.from_gross(100, rounded_up(2)).discounted(99) fails :gross_too_small
-}
-
-// Any gross from 1 to `count - 1` is too small for these charges.
-fn rounded_up(count: Int) -> Schedule {
-  Schedule.new(List.filled_by(count, at => Charge.percent("{at}", 1, rounding: :up)))
 }
 
 test "a cheap line doesn't stop a discount on a large order" {

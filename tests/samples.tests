@@ -22,6 +22,11 @@ pub fn stacked() -> Schedule {
   ])
 }
 
+// Any gross from 1 to `count - 1` is too small for these charges.
+pub fn rounded_up(count: Int) -> Schedule {
+  Schedule.new(List.filled_by(count, at => Charge.percent("{at}", 1, rounding: :up)))
+}
+
 pub type Price = Int where 0 <= it <= 1_000_000
 pub type SignedPrice = Int where -1_000_000 <= it <= 1_000_000
 pub type PerMille = Int where 0 <= it <= 1500
@@ -126,6 +131,20 @@ pub fn mixed_order() -> Order {
   order.add_line("kettle", Amount.from_gross(6000, vat(20)))
   order.add_line("book", Amount.from_gross(2000, vat(0)))
   order.add_line("seat", Amount.from_gross(4200, vat(5)))
+  order
+}
+
+pub fn wine_order() -> Order {
+  var order = Order.new(:gross)
+  order.add_line("wine", Amount.from_gross(999, wine()).times(3), items: 3)
+  order.add_line("glasses", Amount.from_gross(249, vat(20)).times(6), items: 6)
+  order
+}
+
+// Its lines are labeled "a", "b" and so on.
+pub fn order_of(amounts: [Amount]) -> Order {
+  var order = Order.new(amounts[0].fixed)
+  for at, amount in amounts { order.add_line("{Char(u8(97 + at))}", amount) }
   order
 }
 

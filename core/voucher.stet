@@ -1,0 +1,36 @@
+// Shares a voucher among lines, as a discount is shared among schedules.
+
+import ./discount { share_out }
+import ./line { OrderLine }
+import ./problem { is_part }
+import ./refusal { OrderError }
+
+// Returns the lines with `units` in all off their fixed figures.
+internal fn after_voucher(lines: [OrderLine], units: Int) -> List<OrderLine> fails OrderError {
+  if units == 0 { return lines }
+
+  rooms = lines.map(line => {
+    line.as_sold().room() catch problem { fail line.refusal(:problem(problem)) }
+  })
+
+  if not is_part(units, rooms.sum()) {
+    fail OrderError { line: none, reason: :problem(:out_of_range(rooms.sum())) }
+  }
+
+  cuts = share_out(units, rooms, (at, cut) => refuses(lines[at], cut))
+  var discounted = List<OrderLine>()
+  for at, line in lines {
+    lower = line.discounted(cuts[at]) catch problem {
+      fail line.refusal(if cuts[at] < rooms[at] { :voucher_too_small } else { :problem(problem) })
+    }
+
+    discounted.push(lower)
+  }
+
+  discounted
+}
+
+fn refuses(line: OrderLine, cut: Int) -> Bool {
+  _ = line.discounted(cut) catch _ { return true }
+  false
+}
