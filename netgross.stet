@@ -5,6 +5,7 @@ pub module
 import ./core/amount
 import ./core/balance
 import ./core/charge
+import ./core/credit_note
 import ./core/line
 import ./core/order
 import ./core/problem
@@ -44,3 +45,7 @@ pub type Order = order.Order
 pub type OrderLine = line.OrderLine
 pub type OrderError = refusal.OrderError
 pub type OrderFault = refusal.OrderFault
+
+// What one return or refund on an order gave back.
+pub type CreditNote = credit_note.CreditNote
+pub type CreditLine = credit_note.CreditLine

@@ -2,8 +2,10 @@
 
 import ./amount { Amount }
 import ./balance { Balance }
+import ./credit_note { CreditLine }
 import ./problem { Problem }
 import ./refusal { OrderError, OrderFault }
+import ./subtotal { Figure }
 
 pub type OrderLine {
   pub readonly label: Text,
@@ -45,4 +47,19 @@ internal fn OrderLine.discounted(self, units: Int) -> OrderLine fails Problem {
   // Charges that overrun a tiny gross can push another below zero, and a return would then cost it.
   if not sold.has_nothing_negative() { fail :gross_too_small }
   OrderLine { ..self, balance: Balance.new(sold, @items_left()) }
+}
+
+internal type Request = returned(items: Int) | refunded(Figure, units: Int)
+
+internal fn OrderLine.reverse(edit self, request: Request) -> CreditLine fails OrderError {
+  (items, reversal) = {
+    match request {
+      :returned(count) => (count, @balance.reverse_items(count))
+      :refunded(figure, units) => (0, @balance.reverse(figure, units))
+    }
+  } catch problem {
+    fail @refusal(:problem(problem))
+  }
+
+  CreditLine { label: @label, items, reversal }
 }

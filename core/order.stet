@@ -1,10 +1,12 @@
 // An order that keeps its lines, so that each gives back only what it was sold for.
 
+import decimal
 import ./amount { Amount }
 import ./charge { Percent }
+import ./credit_note { CreditLine, CreditNote }
 import ./discount
-import ./line { OrderLine }
-import ./refusal { OrderError }
+import ./line { OrderLine, Request }
+import ./refusal { OrderError, check_within }
 import ./subtotal { Figure }
 import ./voucher { after_voucher }
 
@@ -17,6 +19,7 @@ pub type Order {
   added: Amount,
   sold: Amount,
   left: Amount,
+  is_credited: Bool,
 }
 
 pub Order is Equal
@@ -24,7 +27,15 @@ pub Order is Equal
 // Starts an empty order, whose lines must all have the figure `fixed` fixed.
 pub fn Order.new(fixed: Figure) -> Order {
   zero = Amount.sum(fixed, []) catch _ { panic("an empty sum is never refused") }
-  Order { fixed, lines: [], positions: Map(), added: zero, sold: zero, left: zero }
+  Order {
+    fixed,
+    lines: [],
+    positions: Map(),
+    added: zero,
+    sold: zero,
+    left: zero,
+    is_credited: false,
+  }
 }
 
 // Returns the total before any vouchers.
@@ -45,7 +56,12 @@ pub fn Order.line(self, label: Str) -> read OrderLine? {
 
 // Adds a line at the end. `amount` is for all of its items together.
 pub fn Order.add_line(edit self, label: Str, amount: Amount, items: Int = 1) fails OrderError {
+  @check_not_credited()
   @push(OrderLine.new(label, amount, items))
+}
+
+fn Order.check_not_credited(self) fails OrderError {
+  if @is_credited { fail OrderError { line: none, reason: :already_credited } }
 }
 
 fn Order.push(edit self, take line: OrderLine) fails OrderError {
@@ -69,6 +85,7 @@ fn Order.push(edit self, take line: OrderLine) fails OrderError {
 // Takes exactly `units` off the fixed figures of the lines that are named in `on`, or else of every
 // line so far.
 pub fn Order.apply_voucher(edit self, units: Int, on: List<Text>? = none) fails OrderError {
+  @check_not_credited()
   @discount(@covered_by(on), units)
 }
 
@@ -79,6 +96,7 @@ pub fn Order.apply_voucher_percent(
   on: List<Text>? = none,
   rounding: Round = :half_up,
 ) -> ignorable Int fails OrderError {
+  @check_not_credited()
   positions = @covered_by(on)
   base = positions.sum(at => @lines[at].as_sold().figure(@fixed))
   units = discount.percent_of(base, rate, rounding) catch problem {
@@ -90,7 +108,7 @@ pub fn Order.apply_voucher_percent(
 }
 
 fn Order.covered_by(self, on: List<Text>?) -> List<Int> fails OrderError {
-  labels = on else return List.filled_by(@lines.size, at => at)
+  labels = on else return @all_positions()
   @positions_of(labels)
 }
 
@@ -98,11 +116,53 @@ fn Order.discount(edit self, positions: [Int], units: Int) fails OrderError {
   @replace(positions, after_voucher(@lines_at(positions), units))
 }
 
+// Takes back a count of items from each named line, as in
+// `return_items([("wine", 1), ("cups", 2)])`.
+pub fn Order.return_items(edit self, returns: [(Text, Int)]) -> CreditNote fails OrderError {
+  positions = @positions_of(returns.map(((label, _)) => label))
+  counts = Map.of_pairs(returns)
+  @reverse(positions, positions.map(at => Request.returned(counts[@lines[at].label])))
+}
+
+// Gives back exactly `units` of one line's net or gross. Its count of items stays.
+pub fn Order.refund_line(edit self, label: Str, figure: Figure, units: Int) -> CreditNote
+    fails OrderError {
+  @reverse([@position_of(label)], [:refunded(figure, units)])
+}
+
+// Gives back exactly `gross`, which the lines share by the gross that each has left.
+pub fn Order.refund(edit self, gross: Int) -> CreditNote fails OrderError {
+  check_within(gross, @left.gross)
+  if gross == 0 { return @reverse([], []) }
+
+  weights = @lines.map(line => line.remaining().gross)
+  shares = decimal.split_by_weights(gross, weights) else panic("some line has some gross left")
+  @reverse(@all_positions(), shares.map(share => Request.refunded(:gross, share)))
+}
+
+fn Order.reverse(edit self, positions: [Int], requests: [Request]) -> CreditNote fails OrderError {
+  var changed = @lines_at(positions), credits = List<CreditLine>()
+  for at, request in requests {
+    credit = changed[at].reverse(request)
+    if not credit.is_empty() { credits.push(credit) }
+  }
+
+  @is_credited = @is_credited or not credits.is_empty()
+  @replace(positions, changed)
+  CreditNote.new(@fixed, credits) catch _ { panic("no more comes back than the order had left") }
+}
+
+fn Order.position_of(self, label: Str) -> Int fails OrderError {
+  @positions.get(label) else fail OrderError { line: label, reason: :unknown_label }
+}
+
+fn Order.all_positions(self) -> List<Int> { List.filled_by(@lines.size, at => at) }
+
 // They're in the order's sequence, however the labels were listed.
 fn Order.positions_of(self, labels: [Text]) -> List<Int> fails OrderError {
   var named = Set<Int>()
   for label in labels {
-    at = @positions.get(label) else fail OrderError { line: label, reason: :unknown_label }
+    at = @position_of(label)
     if named.has(at) { fail OrderError { line: label, reason: :named_twice } }
     named.add(at)
   }

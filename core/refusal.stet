@@ -18,6 +18,8 @@ pub type OrderFault =
   | named_twice
   // The line would refuse its share of the voucher, and there isn't enough to make it free.
   | voucher_too_small
+  // Items or money have come back, so the order takes no more lines or vouchers.
+  | already_credited
   // An amount or a balance would refuse it for this reason.
   | problem(Problem)
 
@@ -31,9 +33,17 @@ pub OrderError is Shown {
       :named_twice => "it's named twice"
       :voucher_too_small =>
         "it can't take its share of the voucher, which is too small to make it free"
+      :already_credited => "an order takes no more lines or vouchers once anything has come back"
       :problem(problem) => "{problem}"
     }
 
     if @line is some(label) { "line \"{label}\": {fault}" } else { fault }
+  }
+}
+
+// For a figure that several lines share, so that none of them is at fault.
+internal fn check_within(units: Int, limit: Int) fails OrderError {
+  if units < 0 or units > limit {
+    fail OrderError { line: none, reason: :problem(:out_of_range(limit)) }
   }
 }

@@ -2,8 +2,7 @@
 
 import ./discount { share_out }
 import ./line { OrderLine }
-import ./problem { is_part }
-import ./refusal { OrderError }
+import ./refusal { OrderError, check_within }
 
 // Returns the lines with `units` in all off their fixed figures.
 internal fn after_voucher(lines: [OrderLine], units: Int) -> List<OrderLine> fails OrderError {
@@ -13,10 +12,7 @@ internal fn after_voucher(lines: [OrderLine], units: Int) -> List<OrderLine> fai
     line.as_sold().room() catch problem { fail line.refusal(:problem(problem)) }
   })
 
-  if not is_part(units, rooms.sum()) {
-    fail OrderError { line: none, reason: :problem(:out_of_range(rooms.sum())) }
-  }
-
+  check_within(units, rooms.sum())
   cuts = share_out(units, rooms, (at, cut) => refuses(lines[at], cut))
   var discounted = List<OrderLine>()
   for at, line in lines {
