@@ -314,6 +314,14 @@ internal fn Amount.could_be_left_of(self, whole: Amount) -> Bool {
     and @charges().all((name, units) => is_part(units, limits[name]))
 }
 
+// A discount lowers the fixed figure, raises nothing and leaves the flat charges.
+internal fn Amount.could_be_discounted_from(self, whole: Amount) -> Bool {
+  @figure(@fixed) < whole.figure(@fixed)
+    and @could_be_left_of(whole)
+    and @subtotals.map(each => each.flat_charges())
+      == whole.subtotals.map(each => each.flat_charges())
+}
+
 // Returns a part of what's `left` of this amount, which has that net and those charges. It's
 // positive, even if this is a credit.
 internal fn Amount.part(self, left: Amount, net: Int, names: [Text], charges: [Int]) -> Amount

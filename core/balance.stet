@@ -5,7 +5,7 @@ part proofs/balance
 import big
 import json { Json }
 import ./amount { Amount, add_up, is_canceled, is_part_of, is_share }
-import ./problem { Problem, check_part }
+import ./problem { Problem, check_part, is_part }
 import ./reversing { Portion, goes_by_what_is_left, is_on_track, take_off }
 import ./subtotal { Figure }
 
@@ -53,6 +53,14 @@ pub fn Balance.new(take amount: Amount, items: Int = 1) -> Balance {
   claim tracks(result, old amount)
 
   Balance { lot: Lot { gross: amount.gross, items }, original: amount, remaining: amount, items }
+}
+
+// Whether no item and no money has come back.
+internal fn Balance.is_untouched(self) -> Bool { @items == @lot.items and @remaining == @original }
+
+// That's always so, unless it was read from text that was edited, or that an earlier version saved.
+internal fn Balance.has_possible_lot(self) -> Bool {
+  @lot.items >= 1 and is_part(@lot.gross, @original.gross)
 }
 
 // Takes back `count` of the items that are left. Returns the reversal, which for a sale is

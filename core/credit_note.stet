@@ -1,5 +1,6 @@
 // What one return or refund gave back.
 
+import json { Json }
 import ./amount { Amount }
 import ./problem { Problem }
 import ./subtotal { Figure }
@@ -20,4 +21,25 @@ pub CreditNote is Equal
 internal fn CreditNote.new(fixed: Figure, take lines: List<CreditLine>) -> CreditNote
     fails Problem {
   CreditNote { total: Amount.sum(fixed, lines.map(line => line.reversal)), lines }
+}
+
+internal data SavedCreditNote is Json { lines: List<CreditLine>, total: Amount }
+
+pub CreditNote is StandIn {
+  fn stand_in(self) -> SavedCreditNote { SavedCreditNote { lines: @lines, total: @total } }
+
+  rejection = "must have lines that one return or refund could give, and their total"
+
+  fn from_stand_in(take saved: SavedCreditNote) -> CreditNote? {
+    SavedCreditNote { lines, total } = take saved
+    if not could_be_one_note(lines) { return none }
+    note = CreditNote.new(total.fixed, lines) catch _ { return none }
+    if note.total == total { note } else { none }
+  }
+}
+
+fn could_be_one_note(lines: [CreditLine]) -> Bool {
+  Set.of(lines.map(line => line.label)).size == lines.size
+    and lines.all(line => not line.is_empty() and line.reversal.negated().has_nothing_negative())
+    and (lines.all(line => line.items > 0) or lines.all(line => line.items == 0))
 }

@@ -1,5 +1,6 @@
 // One line of an order.
 
+import json { Json }
 import ./amount { Amount }
 import ./balance { Balance }
 import ./credit_note { CreditLine }
@@ -36,6 +37,8 @@ pub fn OrderLine.remaining(self) -> read Amount { @balance.remaining }
 
 pub fn OrderLine.items_left(self) -> Int { @balance.items }
 
+internal fn OrderLine.is_credited(self) -> Bool { not @balance.is_untouched() }
+
 internal fn OrderLine.refusal(self, reason: OrderFault) -> OrderError {
   OrderError { line: @label, reason }
 }
@@ -62,4 +65,23 @@ internal fn OrderLine.reverse(edit self, request: Request) -> CreditLine fails O
   }
 
   CreditLine { label: @label, items, reversal }
+}
+
+internal data SavedLine is Json { label: Text, as_added: Amount, balance: Balance }
+
+pub OrderLine is StandIn {
+  fn stand_in(self) -> SavedLine {
+    SavedLine { label: @label, as_added: @added, balance: @balance }
+  }
+
+  rejection = "must be what some vouchers and reversals could have left of a line"
+
+  fn from_stand_in(take saved: SavedLine) -> OrderLine? {
+    SavedLine { label, as_added, balance } = take saved
+    if not as_added.has_nothing_negative() or not balance.has_possible_lot() { return none }
+
+    sold = balance.original
+    if sold != as_added and not sold.could_be_discounted_from(as_added) { return none }
+    OrderLine { label, added: as_added, balance }
+  }
 }

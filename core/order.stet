@@ -1,6 +1,7 @@
 // An order that keeps its lines, so that each gives back only what it was sold for.
 
 import decimal
+import json { Json }
 import ./amount { Amount }
 import ./charge { Percent }
 import ./credit_note { CreditLine, CreditNote }
@@ -78,6 +79,7 @@ fn Order.push(edit self, take line: OrderLine) fails OrderError {
   @added = added
   @sold = sold
   @left = left
+  @is_credited = @is_credited or line.is_credited()
   @positions[line.label] = @lines.size
   @lines.push(line)
 }
@@ -184,5 +186,33 @@ fn Order.replace(edit self, positions: [Int], changed: [OrderLine]) {
 fn moved(total: Amount, before: [Amount], after: [Amount]) -> Amount {
   total.plus(Amount.sum(total.fixed, after).minus(Amount.sum(total.fixed, before))) catch _ {
     panic("no total is larger than the order as added")
+  }
+}
+
+// The totals are saved so that a line that's lost or altered is noticed.
+internal data SavedOrder is Json {
+  fixed: Figure,
+  lines: List<OrderLine>,
+  as_added: Amount,
+  as_sold: Amount,
+  remaining: Amount,
+}
+
+pub Order is StandIn {
+  fn stand_in(self) -> SavedOrder {
+    SavedOrder { fixed: @fixed, lines: @lines, as_added: @added, as_sold: @sold, remaining: @left }
+  }
+
+  rejection = "must have lines that one order could have, and their totals"
+
+  fn from_stand_in(take saved: SavedOrder) -> Order? {
+    SavedOrder { fixed, lines, as_added, as_sold, remaining } = take saved
+    var order = Order.new(fixed)
+    for line in take lines {
+      order.push(line) catch _ { return none }
+    }
+
+    if order.added != as_added or order.sold != as_sold or order.left != remaining { return none }
+    order
   }
 }

@@ -66,6 +66,10 @@ internal fn Subtotal.is_part_of(self, whole: Subtotal) -> Bool {
   true
 }
 
+internal fn Subtotal.flat_charges(self) -> List<Int> {
+  @schedule.charges.filter(charge => charge.rule is :flat(_)).map(flat => @charge(flat.name))
+}
+
 // Adds up the subtotals that share a schedule. The result is sorted by schedule, so it doesn't
 // depend on the order in which amounts were added.
 internal fn merged(take subtotals: List<Subtotal>) -> List<Subtotal> fails Problem {

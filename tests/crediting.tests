@@ -1,3 +1,4 @@
+import json
 import netgross { Amount, CreditNote, Order, OrderError }
 import ./samples { mixed_order, order_of, refusal, summary_text, vat, wine_order }
 
@@ -10,22 +11,27 @@ fn with_voucher(take order: Order, units: Int) -> Order {
   order
 }
 
-test "each line gives back only what it bore" {
-  var order = with_voucher(mixed_order(), 1000)
+fn maybe_saved(order: Order) -> Order { each(order, json.decode<Order>(json.encode(order))) }
+
+test "each line gives back only what it bore, whenever the order is saved" {
+  var order = maybe_saved(with_voucher(maybe_saved(mixed_order()), 1000))
   book = order.return_items([("book", 1)])
   expect listed(book) == ["1 book: -1836 net + 0 VAT = -1836 gross"]
   expect summary_text(book.total) == "VAT 0%: 0 on -1836"
 
+  order = maybe_saved(order)
   goodwill = order.refund(1000)
   expect listed(goodwill)
     == ["0 kettle: -490 net + -98 VAT = -588 gross", "0 seat: -392 net + -20 VAT = -412 gross"]
 
+  order = maybe_saved(order)
   rest = order.return_items([("seat", 1), ("kettle", 1)])
   expect listed(rest) == [
     "1 kettle: -4100 net + -820 VAT = -4920 gross",
     "1 seat: -3280 net + -164 VAT = -3444 gross",
   ]
 
+  order = maybe_saved(order)
   expect order.remaining().is_zero() and order.remaining().summary().is_empty()
   expect order.as_sold().gross == 11_200 and order.as_added().gross == 12_200
 }
@@ -49,7 +55,7 @@ test "a free item is listed with no money, and then no line or voucher is taken"
 }
 
 fn expect_credited(before: Order) {
-  var order = copy before
+  var order = maybe_saved(before)
   error = OrderError { line: none, reason: :already_credited }
   expect refusal(() => order.add_line("lamp", before.as_added())) == error
   expect refusal(() => order.apply_voucher(0)) == error
