@@ -134,3 +134,25 @@ test "or if its total isn't the sum of its lines" {
 
   expect json.decode<CreditNote>(json.encode(saved)) fails json.Error { .. }
 }
+
+test "with any one digit changed, an order is refused or can still be returned in full" {
+  var order = wine_order()
+  order.add_line("hamper", bottles().plus(Amount.from_gross(400, vat(5))), items: 2)
+  order.apply_voucher(500)
+  _ = order.refund_line("hamper", :net, 100)
+  _ = order.return_items([("wine", 1), ("hamper", 1)])
+  saved = json.encode(order)
+  for at, byte in saved.bytes {
+    if not byte.is_digit() { continue }
+
+    var damaged = copy saved.bytes
+    damaged[at] = if byte == '9' { '8' } else { byte + 1 }
+    var opened = json.decode<Order>(damaged) catch _ { continue }
+
+    // Nothing contradicts the count of a line that has had no items back. And one of two hampers
+    // leaves 1034, whether the refund left 2068 or 2069.
+    expect [`"items":6`, `"lot":{"gross":2069`].any(end => saved[..at + 1].ends_with(end))
+    note = opened.return_items(opened.lines.map(line => (line.label, line.items_left())))
+    expect note.total == order.remaining().negated() and opened.remaining().is_zero()
+  }
+}
