@@ -20,7 +20,7 @@ pub type Amount {
   pub readonly net: Int,
   pub readonly gross: Int,
   // One for each schedule, however many lines were added up.
-  subtotals: List<Subtotal>,
+  internal readonly subtotals: List<Subtotal>,
 }
   claim @net == @subtotals.sum(subtotal => subtotal.net)
   claim @gross == @subtotals.sum(subtotal => subtotal.gross)
@@ -79,7 +79,7 @@ pub fn Amount.from_gross(gross: Int, schedule: Schedule) -> Amount fails Problem
   Amount.of(:gross, [pricing.price(schedule, :gross, gross)])
 }
 
-fn Amount.of(fixed: Figure, take subtotals: List<Subtotal>) -> Amount fails Problem {
+internal fn Amount.of(fixed: Figure, take subtotals: List<Subtotal>) -> Amount fails Problem {
   // Within this limit, any sum of components fits in an Int, even where credits hide large sales.
   if subtotals.sum(subtotal => subtotal.magnitude()) > Int.max_value() { fail :too_large }
 

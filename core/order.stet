@@ -9,6 +9,7 @@ import ./discount
 import ./line { OrderLine, Request }
 import ./refusal { OrderError, check_within }
 import ./subtotal { Figure }
+import ./tally { Tally }
 import ./voucher { after_voucher }
 
 pub type Order {
@@ -17,9 +18,9 @@ pub type Order {
   pub readonly lines: List<OrderLine>,
   // The rest follows from the lines. It's kept so that a call on one line needn't visit the others.
   positions: Map<Text, Int>,
-  added: Amount,
-  sold: Amount,
-  left: Amount,
+  added: Tally,
+  sold: Tally,
+  left: Tally,
   is_credited: Bool,
 }
 
@@ -27,7 +28,7 @@ pub Order is Equal
 
 // Starts an empty order, whose lines must all have the figure `fixed` fixed.
 pub fn Order.new(fixed: Figure) -> Order {
-  zero = Amount.sum(fixed, []) catch _ { panic("an empty sum is never refused") }
+  zero = Tally.new()
   Order {
     fixed,
     lines: [],
@@ -40,13 +41,13 @@ pub fn Order.new(fixed: Figure) -> Order {
 }
 
 // Returns the total before any vouchers.
-pub fn Order.as_added(self) -> read Amount { @added }
+pub fn Order.as_added(self) -> Amount { @added.total(@fixed) }
 
 // Returns the total after vouchers.
-pub fn Order.as_sold(self) -> read Amount { @sold }
+pub fn Order.as_sold(self) -> Amount { @sold.total(@fixed) }
 
 // Returns the total that's left after returns and refunds.
-pub fn Order.remaining(self) -> read Amount { @left }
+pub fn Order.remaining(self) -> Amount { @left.total(@fixed) }
 
 // Returns none if no line has this label.
 pub fn Order.line(self, label: Str) -> read OrderLine? {
@@ -66,19 +67,17 @@ fn Order.check_not_credited(self) fails OrderError {
 }
 
 fn Order.push(edit self, take line: OrderLine) fails OrderError {
-  if @positions.has(line.label) {
-    fail OrderError { line: line.label, reason: :repeated_label }
+  if @positions.has(line.label) { fail line.refusal(:repeated_label) }
+  if line.as_added().fixed != @fixed { fail line.refusal(:problem(:mixed_fixed)) }
+
+  // No component is negative or ever rises, so this keeps all three totals within the limit.
+  if @added.gross.checked_add(line.as_added().gross) is none {
+    fail line.refusal(:problem(:too_large))
   }
 
-  (added, sold, left) = {
-    (@added.plus(line.as_added()), @sold.plus(line.as_sold()), @left.plus(line.remaining()))
-  } catch problem {
-    fail OrderError { line: line.label, reason: :problem(problem) }
-  }
-
-  @added = added
-  @sold = sold
-  @left = left
+  @added.add(line.as_added())
+  @sold.add(line.as_sold())
+  @left.add(line.remaining())
   @is_credited = @is_credited or line.is_credited()
   @positions[line.label] = @lines.size
   @lines.push(line)
@@ -177,15 +176,11 @@ fn Order.lines_at(self, positions: [Int]) -> List<OrderLine> { positions.map(at 
 
 // Puts the `changed` lines back at their positions, and moves the totals by as much.
 fn Order.replace(edit self, positions: [Int], changed: [OrderLine]) {
-  before = @lines_at(positions)
-  @sold = moved(@sold, before.map(line => line.as_sold()), changed.map(line => line.as_sold()))
-  @left = moved(@left, before.map(line => line.remaining()), changed.map(line => line.remaining()))
-  for done, at in positions { @lines[at] = changed[done] }
-}
-
-fn moved(total: Amount, before: [Amount], after: [Amount]) -> Amount {
-  total.plus(Amount.sum(total.fixed, after).minus(Amount.sum(total.fixed, before))) catch _ {
-    panic("no total is larger than the order as added")
+  for done, at in positions {
+    line = changed[done]
+    @sold.replace(@lines[at].as_sold(), line.as_sold())
+    @left.replace(@lines[at].remaining(), line.remaining())
+    @lines[at] = line
   }
 }
 
@@ -200,7 +195,13 @@ internal data SavedOrder is Json {
 
 pub Order is StandIn {
   fn stand_in(self) -> SavedOrder {
-    SavedOrder { fixed: @fixed, lines: @lines, as_added: @added, as_sold: @sold, remaining: @left }
+    SavedOrder {
+      fixed: @fixed,
+      lines: @lines,
+      as_added: @as_added(),
+      as_sold: @as_sold(),
+      remaining: @remaining(),
+    }
   }
 
   rejection = "must have lines that one order could have, and their totals"
@@ -212,7 +213,7 @@ pub Order is StandIn {
       order.push(line) catch _ { return none }
     }
 
-    if order.added != as_added or order.sold != as_sold or order.left != remaining { return none }
-    order
+    totals = (order.as_added(), order.as_sold(), order.remaining())
+    if totals == (as_added, as_sold, remaining) { order } else { none }
   }
 }

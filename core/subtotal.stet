@@ -98,7 +98,7 @@ internal spec fn have_same_totals(a: [Subtotal], b: [Subtotal]) -> Bool {
     }
 }
 
-fn Subtotal.plus(self, other: Subtotal) -> Subtotal fails Problem {
+internal fn Subtotal.plus(self, other: Subtotal) -> Subtotal fails Problem {
   proved require @schedule == other.schedule
   claim if succeeds {
     result.net == @net + other.net and result.gross == @gross + other.gross

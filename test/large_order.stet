@@ -6,13 +6,21 @@ import netgross { Amount, Charge, Order, Schedule }
 const line_count = 10_000
 
 fn main() {
-  start = Clock.monotonic()
   rates = [Charge.percent("VAT", 0), Charge.percent("VAT", 5), Charge.percent("VAT", 20)]
-  schedules = rates.map(charge => Schedule.new([charge]))
+  sell_and_return(rates.map(charge => Schedule.new([charge])))
 
+  // With a duty of its own, every line has a different schedule.
+  sell_and_return(List.filled_by(line_count, at => Schedule.new([
+    Charge.flat("Duty", at),
+    rates[at % 3],
+  ])))
+}
+
+fn sell_and_return(schedules: [Schedule]) {
+  start = Clock.monotonic()
   var order = Order.new(:gross)
   for at in 0..line_count {
-    order.add_line("line {at}", Amount.from_gross(100 + at, schedules[at % 3]))
+    order.add_line("line {at}", Amount.from_gross(1000 + at, schedules[at % schedules.size]))
   }
 
   order.apply_voucher(1_234_567)
@@ -22,12 +30,16 @@ fn main() {
   var left = order.as_added().gross - 1_234_567
   for line in order.lines {
     left += opened.return_items([(line.label, 1)]).total.gross
-    if opened.remaining().gross != left { panic("the credit notes don't add up") }
+
+    // Reading a total takes time for each schedule, but none for each line.
+    if schedules.size <= 3 and opened.remaining().gross != left {
+      panic("the credit notes don't add up")
+    }
   }
 
-  if not opened.remaining().is_zero() { panic("something is left") }
+  if left != 0 or not opened.remaining().is_zero() { panic("something is left") }
 
   elapsed = Clock.monotonic() - start
-  Console.print("{line_count} lines took {elapsed}")
+  Console.print("{line_count} lines with {schedules.size} schedules took {elapsed}")
   if elapsed > 5s { panic("that's more than a few seconds") }
 }
