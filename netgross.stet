@@ -49,3 +49,6 @@ pub type OrderFault = refusal.OrderFault
 // What one return or refund on an order gave back.
 pub type CreditNote = credit_note.CreditNote
 pub type CreditLine = credit_note.CreditLine
+
+// The net, the gross or a charge. Only claims use it.
+pub type Measure = amount.Measure

@@ -106,6 +106,17 @@ pub fn Amount.charge(self, name: Str) -> Int {
 // What `charge` returns, for use in claims.
 pub spec fn Amount.charged(self, name: Str) -> Int { @subtotals.sum(each => each.charge(name)) }
 
+// Lets one claim cover the net, the gross and each charge.
+pub type Measure = net | gross | charge(Text)
+
+pub spec fn Amount.measured(self, measure: Measure) -> Int {
+  match measure {
+    :net => @net
+    :gross => @gross
+    :charge(name) => @charged(name)
+  }
+}
+
 // Returns every charge by its name, including those that come to 0.
 pub fn Amount.charges(self) -> Map<Text, Int> {
   claim @net + result.values().sum() == @gross

@@ -1,7 +1,7 @@
 // One line of an order.
 
 import json { Json }
-import ./amount { Amount }
+import ./amount { Amount, Measure }
 import ./balance { Balance }
 import ./credit_note { CreditLine }
 import ./problem { Problem }
@@ -37,6 +37,22 @@ pub fn OrderLine.remaining(self) -> read Amount { @balance.remaining }
 
 pub fn OrderLine.items_left(self) -> Int { @balance.items }
 
+pub spec fn added_in(lines: [OrderLine], measure: Measure) -> Int {
+  lines.sum(line => line.as_added().measured(measure))
+}
+
+pub spec fn sold_in(lines: [OrderLine], measure: Measure) -> Int {
+  lines.sum(line => line.as_sold().measured(measure))
+}
+
+pub spec fn left_in(lines: [OrderLine], measure: Measure) -> Int {
+  lines.sum(line => line.remaining().measured(measure))
+}
+
+pub spec fn OrderLine.is_same_line(self, earlier: OrderLine) -> Bool {
+  @label == earlier.label and @added == earlier.added
+}
+
 internal fn OrderLine.is_credited(self) -> Bool { not @balance.is_untouched() }
 
 internal fn OrderLine.refusal(self, reason: OrderFault) -> OrderError {
@@ -45,6 +61,8 @@ internal fn OrderLine.refusal(self, reason: OrderFault) -> OrderError {
 
 // This opens a new balance, so it's only for a line that has had nothing back.
 internal fn OrderLine.discounted(self, units: Int) -> OrderLine fails Problem {
+  claim if succeeds { result.is_same_line(self) }
+
   sold = @as_sold().discounted(units)
 
   // Charges that overrun a tiny gross can push another below zero, and a return would then cost it.
@@ -55,6 +73,8 @@ internal fn OrderLine.discounted(self, units: Int) -> OrderLine fails Problem {
 internal type Request = returned(items: Int) | refunded(Figure, units: Int)
 
 internal fn OrderLine.reverse(edit self, request: Request) -> CreditLine fails OrderError {
+  claim @is_same_line(old self)
+
   (items, reversal) = {
     match request {
       :returned(count) => (count, @balance.reverse_items(count))

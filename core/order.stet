@@ -2,11 +2,11 @@
 
 import decimal
 import json { Json }
-import ./amount { Amount }
+import ./amount { Amount, Measure }
 import ./charge { Percent }
 import ./credit_note { CreditLine, CreditNote }
 import ./discount
-import ./line { OrderLine, Request }
+import ./line { OrderLine, Request, added_in, left_in, sold_in }
 import ./refusal { OrderError, check_within }
 import ./subtotal { Figure }
 import ./tally { Tally }
@@ -23,6 +23,11 @@ pub type Order {
   left: Tally,
   is_credited: Bool,
 }
+  claim every label, at in @positions { 0 <= at < @lines.size and @lines[at].label == label }
+  claim every at, line in @lines { @positions.get(line.label) == at }
+  claim every measure: Measure { @added.measured(measure) == added_in(@lines, measure) }
+  claim every measure: Measure { @sold.measured(measure) == sold_in(@lines, measure) }
+  claim every measure: Measure { @left.measured(measure) == left_in(@lines, measure) }
 
 pub Order is Equal
 
@@ -41,13 +46,25 @@ pub fn Order.new(fixed: Figure) -> Order {
 }
 
 // Returns the total before any vouchers.
-pub fn Order.as_added(self) -> Amount { @added.total(@fixed) }
+pub fn Order.as_added(self) -> Amount {
+  claim every measure: Measure { result.measured(measure) == added_in(@lines, measure) }
+
+  @added.total(@fixed)
+}
 
 // Returns the total after vouchers.
-pub fn Order.as_sold(self) -> Amount { @sold.total(@fixed) }
+pub fn Order.as_sold(self) -> Amount {
+  claim every measure: Measure { result.measured(measure) == sold_in(@lines, measure) }
+
+  @sold.total(@fixed)
+}
 
 // Returns the total that's left after returns and refunds.
-pub fn Order.remaining(self) -> Amount { @left.total(@fixed) }
+pub fn Order.remaining(self) -> Amount {
+  claim every measure: Measure { result.measured(measure) == left_in(@lines, measure) }
+
+  @left.total(@fixed)
+}
 
 // Returns none if no line has this label.
 pub fn Order.line(self, label: Str) -> read OrderLine? {
@@ -58,6 +75,8 @@ pub fn Order.line(self, label: Str) -> read OrderLine? {
 
 // Adds a line at the end. `amount` is for all of its items together.
 pub fn Order.add_line(edit self, label: Str, amount: Amount, items: Int = 1) fails OrderError {
+  claim if fails { identical(self, old self) }
+
   @check_not_credited()
   @push(OrderLine.new(label, amount, items))
 }
@@ -67,6 +86,8 @@ fn Order.check_not_credited(self) fails OrderError {
 }
 
 fn Order.push(edit self, take line: OrderLine) fails OrderError {
+  claim if fails { identical(self, old self) }
+
   if @positions.has(line.label) { fail line.refusal(:repeated_label) }
   if line.as_added().fixed != @fixed { fail line.refusal(:problem(:mixed_fixed)) }
 
@@ -86,6 +107,8 @@ fn Order.push(edit self, take line: OrderLine) fails OrderError {
 // Takes exactly `units` off the fixed figures of the lines that are named in `on`, or else of every
 // line so far.
 pub fn Order.apply_voucher(edit self, units: Int, on: List<Text>? = none) fails OrderError {
+  claim if fails { identical(self, old self) }
+
   @check_not_credited()
   @discount(@covered_by(on), units)
 }
@@ -97,6 +120,8 @@ pub fn Order.apply_voucher_percent(
   on: List<Text>? = none,
   rounding: Round = :half_up,
 ) -> ignorable Int fails OrderError {
+  claim if fails { identical(self, old self) }
+
   @check_not_credited()
   positions = @covered_by(on)
   base = positions.sum(at => @lines[at].as_sold().figure(@fixed))
@@ -114,12 +139,17 @@ fn Order.covered_by(self, on: List<Text>?) -> List<Int> fails OrderError {
 }
 
 fn Order.discount(edit self, positions: [Int], units: Int) fails OrderError {
+  proved require @are_positions(positions)
+  claim if fails { identical(self, old self) }
+
   @replace(positions, after_voucher(@lines_at(positions), units))
 }
 
 // Takes back a count of items from each named line, as in
 // `return_items([("wine", 1), ("cups", 2)])`.
 pub fn Order.return_items(edit self, returns: [(Text, Int)]) -> CreditNote fails OrderError {
+  claim if fails { identical(self, old self) }
+
   positions = @positions_of(returns.map(((label, _)) => label))
   counts = Map.of_pairs(returns)
   @reverse(positions, positions.map(at => Request.returned(counts[@lines[at].label])))
@@ -128,11 +158,15 @@ pub fn Order.return_items(edit self, returns: [(Text, Int)]) -> CreditNote fails
 // Gives back exactly `units` of one line's net or gross. Its count of items stays.
 pub fn Order.refund_line(edit self, label: Str, figure: Figure, units: Int) -> CreditNote
     fails OrderError {
+  claim if fails { identical(self, old self) }
+
   @reverse([@position_of(label)], [:refunded(figure, units)])
 }
 
 // Gives back exactly `gross`, which the lines share by the gross that each has left.
 pub fn Order.refund(edit self, gross: Int) -> CreditNote fails OrderError {
+  claim if fails { identical(self, old self) }
+
   check_within(gross, @left.gross)
   if gross == 0 { return @reverse([], []) }
 
@@ -142,8 +176,14 @@ pub fn Order.refund(edit self, gross: Int) -> CreditNote fails OrderError {
 }
 
 fn Order.reverse(edit self, positions: [Int], requests: [Request]) -> CreditNote fails OrderError {
+  proved require @are_positions(positions)
+  claim if fails { identical(self, old self) }
+
   var changed = @lines_at(positions), credits = List<CreditLine>()
   for at, request in requests {
+    invariant changed.size == positions.size
+    invariant every done, each in positions { changed[done].is_same_line(@lines[each]) }
+
     credit = changed[at].reverse(request)
     if not credit.is_empty() { credits.push(credit) }
   }
@@ -151,6 +191,13 @@ fn Order.reverse(edit self, positions: [Int], requests: [Request]) -> CreditNote
   @is_credited = @is_credited or not credits.is_empty()
   @replace(positions, changed)
   CreditNote.new(@fixed, credits) catch _ { panic("no more comes back than the order had left") }
+}
+
+// They're those of some of its lines, in sequence.
+spec fn Order.are_positions(self, positions: [Int]) -> Bool {
+  every done, at in positions {
+    0 <= at < @lines.size and every earlier in 0..done { positions[earlier] < at }
+  }
 }
 
 fn Order.position_of(self, label: Str) -> Int fails OrderError {
@@ -161,8 +208,12 @@ fn Order.all_positions(self) -> List<Int> { List.filled_by(@lines.size, at => at
 
 // They're in the order's sequence, however the labels were listed.
 fn Order.positions_of(self, labels: [Text]) -> List<Int> fails OrderError {
+  claim if succeeds { @are_positions(result) }
+
   var named = Set<Int>()
   for label in labels {
+    invariant every each in named { 0 <= each < @lines.size }
+
     at = @position_of(label)
     if named.has(at) { fail OrderError { line: label, reason: :named_twice } }
     named.add(at)
@@ -176,7 +227,16 @@ fn Order.lines_at(self, positions: [Int]) -> List<OrderLine> { positions.map(at 
 
 // Puts the `changed` lines back at their positions, and moves the totals by as much.
 fn Order.replace(edit self, positions: [Int], changed: [OrderLine]) {
+  proved require changed.size == positions.size and @are_positions(positions)
+  proved require every done, at in positions { changed[done].is_same_line(@lines[at]) }
+
   for done, at in positions {
+    invariant every measure: Measure { @added.measured(measure) == added_in(@lines, measure) }
+    invariant every measure: Measure { @sold.measured(measure) == sold_in(@lines, measure) }
+    invariant every measure: Measure { @left.measured(measure) == left_in(@lines, measure) }
+    invariant @lines.size == old @lines.size
+    invariant every each in 0..@lines.size { @lines[each].is_same_line(old @lines[each]) }
+
     line = changed[done]
     @sold.replace(@lines[at].as_sold(), line.as_sold())
     @left.replace(@lines[at].remaining(), line.remaining())

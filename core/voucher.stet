@@ -6,6 +6,10 @@ import ./refusal { OrderError, check_within }
 
 // Returns the lines with `units` in all off their fixed figures.
 internal fn after_voucher(lines: [OrderLine], units: Int) -> List<OrderLine> fails OrderError {
+  claim if succeeds {
+    result.size == lines.size and every at, line in lines { result[at].is_same_line(line) }
+  }
+
   if units == 0 { return lines }
 
   rooms = lines.map(line => {
