@@ -275,6 +275,11 @@ fn Amount.is_credit(self) -> Bool {
 
 // Counts each schedule's components separately.
 internal fn Amount.has_nothing_negative(self) -> Bool {
+  claim if result { @net >= 0 and @gross >= 0 }
+  claim if result {
+    every measure: Measure { @measured(measure) >= 0 }
+  }
+
   @subtotals.all(each => each.net >= 0 and each.charges.all(units => units >= 0))
 }
 
@@ -327,6 +332,8 @@ internal fn Amount.could_be_left_of(self, whole: Amount) -> Bool {
 
 // A discount lowers the fixed figure, raises nothing and leaves the flat charges.
 internal fn Amount.could_be_discounted_from(self, whole: Amount) -> Bool {
+  claim if result { @fixed == whole.fixed and is_part_of(self, whole) }
+
   @figure(@fixed) < whole.figure(@fixed)
     and @could_be_left_of(whole)
     and @subtotals.map(each => each.flat_charges())

@@ -1,7 +1,7 @@
 // One line of an order.
 
 import json { Json }
-import ./amount { Amount, Measure }
+import ./amount { Amount, Measure, costs_no_more }
 import ./balance { Balance }
 import ./credit_note { CreditLine }
 import ./problem { Problem }
@@ -14,6 +14,11 @@ pub type OrderLine {
   // It was opened on the line as sold.
   balance: Balance,
 }
+  claim @balance.original.fixed == @added.fixed
+  claim @balance.original.net >= 0 and @balance.original.gross >= 0
+  claim every measure: Measure {
+    0 <= @balance.original.measured(measure) <= @added.measured(measure)
+  }
 
 pub OrderLine is Equal
 
@@ -53,6 +58,16 @@ pub spec fn OrderLine.is_same_line(self, earlier: OrderLine) -> Bool {
   @label == earlier.label and @added == earlier.added
 }
 
+// It has the same items, none of its components is higher, and nothing has come back.
+pub spec fn OrderLine.is_discounted_from(self, earlier: OrderLine) -> Bool {
+  @is_same_line(earlier)
+    and @items_left() == earlier.items_left()
+    and costs_no_more(@as_sold(), earlier.as_sold())
+    and not @is_credited()
+}
+
+pub spec fn OrderLine.fixed_figure(self) -> Int { @as_sold().figure(@added.fixed) }
+
 internal fn OrderLine.is_credited(self) -> Bool { not @balance.is_untouched() }
 
 internal fn OrderLine.refusal(self, reason: OrderFault) -> OrderError {
@@ -61,7 +76,8 @@ internal fn OrderLine.refusal(self, reason: OrderFault) -> OrderError {
 
 // This opens a new balance, so it's only for a line that has had nothing back.
 internal fn OrderLine.discounted(self, units: Int) -> OrderLine fails Problem {
-  claim if succeeds { result.is_same_line(self) }
+  claim if succeeds { result.is_discounted_from(self) }
+  claim if succeeds { result.fixed_figure() == @fixed_figure() - units }
 
   sold = @as_sold().discounted(units)
 
@@ -73,6 +89,7 @@ internal fn OrderLine.discounted(self, units: Int) -> OrderLine fails Problem {
 internal type Request = returned(items: Int) | refunded(Figure, units: Int)
 
 internal fn OrderLine.reverse(edit self, request: Request) -> CreditLine fails OrderError {
+  claim if succeeds and result.is_empty() { self == old self }
   claim @is_same_line(old self)
 
   (items, reversal) = {

@@ -25,6 +25,8 @@ pub type Order {
 }
   claim every label, at in @positions { 0 <= at < @lines.size and @lines[at].label == label }
   claim every at, line in @lines { @positions.get(line.label) == at }
+  claim every line in @lines { line.as_added().fixed == @fixed }
+  claim @is_credited or @lines.all(line => not line.is_credited())
   claim every measure: Measure { @added.measured(measure) == added_in(@lines, measure) }
   claim every measure: Measure { @sold.measured(measure) == sold_in(@lines, measure) }
   claim every measure: Measure { @left.measured(measure) == left_in(@lines, measure) }
@@ -107,6 +109,7 @@ fn Order.push(edit self, take line: OrderLine) fails OrderError {
 // Takes exactly `units` off the fixed figures of the lines that are named in `on`, or else of every
 // line so far.
 pub fn Order.apply_voucher(edit self, units: Int, on: List<Text>? = none) fails OrderError {
+  claim if succeeds { is_voucher(@lines, old @lines, units, on) }
   claim if fails { identical(self, old self) }
 
   @check_not_credited()
@@ -120,6 +123,7 @@ pub fn Order.apply_voucher_percent(
   on: List<Text>? = none,
   rounding: Round = :half_up,
 ) -> ignorable Int fails OrderError {
+  claim if succeeds { is_voucher(@lines, old @lines, result, on) }
   claim if fails { identical(self, old self) }
 
   @check_not_credited()
@@ -133,14 +137,41 @@ pub fn Order.apply_voucher_percent(
   units
 }
 
+// Exactly `units` came off, no component of any line rose, and only lines in `on` changed.
+pub spec fn is_voucher(
+  after: [OrderLine],
+  before: [OrderLine],
+  units: Int,
+  on: List<Text>?,
+) -> Bool {
+  are_discounted(after, before, units)
+    and every at, line in before { is_named(line, on) or after[at] == line }
+}
+
+spec fn is_named(line: OrderLine, on: List<Text>?) -> Bool {
+  if on is some(labels) { labels.has(line.label) }
+}
+
+spec fn are_discounted(after: [OrderLine], before: [OrderLine], units: Int) -> Bool {
+  after.size == before.size
+    and after.sum(line => line.fixed_figure()) == before.sum(line => line.fixed_figure()) - units
+    and every at, line in before { after[at] == line or after[at].is_discounted_from(line) }
+}
+
 fn Order.covered_by(self, on: List<Text>?) -> List<Int> fails OrderError {
+  claim if succeeds {
+    @are_positions(result) and every at in result { is_named(@lines[at], on) }
+  }
+
   labels = on else return @all_positions()
   @positions_of(labels)
 }
 
 fn Order.discount(edit self, positions: [Int], units: Int) fails OrderError {
-  proved require @are_positions(positions)
+  proved require @are_positions(positions) and not @is_credited
   claim if fails { identical(self, old self) }
+  claim if succeeds { are_discounted(@lines, old @lines, units) }
+  claim every at, line in old @lines { positions.has(at) or @lines.get(at) == line }
 
   @replace(positions, after_voucher(@lines_at(positions), units))
 }
@@ -182,6 +213,7 @@ fn Order.reverse(edit self, positions: [Int], requests: [Request]) -> CreditNote
   var changed = @lines_at(positions), credits = List<CreditLine>()
   for at, request in requests {
     invariant changed.size == positions.size
+    invariant @is_credited or not credits.is_empty() or changed.all(line => not line.is_credited())
     invariant every done, each in positions { changed[done].is_same_line(@lines[each]) }
 
     credit = changed[at].reverse(request)
@@ -208,11 +240,15 @@ fn Order.all_positions(self) -> List<Int> { List.filled_by(@lines.size, at => at
 
 // They're in the order's sequence, however the labels were listed.
 fn Order.positions_of(self, labels: [Text]) -> List<Int> fails OrderError {
+  claim if succeeds {
+    every at in result { 0 <= at < @lines.size and labels.has(@lines[at].label) }
+  }
+
   claim if succeeds { @are_positions(result) }
 
   var named = Set<Int>()
   for label in labels {
-    invariant every each in named { 0 <= each < @lines.size }
+    invariant every each in named { 0 <= each < @lines.size and labels.has(@lines[each].label) }
 
     at = @position_of(label)
     if named.has(at) { fail OrderError { line: label, reason: :named_twice } }
@@ -229,19 +265,43 @@ fn Order.lines_at(self, positions: [Int]) -> List<OrderLine> { positions.map(at 
 fn Order.replace(edit self, positions: [Int], changed: [OrderLine]) {
   proved require changed.size == positions.size and @are_positions(positions)
   proved require every done, at in positions { changed[done].is_same_line(@lines[at]) }
+  proved require @is_credited or changed.all(line => not line.is_credited())
+  claim are_replaced(@lines, old @lines, positions, changed)
+  claim @lines.sum(line => line.fixed_figure()) - changed.sum(line => line.fixed_figure())
+    == (old @lines).sum(line => line.fixed_figure())
+      - positions.map(at => old @lines[at]).sum(line => line.fixed_figure())
 
+  spec before = positions.map(at => @lines[at])
   for done, at in positions {
+    invariant are_replaced(@lines, old @lines, positions[..done], changed[..done])
+    invariant @lines.sum(each => each.fixed_figure())
+        - changed[..done].sum(each => each.fixed_figure())
+      == (old @lines).sum(each => each.fixed_figure())
+        - before[..done].sum(each => each.fixed_figure())
     invariant every measure: Measure { @added.measured(measure) == added_in(@lines, measure) }
     invariant every measure: Measure { @sold.measured(measure) == sold_in(@lines, measure) }
     invariant every measure: Measure { @left.measured(measure) == left_in(@lines, measure) }
     invariant @lines.size == old @lines.size
     invariant every each in 0..@lines.size { @lines[each].is_same_line(old @lines[each]) }
 
+    prove @lines[at] == before[done]
     line = changed[done]
     @sold.replace(@lines[at].as_sold(), line.as_sold())
     @left.replace(@lines[at].remaining(), line.remaining())
     @lines[at] = line
   }
+}
+
+spec fn are_replaced(
+  after: [OrderLine],
+  before: [OrderLine],
+  positions: [Int],
+  changed: [OrderLine],
+) -> Bool {
+  after.size == before.size
+    and changed.size == positions.size
+    and (every done, at in positions { 0 <= at < after.size and after[at] == changed[done] })
+    and every at, line in before { positions.has(at) or after[at] == line }
 }
 
 // The totals are saved so that a line that's lost or altered is noticed.

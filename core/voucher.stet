@@ -6,8 +6,13 @@ import ./refusal { OrderError, check_within }
 
 // Returns the lines with `units` in all off their fixed figures.
 internal fn after_voucher(lines: [OrderLine], units: Int) -> List<OrderLine> fails OrderError {
+  proved require lines.all(line => not line.is_credited())
   claim if succeeds {
-    result.size == lines.size and every at, line in lines { result[at].is_same_line(line) }
+    result.sum(line => line.fixed_figure()) == lines.sum(line => line.fixed_figure()) - units
+  }
+
+  claim if succeeds {
+    result.size == lines.size and every at, line in lines { result[at].is_discounted_from(line) }
   }
 
   if units == 0 { return lines }
@@ -20,6 +25,11 @@ internal fn after_voucher(lines: [OrderLine], units: Int) -> List<OrderLine> fai
   cuts = share_out(units, rooms, (at, cut) => refuses(lines[at], cut))
   var discounted = List<OrderLine>()
   for at, line in lines {
+    invariant discounted.size == at
+      and every done in 0..at { discounted[done].is_discounted_from(lines[done]) }
+    invariant discounted.sum(each => each.fixed_figure())
+      == lines[..at].sum(each => each.fixed_figure()) - cuts[..at].sum()
+
     lower = line.discounted(cuts[at]) catch problem {
       fail line.refusal(if cuts[at] < rooms[at] { :voucher_too_small } else { :problem(problem) })
     }
