@@ -1,8 +1,12 @@
 // Laws about several calls. This file is only here for its proofs, and users can't import it.
 
 import big
-import ./core/amount { Amount, is_canceled, is_part_of, is_within, parts_have_one_sign }
+import ./core/amount { Amount, Measure, is_canceled, is_part_of, is_within, parts_have_one_sign }
 import ./core/balance { Balance, tracks }
+import ./core/charge { Percent }
+import ./core/credit_note { CreditNote }
+import ./core/line { left_in, sold_in }
+import ./core/order { Order }
 import ./core/reversing { is_in_proportion }
 import ./core/subtotal { Figure }
 
@@ -217,4 +221,58 @@ proof fn proportion_carries_over(reversals: [Amount], amount: Amount, left: Amou
       == amount.charged(name) * (amount.gross - left.gross)
         - (amount.charged(name) - left.charged(name)) * amount.gross
   }
+}
+
+pub type Call =
+  | add_line(Text, Amount, Int)
+  | voucher(Int, List<Text>?)
+  | voucher_percent(Percent, List<Text>?, Round)
+  | return_items(List<(Text, Int)>)
+  | refund_line(Text, Figure, Int)
+  | refund(Int)
+
+// After any calls, refused or not, the order as sold plus its credit notes is what's left.
+pub fn run_order(fixed: Figure, calls: [Call]) -> (Order, List<CreditNote>) {
+  claim every measure: Measure {
+    given_back(result.0, measure) == result.1.sum(note => note.total.measured(measure))
+  }
+
+  var order = Order.new(fixed), notes = List<CreditNote>()
+  for call in calls {
+    invariant every measure: Measure {
+      given_back(order, measure) == notes.sum(note => note.total.measured(measure))
+    }
+
+    answer = make_call(edit order, call) catch _ { continue }
+    if answer is some(note) { notes.push(note) }
+  }
+
+  (order, notes)
+}
+
+fn make_call(edit order: Order, call: Call) -> CreditNote? {
+  claim if fails { identical(order, old order) }
+  claim if succeeds {
+    every measure: Measure {
+      given_back(order, measure)
+        == given_back(old order, measure)
+          + (if result is some(note) { note.total.measured(measure) } else { 0 })
+    }
+  }
+
+  match call {
+    :add_line(label, amount, items) => order.add_line(label, amount, items)
+    :voucher(units, on) => order.apply_voucher(units, on)
+    :voucher_percent(rate, on, rounding) => { order.apply_voucher_percent(rate, on, rounding) }
+    :return_items(returns) => return order.return_items(returns)
+    :refund_line(label, figure, units) => return order.refund_line(label, figure, units)
+    :refund(gross) => return order.refund(gross)
+  }
+
+  none
+}
+
+// It's negative, as credit notes are.
+spec fn given_back(order: Order, measure: Measure) -> Int {
+  left_in(order.lines, measure) - sold_in(order.lines, measure)
 }

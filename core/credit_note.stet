@@ -1,7 +1,7 @@
 // What one return or refund gave back.
 
 import json { Json }
-import ./amount { Amount }
+import ./amount { Amount, Measure }
 import ./problem { Problem }
 import ./subtotal { Figure }
 
@@ -10,11 +10,16 @@ pub data CreditLine { label: Text, items: Int, reversal: Amount }
 
 internal fn CreditLine.is_empty(self) -> Bool { @items == 0 and @reversal.is_zero() }
 
+pub spec fn reversed_in(credits: [CreditLine], measure: Measure) -> Int {
+  credits.sum(credit => credit.reversal.measured(measure))
+}
+
 pub type CreditNote {
   // The lines that had items or money come back, in the order's sequence.
   pub readonly lines: List<CreditLine>,
   pub readonly total: Amount,
 }
+  claim every measure: Measure { @total.measured(measure) == reversed_in(@lines, measure) }
 
 pub CreditNote is Equal
 

@@ -1,7 +1,7 @@
 // One line of an order.
 
 import json { Json }
-import ./amount { Amount, Measure, costs_no_more }
+import ./amount { Amount, Measure, costs_no_more, is_canceled, is_part_of }
 import ./balance { Balance }
 import ./credit_note { CreditLine }
 import ./problem { Problem }
@@ -38,7 +38,15 @@ pub fn OrderLine.as_added(self) -> read Amount { @added }
 pub fn OrderLine.as_sold(self) -> read Amount { @balance.original }
 
 // Returns what's left after returns and refunds.
-pub fn OrderLine.remaining(self) -> read Amount { @balance.remaining }
+pub fn OrderLine.remaining(self) -> read Amount {
+  claim every measure: Measure {
+    0 <= result.measured(measure) <= @as_sold().measured(measure)
+  }
+
+  claim if @items_left() == 0 { is_canceled(result) }
+
+  @balance.remaining
+}
 
 pub fn OrderLine.items_left(self) -> Int { @balance.items }
 
@@ -66,6 +74,13 @@ pub spec fn OrderLine.is_discounted_from(self, earlier: OrderLine) -> Bool {
     and not @is_credited()
 }
 
+// It was sold for the same, and has between none and all of each component that was left.
+pub spec fn OrderLine.is_left_of(self, earlier: OrderLine) -> Bool {
+  @is_same_line(earlier)
+    and @as_sold() == earlier.as_sold()
+    and is_part_of(@remaining(), earlier.remaining())
+}
+
 pub spec fn OrderLine.fixed_figure(self) -> Int { @as_sold().figure(@added.fixed) }
 
 internal fn OrderLine.is_credited(self) -> Bool { not @balance.is_untouched() }
@@ -88,9 +103,28 @@ internal fn OrderLine.discounted(self, units: Int) -> OrderLine fails Problem {
 
 internal type Request = returned(items: Int) | refunded(Figure, units: Int)
 
+internal spec fn OrderLine.allows(self, request: Request) -> Bool {
+  match request {
+    :returned(items) => 0 <= items <= @items_left()
+    :refunded(figure, units) => 0 <= units <= @remaining().figure(figure)
+  }
+}
+
 internal fn OrderLine.reverse(edit self, request: Request) -> CreditLine fails OrderError {
+  claim @is_left_of(old self)
+  claim succeeds == (old self).allows(request)
+  claim if succeeds {
+    every measure: Measure {
+      @remaining().measured(measure)
+        == (old self).remaining().measured(measure) + result.reversal.measured(measure)
+    }
+  }
+
+  claim if succeeds and request is :refunded(figure, units) {
+    result.reversal.figure(figure) == -units
+  }
+
   claim if succeeds and result.is_empty() { self == old self }
-  claim @is_same_line(old self)
 
   (items, reversal) = {
     match request {

@@ -4,7 +4,7 @@ import decimal
 import json { Json }
 import ./amount { Amount, Measure }
 import ./charge { Percent }
-import ./credit_note { CreditLine, CreditNote }
+import ./credit_note { CreditLine, CreditNote, reversed_in }
 import ./discount
 import ./line { OrderLine, Request, added_in, left_in, sold_in }
 import ./refusal { OrderError, check_within }
@@ -155,7 +155,13 @@ spec fn is_named(line: OrderLine, on: List<Text>?) -> Bool {
 spec fn are_discounted(after: [OrderLine], before: [OrderLine], units: Int) -> Bool {
   after.size == before.size
     and after.sum(line => line.fixed_figure()) == before.sum(line => line.fixed_figure()) - units
-    and every at, line in before { after[at] == line or after[at].is_discounted_from(line) }
+    and (every at, line in before { after[at].is_discounted_from(line) })
+    and is_all_left(before)
+    and is_all_left(after)
+}
+
+spec fn is_all_left(lines: [OrderLine]) -> Bool {
+  every measure: Measure { left_in(lines, measure) == sold_in(lines, measure) }
 }
 
 fn Order.covered_by(self, on: List<Text>?) -> List<Int> fails OrderError {
@@ -179,6 +185,7 @@ fn Order.discount(edit self, positions: [Int], units: Int) fails OrderError {
 // Takes back a count of items from each named line, as in
 // `return_items([("wine", 1), ("cups", 2)])`.
 pub fn Order.return_items(edit self, returns: [(Text, Int)]) -> CreditNote fails OrderError {
+  claim if succeeds { is_credit(@lines, old @lines, result) }
   claim if fails { identical(self, old self) }
 
   positions = @positions_of(returns.map(((label, _)) => label))
@@ -189,6 +196,8 @@ pub fn Order.return_items(edit self, returns: [(Text, Int)]) -> CreditNote fails
 // Gives back exactly `units` of one line's net or gross. Its count of items stays.
 pub fn Order.refund_line(edit self, label: Str, figure: Figure, units: Int) -> CreditNote
     fails OrderError {
+  claim if succeeds { result.total.figure(figure) == -units }
+  claim if succeeds { is_credit(@lines, old @lines, result) }
   claim if fails { identical(self, old self) }
 
   @reverse([@position_of(label)], [:refunded(figure, units)])
@@ -196,6 +205,9 @@ pub fn Order.refund_line(edit self, label: Str, figure: Figure, units: Int) -> C
 
 // Gives back exactly `gross`, which the lines share by the gross that each has left.
 pub fn Order.refund(edit self, gross: Int) -> CreditNote fails OrderError {
+  claim succeeds == (0 <= gross <= left_in(old @lines, :gross))
+  claim if succeeds { result.total.gross == -gross }
+  claim if succeeds { is_credit(@lines, old @lines, result) }
   claim if fails { identical(self, old self) }
 
   check_within(gross, @left.gross)
@@ -206,15 +218,54 @@ pub fn Order.refund(edit self, gross: Int) -> CreditNote fails OrderError {
   @reverse(@all_positions(), shares.map(share => Request.refunded(:gross, share)))
 }
 
-fn Order.reverse(edit self, positions: [Int], requests: [Request]) -> CreditNote fails OrderError {
-  proved require @are_positions(positions)
-  claim if fails { identical(self, old self) }
+// What's left moved by just the note's total, and no line gained anything or gave more than it had.
+pub spec fn is_credit(after: [OrderLine], before: [OrderLine], note: CreditNote) -> Bool {
+  after.size == before.size
+    and (every at, line in before { after[at].is_left_of(line) })
+    and every measure: Measure {
+      sold_in(after, measure) == sold_in(before, measure)
+        and left_in(after, measure) == left_in(before, measure) + note.total.measured(measure)
+    }
+}
 
+spec fn is_refund(request: Request, figure: Figure) -> Bool {
+  request is :refunded(asked, _) and asked == figure
+}
+
+spec fn units_in(request: Request) -> Int {
+  if request is :refunded(_, units) { units } else { 0 }
+}
+
+fn Order.reverse(edit self, positions: [Int], requests: [Request]) -> CreditNote fails OrderError {
+  proved require @are_positions(positions) and requests.size == positions.size
+  claim if fails { identical(self, old self) }
+  claim if succeeds { is_credit(@lines, old @lines, result) }
+  claim if (every done, at in positions { (old @lines)[at].allows(requests[done]) }) { succeeds }
+  claim if succeeds {
+    every figure: Figure {
+      if requests.all(request => is_refund(request, figure)) {
+        result.total.figure(figure) == -requests.sum(request => units_in(request))
+      }
+    }
+  }
+
+  spec before = positions.map(at => @lines[at])
   var changed = @lines_at(positions), credits = List<CreditLine>()
   for at, request in requests {
     invariant changed.size == positions.size
     invariant @is_credited or not credits.is_empty() or changed.all(line => not line.is_credited())
-    invariant every done, each in positions { changed[done].is_same_line(@lines[each]) }
+    invariant every done, each in positions { changed[done].is_left_of(@lines[each]) }
+    invariant every later in at..changed.size { changed[later] == before[later] }
+    invariant every measure: Measure {
+      left_in(changed, measure) == left_in(before, measure) + reversed_in(credits, measure)
+    }
+
+    invariant every figure: Figure {
+      if requests.all(each => is_refund(each, figure)) {
+        credits.sum(each => each.reversal.figure(figure))
+          == -requests[..at].sum(each => units_in(each))
+      }
+    }
 
     credit = changed[at].reverse(request)
     if not credit.is_empty() { credits.push(credit) }
@@ -266,13 +317,24 @@ fn Order.replace(edit self, positions: [Int], changed: [OrderLine]) {
   proved require changed.size == positions.size and @are_positions(positions)
   proved require every done, at in positions { changed[done].is_same_line(@lines[at]) }
   proved require @is_credited or changed.all(line => not line.is_credited())
-  claim are_replaced(@lines, old @lines, positions, changed)
-  claim @lines.sum(line => line.fixed_figure()) - changed.sum(line => line.fixed_figure())
-    == (old @lines).sum(line => line.fixed_figure())
-      - positions.map(at => old @lines[at]).sum(line => line.fixed_figure())
 
-  spec before = positions.map(at => @lines[at])
+  spec before = positions.map(at => old @lines[at])
+
+  claim are_replaced(@lines, old @lines, positions, changed)
+  claim every measure: Measure {
+    left_in(@lines, measure) - left_in(changed, measure)
+      == left_in(old @lines, measure) - left_in(before, measure)
+  }
+
+  claim @lines.sum(line => line.fixed_figure()) - changed.sum(line => line.fixed_figure())
+    == (old @lines).sum(line => line.fixed_figure()) - before.sum(line => line.fixed_figure())
+
   for done, at in positions {
+    invariant every measure: Measure {
+      left_in(@lines, measure) - left_in(changed[..done], measure)
+        == left_in(old @lines, measure) - left_in(before[..done], measure)
+    }
+
     invariant are_replaced(@lines, old @lines, positions[..done], changed[..done])
     invariant @lines.sum(each => each.fixed_figure())
         - changed[..done].sum(each => each.fixed_figure())
