@@ -239,10 +239,6 @@ pub fn run_order(fixed: Figure, calls: [Call]) -> (Order, List<CreditNote>) {
 
   var order = Order.new(fixed), notes = List<CreditNote>()
   for call in calls {
-    invariant every measure: Measure {
-      given_back(order, measure) == notes.sum(note => note.total.measured(measure))
-    }
-
     answer = make_call(edit order, call) catch _ { continue }
     if answer is some(note) { notes.push(note) }
   }

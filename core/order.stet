@@ -1,5 +1,7 @@
 // An order that keeps its lines, so that each gives back only what it was sold for.
 
+part proofs/order
+
 import decimal
 import json { Json }
 import ./amount { Amount, Measure }
@@ -228,14 +230,6 @@ pub spec fn is_credit(after: [OrderLine], before: [OrderLine], note: CreditNote)
     }
 }
 
-spec fn is_refund(request: Request, figure: Figure) -> Bool {
-  request is :refunded(asked, _) and asked == figure
-}
-
-spec fn units_in(request: Request) -> Int {
-  if request is :refunded(_, units) { units } else { 0 }
-}
-
 fn Order.reverse(edit self, positions: [Int], requests: [Request]) -> CreditNote fails OrderError {
   proved require @are_positions(positions) and requests.size == positions.size
   claim if fails { identical(self, old self) }
@@ -274,13 +268,6 @@ fn Order.reverse(edit self, positions: [Int], requests: [Request]) -> CreditNote
   @is_credited = @is_credited or not credits.is_empty()
   @replace(positions, changed)
   CreditNote.new(@fixed, credits) catch _ { panic("no more comes back than the order had left") }
-}
-
-// They're those of some of its lines, in sequence.
-spec fn Order.are_positions(self, positions: [Int]) -> Bool {
-  every done, at in positions {
-    0 <= at < @lines.size and every earlier in 0..done { positions[earlier] < at }
-  }
 }
 
 fn Order.position_of(self, label: Str) -> Int fails OrderError {
@@ -352,18 +339,6 @@ fn Order.replace(edit self, positions: [Int], changed: [OrderLine]) {
     @left.replace(@lines[at].remaining(), line.remaining())
     @lines[at] = line
   }
-}
-
-spec fn are_replaced(
-  after: [OrderLine],
-  before: [OrderLine],
-  positions: [Int],
-  changed: [OrderLine],
-) -> Bool {
-  after.size == before.size
-    and changed.size == positions.size
-    and (every done, at in positions { 0 <= at < after.size and after[at] == changed[done] })
-    and every at, line in before { positions.has(at) or after[at] == line }
 }
 
 // The totals are saved so that a line that's lost or altered is noticed.

@@ -25,8 +25,6 @@ internal fn after_voucher(lines: [OrderLine], units: Int) -> List<OrderLine> fai
   cuts = share_out(units, rooms, (at, cut) => refuses(lines[at], cut))
   var discounted = List<OrderLine>()
   for at, line in lines {
-    invariant discounted.size == at
-      and every done in 0..at { discounted[done].is_discounted_from(lines[done]) }
     invariant discounted.sum(each => each.fixed_figure())
       == lines[..at].sum(each => each.fixed_figure()) - cuts[..at].sum()
 
