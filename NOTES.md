@@ -2,9 +2,9 @@
 
 ## Open questions
 1. Should `discounted` refuse to make a charge negative? It can, on a share of a tiny gross whose
-   stacked charges are all rounded up: 4 off 1 + 1 + 1 + 2 gives 1 + -1 + -1 + 2. Amounts had to keep
-   their answers, so that stays. In an order, such a line counts as refusing its share of a voucher,
-   and is made free, so that rule 11 holds.
+   stacked charges are all rounded up: 4 off 1 + 1 + 1 + 2 gives 1 + -1 + -1 + 2. Amounts had to
+   keep their answers, so that stays. In an order, such a line counts as refusing its share of a
+   voucher, and is made free, so that rule 11 holds.
 
 ## Rules that must always hold
 1. The net plus every charge is exactly the gross.
@@ -20,8 +20,8 @@
 7. The rounding report accounts for the whole difference between the lines and the total.
 8. What I get back in all for a number of items has the same gross whether I return them together or
    one by one.
-9. An order's totals are exactly the sum of its lines, and the order as sold plus its credit notes is
-   what's left, in every component and every row of the summary.
+9. An order's totals are exactly the sum of its lines, and the order as sold plus its credit notes
+   is what's left, in every component and every row of the summary.
 10. A voucher takes off exactly its figure, and raises no component of any line.
 11. No line gives back more of any component than it was sold for, and once its items are all back,
     nothing remains.
@@ -95,8 +95,9 @@
 - A credit note's money is negative, and its counts of items aren't.
 - Any text is a label, even an empty one. Labels and a summary's names are compared byte by byte, so
   "VAT" comes before "duty".
-- A saved order is refused if its totals aren't the sums of its lines, or if a line couldn't have been
-  added, has a balance that's refused, or was sold for more of any component than it was added for,
-  or with other flat charges. Vouchers aren't saved, so their rounding isn't checked again.
+- A saved order is refused if its totals aren't the sums of its lines, or if a line couldn't have
+  been added, has a balance that's refused, or was sold for more of any component than it was added
+  for, or with other flat charges. Vouchers aren't saved, so their rounding isn't checked again.
 - A saved credit note is refused if its total isn't the sum of its lines, if it mixes returns with
-  refunds, or if a line is repeated, gives nothing back or takes anything. It doesn't know its order.
+  refunds, or if a line is repeated, gives nothing back or takes anything. It doesn't know its
+  order.
