@@ -1,10 +1,9 @@
 # Notes
 
 ## Open questions
-1. Should `discounted` refuse to make a charge negative? It can, on a share of a tiny gross whose
-   stacked charges are all rounded up: 4 off 1 + 1 + 1 + 2 gives 1 + -1 + -1 + 2. Amounts had to
-   keep their answers, so that stays. In an order, such a line counts as refusing its share of a
-   voucher, and is made free, so that rule 11 holds.
+1. May rounding for cash move a fixed gross? The ticket sends the gross to a multiple of the step,
+   but doesn't lift rule 2, which is in SPEC.md too. So a fixed gross that isn't already a multiple
+   is refused. To round one anyway, call `with_fixed(:net)` first.
 
 ## Rules that must always hold
 1. The net plus every charge is exactly the gross.
@@ -26,6 +25,12 @@
 11. No line gives back more of any component than it was sold for, and once its items are all back,
     nothing remains.
 12. A call that an order refuses changes nothing, and saving changes no later answer.
+13. After rounding for cash, the gross is a multiple of the step, and less than one step from where
+    it was.
+14. Rounding for cash changes neither the net nor any charge but the one that I named.
+15. Rounding for cash again to the same step changes nothing.
+16. A discount never takes a sale's charge, under any of its schedules, from zero or more to below
+    zero. A credit mirrors this.
 
 ## Other rules that a user would notice
 - An amount doesn't know its currency. The caller keeps currencies apart.
@@ -49,8 +54,11 @@
 - A percentage off a fixed gross is a percentage of all of it, flat charges included.
 - A discount on a sum is spread over its schedules, in proportion to how far each one's fixed figure
   is above a free thing's. A schedule whose net or fixed figure comes to a credit gets none.
-- If a schedule's share of a discount would leave less than its rounded charges, it's made free, and
-  the others share the rest. The discount is refused if it's too small for that.
+- If a schedule's share of a discount would leave less than its rounded charges, or break rule 16,
+  it's made free, and the others share the rest. The discount is refused if it's too small for that,
+  or if that would break rule 16 too, as it can where an exchange left a taxed flat charge negative.
+- Rule 16 goes by schedule. A charge's total can still fall below zero where another schedule has a
+  credit of that name.
 - A discount of a unit or more off a net also drops any charge that a share or an exchange left with
   nothing to be levied on.
 - A discount rounds once for each schedule, so discount the lines before adding them to keep their
@@ -84,6 +92,14 @@
 - The odd unit of a charge that's rounded on the total goes by the schedules' sorted order. That
   shows only if some of them levy another charge on it, and then renaming a charge can move that
   one.
+- A cash difference first cancels what it can of the flat charges of its name that nothing is levied
+  on. The rest goes under a schedule of its own. So 1 off a taxed duty of 267 shows as 266, but the
+  tax stays on 267, and an order refuses the line for its -1.
+- A name is refused for a cash difference if any of the amount's schedules has it as a percentage,
+  even one that comes to 0.
+- A negative cash difference stays through a discount, so 100% off the net can leave a gross below
+  zero. It also makes a sale's components differ in sign, so each reversal goes by what's left, and
+  a long run of small ones can drift from the original's proportions.
 - A voucher goes by its lines as they stand, so a percentage is of what earlier vouchers left. It
   doesn't reach a line that's added later, and an empty list of labels names no lines.
 - Lines share a voucher as schedules share a discount, and a refund on the whole order by the gross
