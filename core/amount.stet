@@ -388,8 +388,8 @@ pub spec fn is_canceled(amount: Amount) -> Bool {
 }
 
 // Takes exactly `units` off the fixed figure. Flat charges stay. Percentage charges are worked out
-// afresh on what's left under each schedule, but neither they nor the net ever rise. For a credit,
-// `units` is negative too.
+// afresh on what's left under each schedule, but neither they nor the net ever rise, and none is
+// taken below zero. For a credit, `units` is negative too.
 pub fn Amount.discounted(self, units: Int) -> Amount fails Problem {
   claim if succeeds {
     result.fixed == @fixed and result.figure(@fixed) == @figure(@fixed) - units

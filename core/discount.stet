@@ -51,7 +51,7 @@ fn cuts_for(subtotals: [Subtotal], fixed: Figure, units: Int) -> List<Int> fails
 
   rooms = subtotals.map(subtotal => room_in(subtotal, fixed))
   if units > rooms.sum(room => i128(room)) { fail :gross_too_small }
-  share_out(units, rooms, (at, cut) => is_overrun(subtotals[at], fixed, cut))
+  share_out(units, rooms, (at, cut) => is_refused(subtotals[at], fixed, cut))
 }
 
 // Shares out `units` in proportion to `rooms`. If the one at a position `refuses` its share, it
@@ -85,12 +85,12 @@ internal fn share_out<E>(
   }
 }
 
-// Whether the charges would come to more than the gross that `cut` leaves.
-fn is_overrun(subtotal: Subtotal, fixed: Figure, cut: Int) -> Bool fails Problem {
-  if fixed == :net { return false }
+fn is_refused(subtotal: Subtotal, fixed: Figure, cut: Int) -> Bool fails Problem {
+  // Charges can't overrun a fixed net, and only a negative one can take another below zero.
+  if fixed == :net and subtotal.charges.all(units => units >= 0) { return false }
 
-  gross = subtotal.gross - cut
-  repriced(subtotal, :gross, gross).sum(charge => i128(charge)) > gross
+  _ = reduced(subtotal, fixed, cut) catch :gross_too_small { return true }
+  false
 }
 
 // Neither the net, the gross nor any charge is higher than it was.
@@ -119,11 +119,21 @@ fn reduced(subtotal: Subtotal, fixed: Figure, cut: Int) -> Subtotal fails Proble
 
   units = subtotal.figure(fixed) - cut
   charges = repriced(subtotal, fixed, units)
-  discounted = Subtotal.new(subtotal.schedule, fixed, units, charges)
+  var discounted = Subtotal.new(subtotal.schedule, fixed, units, charges)
   if discounted.net < 0 { fail :gross_too_small }
 
   // Charges that were rounded up can fall by more than the cut, and the net would gain the rest.
-  if discounted.net > subtotal.net { cut_from_charges(subtotal, charges, cut) } else { discounted }
+  if discounted.net > subtotal.net { discounted = cut_from_charges(subtotal, charges, cut) }
+  if any_turns_negative(subtotal.charges, discounted.charges) { fail :gross_too_small }
+  discounted
+}
+
+fn any_turns_negative(before: [Int], after: [Int]) -> Bool {
+  for at, units in after {
+    if units < 0 <= before[at] { return true }
+  }
+
+  false
 }
 
 // A share of a sum can leave a schedule with no net, but a unit of a charge. No discount would

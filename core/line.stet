@@ -95,9 +95,6 @@ internal fn OrderLine.discounted(self, units: Int) -> OrderLine fails Problem {
   claim if succeeds { result.fixed_figure() == @fixed_figure() - units }
 
   sold = @as_sold().discounted(units)
-
-  // Charges that overrun a tiny gross can push another below zero, and a return would then cost it.
-  if not sold.has_nothing_negative() { fail :gross_too_small }
   OrderLine { ..self, balance: Balance.new(sold, @items_left()) }
 }
 

@@ -3,7 +3,8 @@
 pub type Problem =
   // The components, taken without their signs, would add up to more than an Int holds.
   | too_large
-  // A fixed gross wouldn't cover its charges, so the seller would pay to give the thing away.
+  // A fixed gross wouldn't cover its charges, so the seller would pay to give the thing away. Or a
+  // discount would leave so little that a charge fell below zero.
   | gross_too_small
   // One amount has a fixed net and another a fixed gross, so their sum would have to drop one.
   | mixed_fixed

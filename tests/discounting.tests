@@ -1,7 +1,7 @@
 import netgross { Amount, Balance, Charge, Figure, Percent, Schedule }
 import ./samples {
-  Drafts, Kind, Line, Price, basket, due_on, has_nothing_negative, rounded_up, schedule_of, stacked,
-  vat, whole_rate, wine, with_duty,
+  Drafts, Kind, Line, Price, basket, due_on, has_nothing_negative, rounded_up, schedule_of, sliver,
+  stacked, vat, whole_rate, wine, with_duty,
 }
 
 test "a discount comes off the fixed figure, and leaves a flat charge alone" {
@@ -233,6 +233,54 @@ test "a cheap line doesn't stop a discount on a large order" {
   bag = Amount.from_gross(5, rounded_up(2))
   order = Amount.from_gross(10_000, vat(20)).plus(bag)
   expect order.discounted_percent(80) == Amount.from_gross(2001, vat(20)).plus(bag.times(0))
+}
+
+test "a discount that would take a charge below zero is refused" {
+  expect "{sliver()}" == "1 net + 1 A + 1 B + 2 C = 5 gross"
+
+  sign = each(1, -1)
+  expect sliver().times(sign).discounted(4 * sign) fails :gross_too_small
+  expect sliver().times(sign).discounted_percent(80) fails :gross_too_small
+  expect sliver().times(sign).discounted(5 * sign).is_zero()
+}
+
+test "in a sum, that schedule is made free, and the others share the rest" {
+  total = sliver().plus(Amount.from_gross(95, vat(20)))
+  expect "{total.discounted(80)}" == "17 net + 0 A + 0 B + 0 C + 3 VAT = 20 gross"
+  expect total.negated().discounted(-80) == total.discounted(80).negated()
+}
+
+// One dear bottle for two cheap ones.
+fn upgrade() -> Amount {
+  Amount.from_net(1200, wine()).minus(Amount.from_net(100, wine()).times(2))
+}
+
+test "a charge that was negative doesn't stop a discount, until it takes another below zero" {
+  expect "{upgrade()}" == "1000 net + -267 Duty + 147 VAT = 880 gross"
+  expect "{upgrade().discounted(735)}" == "265 net + -267 Duty + 0 VAT = -2 gross"
+  expect upgrade().discounted(each(736, 1000)) fails :gross_too_small
+}
+
+test "a sum's discount is refused if making the schedule free would take its charge below zero" {
+  total = upgrade().plus(Amount.from_net(1000, vat(5)))
+  expect total.discounted(1800) fails :gross_too_small
+}
+
+test "a credit under another schedule can still outweigh what's left of a charge" {
+  total = Amount.from_net(1000, vat(5)).plus(Amount.from_net(-200, vat(20)))
+  expect total.charge("VAT") == 10 and total.discounted(500).charge("VAT") == -15
+}
+
+test "no discount on a share of a cheap thing makes anything negative" (
+  drafts: Drafts,
+  net: Pennies,
+  share: u8,
+) {
+  amount = Amount.from_net(net, schedule_of(drafts)).with_fixed(:gross).times_ratio(share, 255)
+  for units in 0..=min(amount.gross, 20) {
+    discounted = amount.discounted(units) catch :gross_too_small { continue }
+    expect has_nothing_negative(discounted)
+  }
 }
 
 type ChargeCount = Int where 2 <= it <= 6

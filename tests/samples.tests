@@ -27,6 +27,17 @@ pub fn rounded_up(count: Int) -> Schedule {
   Schedule.new(List.filled_by(count, at => Charge.percent("{at}", 1, rounding: :up)))
 }
 
+// 1 net + 1 A + 1 B + 2 C. Worked out on a gross of 1, A and B would be negative.
+pub fn sliver() -> Amount {
+  schedule = Schedule.new([
+    Charge.percent("A", 1, rounding: :up),
+    Charge.percent("B", 40, on: :charges(["A"]), rounding: :up),
+    Charge.percent("C", 150, on: :charges(["A", "B"]), rounding: :up),
+  ])
+
+  Amount.from_net(2, schedule).with_fixed(:gross).times_ratio(2, 3)
+}
+
 pub type Price = Int where 0 <= it <= 1_000_000
 pub type SignedPrice = Int where -1_000_000 <= it <= 1_000_000
 pub type PerMille = Int where 0 <= it <= 1500

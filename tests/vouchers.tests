@@ -1,5 +1,7 @@
-import netgross { Amount, Charge, Order, OrderError, Schedule }
-import ./samples { mixed_order, order_of, refusal, rounded_up, summary_text, vat, wine, wine_order }
+import netgross { Amount, Order, OrderError }
+import ./samples {
+  mixed_order, order_of, refusal, rounded_up, sliver, summary_text, vat, wine, wine_order,
+}
 
 fn sold(order: Order) -> List<Text> { order.lines.map(line => "{line.as_sold()}") }
 
@@ -130,16 +132,13 @@ test "of two such lines, the earlier is made free first" {
 }
 
 test "a share that would make a charge negative counts as refused" {
-  schedule = Schedule.new([
-    Charge.percent("A", 1, rounding: :up),
-    Charge.percent("B", 40, on: :charges(["A"]), rounding: :up),
-    Charge.percent("C", 150, on: :charges(["A", "B"]), rounding: :up),
-  ])
-
-  sliver = Amount.from_net(2, schedule).with_fixed(:gross).times_ratio(2, 3)
-  expect "{sliver.discounted(4)}" == "1 net + -1 A + -1 B + 2 C = 1 gross"
-
-  var order = order_of([sliver, Amount.from_gross(95, vat(20))])
+  var order = order_of([sliver(), Amount.from_gross(95, vat(20))])
   order.apply_voucher(80)
   expect cuts(order) == [5, 75] and order.lines[0].as_sold().is_zero()
+}
+
+test "within one line, only the schedule of that charge is made free" {
+  var order = order_of([sliver().plus(Amount.from_gross(95, vat(20)))])
+  order.apply_voucher(80)
+  expect sold(order) == ["17 net + 0 A + 0 B + 0 C + 3 VAT = 20 gross"]
 }
