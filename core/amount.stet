@@ -4,11 +4,12 @@ part proofs/amount
 
 import big
 import json { Json }
+import ./cash
 import ./charge { Charge, Percent }
 import ./discount
 import ./pricing
 import ./problem { Problem, check_part, is_part }
-import ./rounding { is_percent_of }
+import ./rounding { is_percent_of, to_multiple }
 import ./scaling { Ratio, apportioned, listed, multiplied, scaled }
 import ./schedule { Schedule }
 import ./subtotal { Figure, Subtotal, merged }
@@ -464,6 +465,20 @@ pub fn Amount.rounding_report(self) -> RoundingReport fails Problem {
 
   on_total = @rounded_once()
   RoundingReport { by_line: self, difference: @minus(on_total), on_total }
+}
+
+// Takes the gross to a multiple of `step`, and adds the difference to the flat charge `name`. It
+// may be negative, and nothing is levied on it. A fixed gross is refused unless it's already a
+// multiple.
+pub fn Amount.rounded_for_cash(self, step: Int, name: Str, rounding: Round = :half_up) -> Amount
+    fails Problem {
+  if step < 1 { fail :step_too_small }
+  if @subtotals.any(each => each.schedule.has_percentage(name)) { fail :names_percentage }
+  if @gross % step == 0 { return self }
+  if @fixed == :gross { fail :gross_is_fixed }
+
+  difference = to_multiple(@gross, step, rounding) - @gross
+  Amount.of(@fixed, cash.with_difference(@subtotals, name, difference))
 }
 
 // An amount prints as "1000 net + 200 VAT = 1200 gross".

@@ -12,6 +12,12 @@ pub type Problem =
   | out_of_range(limit: Int)
   // A discount in percent has to be from 0 to 100.
   | percent_out_of_range
+  // A step for cash has to be at least 1.
+  | step_too_small
+  // A cash difference is a flat charge, so it can't have the name of a percentage.
+  | names_percentage
+  // A fixed gross never moves to absorb rounding, even for cash.
+  | gross_is_fixed
 
 pub Problem is Shown {
   fn text(self) -> Text {
@@ -21,6 +27,9 @@ pub Problem is Shown {
       :mixed_fixed => "a fixed net and a fixed gross can't be added until with_fixed chooses one"
       :out_of_range(limit) => "only between 0 and {limit} can be taken off"
       :percent_out_of_range => "a discount has to be from 0% to 100%"
+      :step_too_small => "a step for cash has to be at least 1"
+      :names_percentage => "a cash difference can't have the name of a percentage charge"
+      :gross_is_fixed => "a fixed gross can't be rounded for cash until with_fixed chooses the net"
     }
   }
 }

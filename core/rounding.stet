@@ -12,6 +12,13 @@ internal fn to_units(exact: Fraction, rounding: Round) -> Int fails Problem {
   exact.rounded(mirrored(rounding)) else fail :too_large
 }
 
+internal fn to_multiple(units: Int, step: Int, rounding: Round) -> Int fails Problem {
+  require step >= 1
+
+  steps = units.mul_div(1, step, mirrored(rounding)) else panic("a part fits if its whole does")
+  narrow(i128(steps) * step)
+}
+
 // Whether `units` is `rate` percent of `base`, to all of the rate's six decimal places.
 pub spec fn is_percent_of(units: Int, base: Int, rate: Percent, rounding: Round) -> Bool {
   is_rounded(units, base * rate.units, 100_000_000, rounding)

@@ -70,6 +70,10 @@ internal fn Schedule.position(self, name: Str) -> Int? {
   @charges.find_where(charge => charge.name == name)
 }
 
+internal fn Schedule.has_percentage(self, name: Str) -> Bool {
+  @charges.any(charge => charge.name == name and charge.rule is :percent(_))
+}
+
 // Turns one charge into a flat one, so that pricing takes its figure as given.
 internal fn Schedule.with_flat_at(self, at: Int) -> Schedule {
   var charges = copy @charges.value

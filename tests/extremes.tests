@@ -13,6 +13,7 @@ type Step =
   | reverse(Figure, Int)
   | fix(Figure)
   | round_once
+  | round_for_cash(Int, Round)
 
 fn after(amount: Amount, step: Step) -> Amount {
   match step {
@@ -37,6 +38,7 @@ fn after(amount: Amount, step: Step) -> Amount {
     }
     :fix(figure) => amount.with_fixed(figure)
     :round_once => amount.rounding_report().on_total
+    :round_for_cash(coin, rounding) => amount.rounded_for_cash(coin, "Duty", rounding)
   }
 }
 

@@ -1,0 +1,117 @@
+import netgross { Amount, Charge, Figure, Problem, Schedule }
+import ./samples { Line, basket, summary_text, vat, wine }
+
+fn bill() -> Amount { Amount.from_net(1999, vat(8.1)) }
+
+fn paid() -> Amount { bill().rounded_for_cash(5, "Rounding") }
+
+fn bare(net: Int) -> Amount { Amount.from_net(net, Schedule.new([])) }
+
+test "the gross goes to a multiple of the step, and the difference shows as a flat charge" {
+  expect "{bill()}" == "1999 net + 162 VAT = 2161 gross"
+  expect "{paid()}" == "1999 net + -1 Rounding + 162 VAT = 2160 gross"
+  expect summary_text(paid()) == "Rounding: -1; VAT 8.1%: 162 on 1999"
+  expect "{bill().rounded_for_cash(5, "Rounding", :up)}"
+    == "1999 net + 4 Rounding + 162 VAT = 2165 gross"
+  expect "{bill().rounded_for_cash(100, "Rounding")}"
+    == "1999 net + 39 Rounding + 162 VAT = 2200 gross"
+}
+
+test "a tie goes away from zero, unless the caller says otherwise" {
+  sale = Amount.from_net(1021, vat(20))
+  expect "{sale.rounded_for_cash(10, "Rounding")}" == "1021 net + 5 Rounding + 204 VAT = 1230 gross"
+  expect "{sale.rounded_for_cash(10, "Rounding", :half_even)}"
+    == "1021 net + -5 Rounding + 204 VAT = 1220 gross"
+  expect "{Amount.from_net(-1021, vat(20)).rounded_for_cash(10, "Rounding")}"
+    == "-1021 net + -5 Rounding + -204 VAT = -1230 gross"
+}
+
+test "a gross that's already a multiple comes back just as it was" {
+  amount = each(Amount.from_net(1000, vat(20)), Amount.from_gross(1200, vat(20)), paid(), bare(0))
+  expect amount.rounded_for_cash(5, "Rounding") == amount
+  expect bill().rounded_for_cash(1, "Rounding") == bill()
+}
+
+test "any other fixed gross is refused until the net is fixed instead" {
+  shelf = Amount.from_gross(2161, vat(8.1))
+  expect shelf.times(each(1, -1)).rounded_for_cash(5, "Rounding") fails :gross_is_fixed
+  expect shelf.with_fixed(:net).rounded_for_cash(5, "Rounding") == paid()
+}
+
+test "a second difference is added to the first" {
+  total = paid().plus(Amount.from_net(1021, vat(20)).rounded_for_cash(10, "Rounding"))
+  expect "{total}" == "3020 net + 4 Rounding + 366 VAT = 3390 gross"
+  expect "{total.rounded_for_cash(100, "Rounding")}"
+    == "3020 net + 14 Rounding + 366 VAT = 3400 gross"
+}
+
+test "nothing is levied on a difference, even one that's added to a taxed charge" {
+  bottle = Amount.from_net(500, wine()).rounded_for_cash(100, "Duty")
+  expect "{bottle}" == "500 net + 247 Duty + 153 VAT = 900 gross"
+  expect summary_text(bottle) == "Duty: 247; VAT 20%: 153 on 767"
+  expect bottle.rounded_once() == bottle
+  expect "{bottle.discounted(50)}" == "450 net + 247 Duty + 143 VAT = 840 gross"
+}
+
+test "a step below 1 or a percentage's name is refused, even with nothing to round" {
+  amount = each(bill(), paid()).with_fixed(each(Figure.all))
+  expect amount.rounded_for_cash(each(0, -5, Int.min_value()), "Rounding") fails :step_too_small
+  expect amount.rounded_for_cash(5, "VAT") fails :names_percentage
+}
+
+test "so is a percentage that comes to 0, or that another schedule has as a flat charge" {
+  flat = Amount.from_net(1, Schedule.new([Charge.flat("VAT", 7)]))
+  amount = each(Amount.from_net(1, vat(0)), bill().times(0), bill().plus(flat))
+  expect amount.rounded_for_cash(5, "VAT") fails :names_percentage
+}
+
+test "a result that's too large is refused" {
+  largest = bare(each(1, -1) * Int.max_value())
+  expect largest.rounded_for_cash(10, "Rounding") fails :too_large
+
+  // The gross would fit, but the limit takes the components without their signs.
+  expect largest.rounded_for_cash(10, "Rounding", :down) fails :too_large
+  expect bare(1).rounded_for_cash(Int.max_value(), "Rounding", :up).gross == Int.max_value()
+}
+
+test "each refusal says why" {
+  expect "{Problem.step_too_small}" == "a step for cash has to be at least 1"
+  expect "{Problem.names_percentage}"
+    == "a cash difference can't have the name of a percentage charge"
+  expect "{Problem.gross_is_fixed}"
+    == "a fixed gross can't be rounded for cash until with_fixed chooses the net"
+}
+
+type Step = Int where 1 <= it <= 500
+
+// What a cashier would ask for.
+fn in_coins(gross: Int, step: Int, rounding: Round) -> Int {
+  coins = gross.abs() / step
+  over = gross.abs() % step
+  needs_another = match rounding {
+    :up | :ceiling => over > 0
+    :down | :floor => false
+    :half_up => 2 * over >= step
+    :half_down => 2 * over > step
+    :half_even => 2 * over > step or (2 * over == step and coins % 2 == 1)
+  }
+
+  gross.sign() * step * (if needs_another { coins + 1 } else { coins })
+}
+
+test "any basket is rounded as a cashier would, and only the named charge moves" (
+  lines: [Line],
+  step: Step,
+  rounding: Round,
+) {
+  amount = basket(:net, lines)
+  gross = in_coins(amount.gross, step, rounding)
+  for name in ["Rounding", "Duty", "flat 0"] {
+    rounded = amount.rounded_for_cash(step, name, rounding)
+    expect rounded.gross == gross and rounded.net == amount.net
+    expect summary_text(rounded.minus(amount))
+      == if gross == amount.gross { "" } else { "{name}: {gross - amount.gross}" }
+    expect rounded.rounded_for_cash(step, name, rounding) == rounded
+    expect amount.negated().rounded_for_cash(step, name, rounding) == rounded.negated()
+  }
+}
