@@ -5,9 +5,32 @@ import ./problem { Problem }
 import ./schedule { Schedule }
 import ./subtotal { Subtotal, merged }
 
-// Adds `units` to the charge `name`. It has a schedule of its own, so nothing is levied on it.
+// Adds `units` to the flat charge `name`, but only where nothing is levied on it. It first cancels
+// what it can, so that 1 off a deposit of 25 leaves no negative component for an order to refuse.
+// The rest has a schedule of its own.
 internal fn with_difference(subtotals: [Subtotal], name: Str, units: Int) -> List<Subtotal>
     fails Problem {
-  own = Schedule.new([Charge.flat(name, 0)]) catch _ { panic("a flat charge of 0 is valid") }
-  merged(copy subtotals + [Subtotal.new(own, :net, 0, [units])])
+  var parts = List<Subtotal>(), left = units
+  for subtotal in subtotals {
+    canceled = (-subtotal.charge(name)).clamp(min(left, 0), max(left, 0))
+    if canceled != 0 and not subtotal.schedule.levies_on(name) {
+      parts.push(lone_charge(subtotal.schedule, name, canceled))
+      left -= canceled
+    }
+  }
+
+  if left != 0 {
+    own = Schedule.new([Charge.flat(name, 0)]) catch _ { panic("a flat charge of 0 is valid") }
+    parts.push(lone_charge(own, name, left))
+  }
+
+  merged(copy subtotals + parts)
+}
+
+// Returns a subtotal that has `units` of the charge `name`, and nothing else.
+fn lone_charge(schedule: Schedule, name: Str, units: Int) -> Subtotal fails Problem {
+  at = schedule.position(name) else panic("the schedule has that charge")
+  var charges = List.filled(schedule.charges.size, 0)
+  charges[at] = units
+  Subtotal.new(schedule, :net, 0, charges)
 }

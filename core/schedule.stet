@@ -74,6 +74,10 @@ internal fn Schedule.has_percentage(self, name: Str) -> Bool {
   @charges.any(charge => charge.name == name and charge.rule is :percent(_))
 }
 
+internal fn Schedule.levies_on(self, name: Str) -> Bool {
+  @charges.any(charge => charge.rule is :percent(percentage) and percentage.on.names().has(name))
+}
+
 // Turns one charge into a flat one, so that pricing takes its figure as given.
 internal fn Schedule.with_flat_at(self, at: Int) -> Schedule {
   var charges = copy @charges.value

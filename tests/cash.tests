@@ -1,5 +1,5 @@
-import netgross { Amount, Charge, Figure, Problem, Schedule }
-import ./samples { Line, basket, summary_text, vat, wine }
+import netgross { Amount, Charge, Figure, OrderError, Problem, Schedule }
+import ./samples { Line, basket, order_of, summary_text, vat, wine }
 
 fn bill() -> Amount { Amount.from_net(1999, vat(8.1)) }
 
@@ -51,6 +51,24 @@ test "nothing is levied on a difference, even one that's added to a taxed charge
   expect summary_text(bottle) == "Duty: 247; VAT 20%: 153 on 767"
   expect bottle.rounded_once() == bottle
   expect "{bottle.discounted(50)}" == "450 net + 247 Duty + 143 VAT = 840 gross"
+}
+
+fn with_deposit(units: Int) -> Amount {
+  Amount.from_net(1005, Schedule.new([Charge.percent("VAT", 20), Charge.flat("Deposit", units)]))
+}
+
+test "a difference that only lowers an untaxed charge leaves a line that an order takes" {
+  crates = with_deposit(25).plus(with_deposit(15)).rounded_for_cash(110, "Deposit")
+  expect "{crates}" == "2010 net + 402 VAT + 8 Deposit = 2420 gross"
+  expect order_of([crates]).as_sold() == crates
+}
+
+test "an order refuses one that goes below zero, or that's kept apart from a taxed charge" {
+  crate = with_deposit(25).rounded_for_cash(100, "Deposit")
+  expect crate.charge("Deposit") == -6
+
+  amount = each(paid(), crate, Amount.from_net(500, wine()).rounded_for_cash(100, "Duty"))
+  expect order_of([amount]) fails OrderError { line: "a", reason: :negative_component }
 }
 
 test "a step below 1 or a percentage's name is refused, even with nothing to round" {
