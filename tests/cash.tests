@@ -1,4 +1,5 @@
-import netgross { Amount, Charge, Figure, OrderError, Problem, Schedule }
+import json
+import netgross { Amount, Balance, Charge, Figure, OrderError, Problem, Schedule, ScheduleError }
 import ./samples { Line, basket, order_of, summary_text, vat, wine }
 
 fn bill() -> Amount { Amount.from_net(1999, vat(8.1)) }
@@ -131,5 +132,52 @@ test "any basket is rounded as a cashier would, and only the named charge moves"
       == if gross == amount.gross { "" } else { "{name}: {gross - amount.gross}" }
     expect rounded.rounded_for_cash(step, name, rounding) == rounded
     expect amount.negated().rounded_for_cash(step, name, rounding) == rounded.negated()
+  }
+}
+
+test "a discount keeps the difference, and doesn't round for cash again" {
+  sale = paid().discounted(500)
+  expect "{sale}" == "1499 net + -1 Rounding + 121 VAT = 1619 gross"
+
+  rounded = sale.rounded_for_cash(5, "Rounding")
+  expect "{rounded}" == "1499 net + 0 Rounding + 121 VAT = 1620 gross"
+  expect summary_text(rounded) == "VAT 8.1%: 121 on 1499"
+}
+
+test "so does one off the gross, or off all of the net" {
+  expect paid().with_fixed(:gross).discounted(541) == paid().discounted(500).with_fixed(:gross)
+  expect "{paid().discounted_percent(100)}" == "0 net + -1 Rounding + 0 VAT = -1 gross"
+}
+
+test "multiples and the rounding report treat it as any flat charge" {
+  expect "{paid().times(3)}" == "5997 net + -3 Rounding + 486 VAT = 6480 gross"
+  expect paid().times(3).times_ratio(1, 3) == paid()
+  expect paid().with_fixed(each(Figure.all)).rounding_report().difference.is_zero()
+}
+
+test "a schedule still refuses a negative charge" {
+  expect Schedule.new([Charge.flat("Rounding", -1)]) fails ScheduleError { reason: :negative, .. }
+}
+
+test "a rounded amount reads back, and its items cancel it" {
+  var balance = Balance.new(json.decode<Amount>(json.encode(paid())), items: 3)
+  expect balance.remaining == paid()
+  for _ in 0..3 { expect balance.reverse_items(1).gross == -720 }
+  expect "{balance.remaining}" == "0 net + 0 Rounding + 0 VAT = 0 gross"
+}
+
+test "a balance on any rounded basket reads back after each return" (
+  lines: [Line],
+  step: Step,
+  rounding: Round,
+) {
+  for name in ["Rounding", "Duty", "flat 0"] {
+    var balance = Balance.new(basket(:net, lines).rounded_for_cash(step, name, rounding), items: 3)
+    while balance.items > 0 {
+      _ = balance.reverse_items(1)
+      expect json.decode<Balance>(json.encode(balance)) == balance
+    }
+
+    expect balance.remaining.summary() == []
   }
 }

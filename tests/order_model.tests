@@ -11,7 +11,14 @@ type Labels = List<Label> where it.size <= 3
 type Returns = List<(Label, Count)> where it.size <= 3
 
 // Bags often refuse their shares, and huge lines reach the limit on a total.
-type Goods = priced(Kind, Price) | cheap(Kind, u8) | bag(u8) | huge(u8) | credit
+type Goods =
+  | priced(Kind, Price)
+  | cheap(Kind, u8)
+  | bag(u8)
+  | huge(u8)
+  | credit
+  | cash(Kind, Price, Round)
+
 type Bundle = List<Goods> where 1 <= it.size <= 2
 
 // A few units, or a number of 200ths of what there is.
@@ -32,6 +39,10 @@ fn Goods.amount(self, fixed: Figure) -> Amount {
     :bag(extra) => Amount.from_gross(4 + extra % 4, rounded_up(4)).with_fixed(fixed)
     :huge(less) => Amount.from_gross(Int.max_value() / 2 - less, rounded_up(1)).with_fixed(fixed)
     :credit => Amount.from_net(-1, rounded_up(0)).with_fixed(fixed)
+    :cash(kind, extra, rounding) => {
+      sale = Line { kind, extra, is_credit: false }.sale(:net)
+      sale.rounded_for_cash(5, "flat 0", rounding).with_fixed(fixed)
+    }
   }
 }
 
