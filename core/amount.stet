@@ -319,6 +319,7 @@ pub spec fn is_within(units: Int, limit: Int) -> Bool { min(limit, 0) <= units <
 // each schedule and in total.
 internal fn Amount.could_be_left_of(self, whole: Amount) -> Bool {
   claim if result { is_part_of(self, whole) }
+  claim if result and whole.has_nothing_negative() { @has_nothing_negative() }
 
   if @fixed != whole.fixed or @subtotals.size != whole.subtotals.size { return false }
   for at, subtotal in @subtotals {
@@ -334,6 +335,7 @@ internal fn Amount.could_be_left_of(self, whole: Amount) -> Bool {
 // A discount lowers the fixed figure, raises nothing and leaves the flat charges.
 internal fn Amount.could_be_discounted_from(self, whole: Amount) -> Bool {
   claim if result { @fixed == whole.fixed and is_part_of(self, whole) }
+  claim if result and whole.has_nothing_negative() { @has_nothing_negative() }
 
   @figure(@fixed) < whole.figure(@fixed)
     and @could_be_left_of(whole)
@@ -398,6 +400,7 @@ pub fn Amount.discounted(self, units: Int) -> Amount fails Problem {
 
   claim if succeeds and @figure(@fixed) >= 0 { costs_no_more(result, self) }
   claim if succeeds and @figure(@fixed) < 0 { credits_no_more(result, self) }
+  claim if succeeds and @figure(@fixed) >= 0 { makes_nothing_negative(result, self) }
 
   check_part(units, @figure(@fixed))
   if units == 0 { return self }
@@ -413,6 +416,7 @@ pub fn Amount.discounted_percent(self, rate: Percent, rounding: Round = :half_up
     fails Problem {
   claim if succeeds and @figure(@fixed) >= 0 { costs_no_more(result, self) }
   claim if succeeds and @figure(@fixed) < 0 { credits_no_more(result, self) }
+  claim if succeeds and @figure(@fixed) >= 0 { makes_nothing_negative(result, self) }
 
   claim if succeeds {
     result.fixed == @fixed
@@ -432,6 +436,11 @@ pub spec fn costs_no_more(after: Amount, before: Amount) -> Bool {
     and after.net <= before.net
     and after.gross <= before.gross
     and every name: Text { after.charged(name) <= before.charged(name) }
+}
+
+// Under each schedule, a net or a charge that was zero or more still is.
+pub spec fn makes_nothing_negative(after: Amount, before: Amount) -> Bool {
+  discount.none_turn_negative(after.subtotals, before.subtotals)
 }
 
 pub spec fn credits_no_more(after: Amount, before: Amount) -> Bool {

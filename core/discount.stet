@@ -30,6 +30,7 @@ internal fn spread(subtotals: [Subtotal], fixed: Figure, units: Int) -> List<Sub
     fails Problem {
   require units > 0
   claim if succeeds { is_lower(result, subtotals) }
+  claim if succeeds { none_turn_negative(result, subtotals) }
   claim if succeeds {
     result.sum(each => each.figure(fixed)) == subtotals.sum(each => each.figure(fixed)) - units
   }
@@ -39,6 +40,7 @@ internal fn spread(subtotals: [Subtotal], fixed: Figure, units: Int) -> List<Sub
   for at, subtotal in subtotals {
     invariant discounted.sum(each => each.figure(fixed))
       == subtotals[..at].sum(each => each.figure(fixed)) - cuts[..at].sum()
+    invariant none_turn_negative(discounted, subtotals[..at])
 
     discounted.push(reduced(subtotal, fixed, cuts[at]))
   }
@@ -102,8 +104,20 @@ internal spec fn is_lower(after: [Subtotal], before: [Subtotal]) -> Bool {
     }
 }
 
+// Under each schedule, a net or a charge that was zero or more still is.
+internal spec fn none_turn_negative(after: [Subtotal], before: [Subtotal]) -> Bool {
+  after.size == before.size and every at, each in before { has_no_new_negative(after[at], each) }
+}
+
+spec fn has_no_new_negative(after: Subtotal, before: Subtotal) -> Bool {
+  (before.net < 0 or after.net >= 0)
+    and after.charges.size == before.charges.size
+    and every at, units in before.charges { units < 0 or after.charges[at] >= 0 }
+}
+
 fn reduced(subtotal: Subtotal, fixed: Figure, cut: Int) -> Subtotal fails Problem {
   require cut >= 0
+  claim if succeeds { has_no_new_negative(result, subtotal) }
   claim if succeeds { result.figure(fixed) == subtotal.figure(fixed) - cut }
   claim if succeeds {
     result.net <= subtotal.net and result.gross <= subtotal.gross

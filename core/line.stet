@@ -15,6 +15,7 @@ pub type OrderLine {
   balance: Balance,
 }
   claim @balance.original.fixed == @added.fixed
+  claim @balance.original.has_nothing_negative()
   claim @balance.original.net >= 0 and @balance.original.gross >= 0
   claim every measure: Measure {
     0 <= @balance.original.measured(measure) <= @added.measured(measure)
