@@ -10,6 +10,20 @@ import ./core/order { Order }
 import ./core/reversing { is_in_proportion }
 import ./core/subtotal { Figure }
 
+// Rounding for cash again to the same step isn't refused, and changes nothing, however it rounds.
+pub fn round_twice(
+  amount: Amount,
+  step: Int,
+  name: Str,
+  first: Round,
+  second: Round,
+) -> (Amount, Amount?) {
+  claim if succeeds { result.1 == result.0 }
+
+  once = amount.rounded_for_cash(step, name, first)
+  (once, once.rounded_for_cash(step, name, second) catch _ { none })
+}
+
 // Refunds that add up to the net, or to the gross, cancel every component, unless that figure is 0.
 pub fn refund_in_parts(amount: Amount, figure: Figure, parts: [Int]) -> List<Amount> {
   claim if succeeds and parts.sum() == amount.figure(figure) and parts.sum() != 0 {

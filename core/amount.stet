@@ -9,7 +9,7 @@ import ./charge { Charge, Percent }
 import ./discount
 import ./pricing
 import ./problem { Problem, check_part, is_part }
-import ./rounding { is_percent_of, to_multiple }
+import ./rounding { is_percent_of, is_rounded, to_multiple }
 import ./scaling { Ratio, apportioned, listed, multiplied, scaled }
 import ./schedule { Schedule }
 import ./subtotal { Figure, Subtotal, merged }
@@ -481,13 +481,41 @@ pub fn Amount.rounding_report(self) -> RoundingReport fails Problem {
 // multiple.
 pub fn Amount.rounded_for_cash(self, step: Int, name: Str, rounding: Round = :half_up) -> Amount
     fails Problem {
+  claim if succeeds {
+    step >= 1 and not @has_percentage(name) and not result.has_percentage(name)
+  }
+
+  claim if succeeds {
+    result.gross % step == 0 and (result.gross - @gross).abs() < step
+  }
+
+  claim if succeeds { is_rounded(result.gross / step, @gross, step, rounding) }
+  claim if succeeds {
+    result.fixed == @fixed and result.figure(@fixed) == @figure(@fixed)
+  }
+
+  claim if succeeds {
+    result.net == @net and every other: Text {
+      result.charged(other) - @charged(other)
+        == if other == name { result.gross - @gross } else { 0 }
+    }
+  }
+
+  claim if step >= 1 and not @has_percentage(name) and @gross % step == 0 {
+    succeeds and result == self
+  }
+
   if step < 1 { fail :step_too_small }
-  if @subtotals.any(each => each.schedule.has_percentage(name)) { fail :names_percentage }
+  if @has_percentage(name) { fail :names_percentage }
   if @gross % step == 0 { return self }
   if @fixed == :gross { fail :gross_is_fixed }
 
   difference = to_multiple(@gross, step, rounding) - @gross
   Amount.of(@fixed, cash.with_difference(@subtotals, name, difference))
+}
+
+fn Amount.has_percentage(self, name: Str) -> Bool {
+  @subtotals.any(each => each.schedule.has_percentage(name))
 }
 
 // An amount prints as "1000 net + 200 VAT = 1200 gross".

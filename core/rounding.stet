@@ -14,6 +14,8 @@ internal fn to_units(exact: Fraction, rounding: Round) -> Int fails Problem {
 
 internal fn to_multiple(units: Int, step: Int, rounding: Round) -> Int fails Problem {
   require step >= 1
+  claim if succeeds { result % step == 0 and (result - units).abs() < step }
+  claim if succeeds { is_rounded(result / step, units, step, rounding) }
 
   steps = units.mul_div(1, step, mirrored(rounding)) else panic("a part fits if its whole does")
   narrow(i128(steps) * step)

@@ -74,11 +74,13 @@ internal fn Subtotal.flat_charges(self) -> List<Int> {
 // depend on the order in which amounts were added.
 internal fn merged(take subtotals: List<Subtotal>) -> List<Subtotal> fails Problem {
   claim if succeeds { have_same_totals(result, old subtotals) }
+  claim if succeeds { have_schedules_of(result, old subtotals) }
 
   subtotals.sort_with((a, b) => a.schedule.sort_key.value < b.schedule.sort_key.value)
   var totals = List<Subtotal>()
   for done, subtotal in subtotals {
     invariant have_same_totals(totals, subtotals[..done])
+    invariant have_schedules_of(totals, subtotals)
 
     if totals.last() is some(last) and last.schedule == subtotal.schedule {
       totals[totals.size - 1] = last.plus(subtotal)
@@ -96,6 +98,10 @@ internal spec fn have_same_totals(a: [Subtotal], b: [Subtotal]) -> Bool {
     and every name: Text {
       a.sum(each => each.charge(name)) == b.sum(each => each.charge(name))
     }
+}
+
+internal spec fn have_schedules_of(totals: [Subtotal], parts: [Subtotal]) -> Bool {
+  totals.all(total => parts.any(part => part.schedule == total.schedule))
 }
 
 internal fn Subtotal.plus(self, other: Subtotal) -> Subtotal fails Problem {
