@@ -229,8 +229,9 @@ fn top_up(
     spare -= extra
   }
 
+  // Units are only left over if every component is at its highest.
   prove spare == 0 or every at in 0..lows.size { givens[at] == highs[at] }
-  prove spare == 0
+  prove spare == 0  // The highest figures add up to at least `units`.
   List.filled_by(components.size, at => Component {
     whole: components[at].whole,
     given: givens[at],

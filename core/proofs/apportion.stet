@@ -315,6 +315,8 @@ proof fn minimums_are_due(
 
   extras = range_list(0, after.size)
     .map(at => after[at].given - minimum(before[at].whole, before[at].given, reached, total))
+
+  // No component is below its minimum, so none can be above it.
   prove extras.sum() == 0 and every extra in extras { extra >= 0 }
   prove every each in before {
     share_of(each.whole, reached, total) <= share_of(each.whole, later, total)

@@ -156,8 +156,10 @@ proof fn step_stays_on_track(
     prove is_part_of(later, original)
     prove describe(after, names, original, later)
 
-    // The new components can keep up, and that carries back to the amount that they describe.
+    // The new components have given just the gross that the amount has.
     prove after.sum(each => each.given) == original.gross.abs() - later.gross.abs()
+
+    // They can keep up, and that carries back to the amount that they describe.
     keeping_up_is_the_same(after, names, later, original)
   }
 }
