@@ -77,3 +77,58 @@ README.md or NOTES.md names each of these, so none is counted as a bug.
    rate's own figure is right.
 6. **May `rounded_once` make a sale's net negative?** 300 fees of 2, with 20% VAT on each and the
    gross fixed, become -100 net + 600 Fee + 100 VAT.
+
+## 2027-01-08, second review, at 923020e
+I looked where the first review didn't, through callers that aren't committed:
+- The size of each figure, and not just whether they add up. Prices, `rounded_once`, discounts and
+  vouchers on 40,000 baskets under 14 everyday schedules were compared with exact fractions, worked
+  out in another language. Each difference that I looked into follows from a rule in NOTES.md.
+- The summary's rows in shares and reversals, and the same call with one argument changed.
+- 100,000 orders with figures and counts up to the 64-bit limit, each saved and returned in full.
+- 82,000 saved balances that were edited out of proportion, and rates as other JSON writers spell
+  them.
+- Time: 4,000 different rates in one sum, a chain of 100 charges, and a voucher on each of 50,000
+  lines. No step took half a second.
+- NOTES.md's refund of the net that may take "about one more unit" of charges. Even with a flat
+  charge of 24000 on a net of 5, no run of such refunds paid 2 units more than its share.
+
+Nothing panicked, failed to add up or failed to read back. I found one bug, and didn't retry the
+first review's three, since the code hasn't changed.
+
+### Bug
+**A share or a refund of a sum with many schedules moves tax from one rate to another.** Lines have
+different schedules as soon as each has a flat charge of its own.
+```stet
+lines = List.filled_by(200, i => Amount.from_net(100, Schedule.new([
+  Charge.flat("Shipping", 100 + i),
+  Charge.percent("VAT", if i % 2 == 0 { 5 } else { 20 }),
+])))
+
+total = Amount.sum(:net, lines)  // VAT 5%: 500 on 10000; VAT 20%: 2000 on 10000
+var balance = Balance.new(total)
+rows = balance.reverse(:net, 600).summary()
+```
+- Right: `VAT 5%: -15 on -300` and `VAT 20%: -60 on -300`. That's 3% of each row, with nothing to
+  round. NOTES.md's rule 5 says that shares and reversals go in proportion, and the summary is what
+  an invoice prints for each rate.
+- Seen: `VAT 5%: 0 on -300` and `VAT 20%: -75 on -300`, which is 0% and 25%. It's the same for
+  `times_ratio(3, 100)`, apart from the sign, and in all for three refunds of 200.
+- The bases move too. `times_ratio(1, 8)` has bases of 1300 and 1200, where each is 1250.
+- It grows with the count of schedules. 3% of 50 such lines has 0 and 19 VAT, where 4 and 15 are
+  due. 3% of 1,000 has 6 and 369, where 75 and 300 are due.
+- It doesn't need equal prices. Give line `i` of 2,000 a net of `100 + i * 7919 % 900` and a
+  flat charge of `i`. As 365 items, three single returns give back 111 VAT at 5%, on a base of
+  4513, where 226 is due.
+- The total VAT, the net and the gross are right, so the buyer is paid correctly. README.md says
+  that the split between rates is only tested, but not that it can be this far out.
+
+### For the owner to decide
+1. **Should a small refund on a large order give back its tax?** Take 50 lines, each a gross of 1200
+   with 20% VAT. `order.refund(100)` gives 100 net and no VAT, since each line rounds its own share
+   of 2. A balance on the order's total gives 83 net + 17 VAT. The ticket for orders asks for a
+   refund on each line, and the VAT does come back if the rest is returned.
+2. **May a larger discount leave a larger bill?** With the net fixed, add 9000 at 0% VAT, 9000 at
+   5%, and 1,000 items of 3 at 20%, which come to 22450. A discount of 3 leaves 22047, one of 4
+   leaves 22446, and one of 5 leaves 22045. At 4, the cheap items get no share and keep their own
+   rounding, `VAT 20%: 1000 on 3000`. That may be wanted, but NOTES.md's rule 5, on charges after a
+   discount, makes no exception for it.
