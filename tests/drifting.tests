@@ -90,6 +90,52 @@ test "an exchange with next to no gross still comes back evenly" {
   }
 }
 
+test "200 small refunds of a bill that's rounded down for cash get their VAT back" {
+  sign = each(1, -1)
+  is_saved = each(false, true)
+  bill = Amount.from_net(sign * 2001, vat(20)).rounded_for_cash(5, "Rounding")
+  expect bill.gross == sign * 2400
+
+  var balance = Balance.new(bill), kept = Balance.new(bill.times(sign))
+  for _ in 0..200 {
+    expect balance.reverse(:net, sign * 2) == kept.reverse(:net, 2).times(sign)
+    if is_saved { balance = json.decode<Balance>(json.encode(balance)) }
+  }
+
+  given = bill.minus(balance.remaining).times(sign)
+  expect given.net == 400 and 77 <= given.charge("VAT") <= 83
+  expect balance.reverse(:net, sign * 1601).plus(bill).minus(given.times(sign)).is_zero()
+}
+
+test "single returns of such a bill give back each tax's share" {
+  taxes = Schedule.new([Charge.percent("GST", 5), Charge.percent("QST", 9.975)])
+  bill = Amount.from_net(80_532, taxes).rounded_for_cash(5, "Rounding")
+  expect "{bill}" == "80532 net + 4027 GST + 8033 QST + -2 Rounding = 92590 gross"
+
+  var balance = Balance.new(bill, items: 100)
+  given = return_singly(edit balance, 35)
+  expect given.gross == 32_407
+  expect 1407 <= given.charge("GST") <= 1412 and 2809 <= given.charge("QST") <= 2814
+}
+
+test "the last of its gross waits for the last of its net" {
+  bill = Amount.from_net(120, vat(8.1)).rounded_for_cash(100, "Rounding")
+  expect "{bill}" == "120 net + -30 Rounding + 10 VAT = 100 gross"
+
+  var balance = Balance.new(bill)
+  expect balance.reverse(:net, 117).gross == -98
+  for _ in 0..2 { _ = balance.reverse(:net, 1) }
+  expect balance.remaining.gross == 1
+  expect balance.reverse(:net, 1).gross == -1 and balance.remaining.is_zero()
+}
+
+test "a first return that takes all of its gross cancels it" {
+  bill = Amount.from_net(each(130, -130), Schedule.new([])).rounded_for_cash(100, "Rounding")
+  var balance = Balance.new(bill, items: 1000)
+  expect balance.reverse_items(996) == bill.negated() and bill.gross.abs() == 100
+  expect "{balance.remaining}" == "0 net + 0 Rounding = 0 gross"
+}
+
 // A `few` is 1 to 4, and a `share` is in 255ths of what's left.
 type Quantity = few(u8) | share(u8)
 
