@@ -2,7 +2,7 @@
 
 import json
 import netgross { Amount, Balance, Charge, Figure, Schedule }
-import ./samples { Line, has_nothing_negative, vat }
+import ./samples { Line, vat }
 
 // Returns what's given back in all, with the sign of the sale.
 fn return_singly(edit balance: Balance, count: Int) -> Amount {
@@ -158,23 +158,35 @@ fn Run.step(self, edit balance: Balance) -> Amount {
   reversal
 }
 
-// Whether the net and each charge are less than two units from their share, going by the gross.
-fn is_in_proportion(given: Amount, sale: Amount) -> Bool {
-  charges = given.charges()
-  pairs = sale.charges().map((name, whole) => (charges[name], whole)) + [(given.net, sale.net)]
-  given.is_zero() or pairs.all(((units, whole)) => {
-    (i128(units) * sale.gross - i128(whole) * given.gross).abs() < 2 * i128(sale.gross)
+// The net and each charge of `part`, beside those of `whole`.
+fn paired(part: Amount, whole: Amount) -> List<(Int, Int)> {
+  charges = part.charges()
+  whole.charges().map((name, units) => (charges[name], units)) + [(part.net, whole.net)]
+}
+
+// Whether the net and each charge are less than `limit` units from their share, going by the gross.
+fn is_in_proportion(given: Amount, sale: Amount, limit: Int) -> Bool {
+  given.is_zero() or paired(given, sale).all(((units, whole)) => {
+    (i128(units) * sale.gross - i128(whole) * given.gross).abs() < limit * i128(sale.gross)
   })
 }
 
+fn is_part_of(part: Amount, whole: Amount) -> Bool {
+  pairs = paired(part, whole) + [(part.gross, whole.gross)]
+  pairs.all(((units, limit)) => min(limit, 0) <= units <= max(limit, 0))
+}
+
 // The credit is saved and read back after each run, and has to mirror the sale all the same.
-fn expect_no_drift(sale: Amount, items: Int, runs: [Run]) {
+fn expect_no_drift(sale: Amount, items: Int, runs: [Run], limit: Int = 2) {
   var balance = Balance.new(sale, items), credit = Balance.new(sale.negated(), items)
   for run in runs {
     for _ in 0..run.repeats {
+      left = balance.remaining
       given = run.step(edit balance).negated()
-      expect has_nothing_negative(given) and has_nothing_negative(balance.remaining)
-      expect is_in_proportion(sale.minus(balance.remaining), sale)
+      expect is_part_of(given, left)
+      expect is_in_proportion(sale.minus(balance.remaining), sale, limit)
+      expect balance.remaining.gross != 0 or balance.remaining.summary() == []
+      expect balance.remaining.gross != 0 or balance.remaining.net == 0
       expect run.step(edit credit) == given
     }
 
@@ -231,4 +243,67 @@ test "nor one whose first return rounds every tiny charge up, and every large on
 test "nor the largest amount" (runs: Runs) {
   net = each(3, Int.max_value() / 2)
   expect_no_drift(with_fees(net, [1, Int.max_value() - net - 3, 2]), Int.max_value(), runs)
+}
+
+type CashStep = Int where 2 <= it <= 500
+
+test "no mix takes a bill that's rounded down for cash three units from its share" (
+  lines: [Line; 2],
+  step: CashStep,
+  items: Items,
+  runs: Runs,
+) {
+  sale = Amount.sum(:net, lines.map(line => line.sale(:net)))
+  if sale.gross < step { return }
+
+  // The second name is often that of a taxed charge, which the difference is kept apart from.
+  for name in ["Rounding", "Duty"] {
+    expect_no_drift(sale.rounded_for_cash(step, name, :down), items, runs, limit: 3)
+  }
+}
+
+// Rounds the gross down by just `units`, which has to be less than half of it.
+fn less_for_cash(sale: Amount, units: Int, name: Str) -> Amount {
+  paid = sale.rounded_for_cash(sale.gross - units, name, :down)
+  expect paid.gross == sale.gross - units
+  paid
+}
+
+// The differences' names fall between those of the fees.
+fn with_differences(sale: Amount, differences: [Int]) -> Amount {
+  var paid = sale
+  for at, units in differences { paid = less_for_cash(paid, units, "{at.zero_pad(3)} cash") }
+  paid
+}
+
+type Pairs = List<(Fee, Fee)> where it.size <= 8
+
+// With no `extra`, the differences are as large as they may be.
+test "nor one with many differences, which together are almost as large as its gross" (
+  pairs: Pairs,
+  extra: Fee,
+  items: Items,
+  runs: Runs,
+) {
+  fees = pairs.map(pair => pair.0.units())
+  differences = pairs.map(pair => pair.1.units())
+  net = max(2 * differences.sum() + 1 - fees.sum(), 0) + extra.units()
+  expect_no_drift(with_differences(with_fees(net, fees), differences), items, runs, limit: 3)
+}
+
+test "nor one whose first return rounds up all its fees and all its differences" {
+  (fee, difference) = each((51, 1), (1, 51), (1, 1))
+  sale = with_differences(with_fees(1374, List.filled(8, fee)), List.filled(8, difference))
+  share = sale.times_ratio(1, 50)
+  expect share.charge("007") * 50 > fee and share.charge("007 cash") * 50 < -difference
+
+  first = Run { figure: none, quantity: :few(0), repeats: 1 }
+  rest = Run { figure: each(none, :net, :gross), quantity: :few(3), repeats: 30 }
+  expect_no_drift(sale, 50, [first, rest, rest], limit: 3)
+}
+
+test "nor the largest such bill" (runs: Runs) {
+  difference = each(1, Int.max_value() / 3 - 1)
+  sale = with_fees(Int.max_value() - difference - 3, [1, 2])
+  expect_no_drift(with_differences(sale, [difference]), Int.max_value(), runs, limit: 3)
 }
