@@ -31,6 +31,9 @@
 15. Rounding for cash again to the same step changes nothing.
 16. A discount never takes a sale's charge, under any of its schedules, from zero or more to below
     zero. A credit mirrors this.
+17. Refunds of a bill that's rounded down for cash stay less than three units from their share of
+    each component, and paying back all its gross cancels it. Such a bill is a sale whose only
+    negative figures are cash differences, together smaller than its gross. A credit mirrors this.
 
 ## Other rules that a user would notice
 - An amount doesn't know its currency. The caller keeps currencies apart.
@@ -76,8 +79,8 @@
 - In such a share, a tie in the gross goes away from zero, and a tie in the net goes the same way.
   If the gross is 0, the first component that isn't 0 decides.
 - A refund by money doesn't change the count of items, so later returns are worth less.
-- To keep every component within two units of its share of the original, a refund of the net that
-  isn't a balance's first reversal may take the charges on about one more unit of net.
+- To keep every component near its share of the original, a refund of the net that isn't a balance's
+  first reversal may take the charges on about one more unit of net.
 - A refund of 0 doesn't cover an amount that has anything left. So a free thing's charges are
   reversed by its items or its gross.
 - A balance remembers its original and the gross that its items share, and `==` sees both. They're
@@ -98,8 +101,11 @@
 - A name is refused for a cash difference if any of the amount's schedules has it as a percentage,
   even one that comes to 0.
 - A negative cash difference stays through a discount, so 100% off the net can leave a gross below
-  zero. It also makes a sale's components differ in sign, so each reversal goes by what's left, and
-  a long run of small ones can drift from the original's proportions.
+  zero. Once the differences are as large as the gross, the bill is reversed as an exchange is.
+- Each reversal of an exchange goes by what's left, so a long run of small ones can drift from the
+  original's proportions.
+- A saved balance that had drifted catches up as fast as its later reversals allow. If it has some
+  net left but no gross, the next return cancels it.
 - A voucher goes by its lines as they stand, so a percentage is of what earlier vouchers left. It
   doesn't reach a line that's added later, and an empty list of labels names no lines.
 - Lines share a voucher as schedules share a discount, and a refund on the whole order by the gross

@@ -291,6 +291,19 @@ internal fn Amount.has_one_sign(self) -> Bool {
     or @subtotals.all(each => each.net <= 0 and each.charges.all(units => units <= 0))
 }
 
+// Whether it's a sale whose only negative figures are cash differences, which together are smaller
+// than its gross. The credit that mirrors such a sale counts too.
+internal fn Amount.is_rounded_down(self) -> Bool {
+  if @has_one_sign() { return false }
+
+  // Without their signs, the components come to the gross plus twice the differences.
+  sign = @gross.sign()
+  @subtotals.sum(each => each.magnitude()) < 3 * i128(@gross).abs() and @subtotals.all(each => {
+    sign * each.net >= 0
+      and (each.schedule.is_for_cash() or each.charges.all(units => sign * units >= 0))
+  })
+}
+
 // No two components differ in sign, counting each schedule's separately.
 pub spec fn parts_have_one_sign(amount: Amount) -> Bool {
   claim if result { totals_have_one_sign(amount) }
@@ -343,8 +356,8 @@ internal fn Amount.could_be_discounted_from(self, whole: Amount) -> Bool {
       == whole.subtotals.map(each => each.flat_charges())
 }
 
-// Returns a part of what's `left` of this amount, which has that net and those charges. It's
-// positive, even if this is a credit.
+// Returns a part of what's `left` of this amount, which has that net and those charges. It has
+// the signs of a sale, even if this is a credit.
 internal fn Amount.part(self, left: Amount, net: Int, names: [Text], charges: [Int]) -> Amount
     fails Problem {
   proved require names.all_distinct(name => name)

@@ -5,7 +5,7 @@
 // away. A tiny component that was rounded up stays ahead for a long time, and the others have to
 // fall behind to make up for it.
 
-part proofs/apportion
+part offsetting, proofs/apportion
 
 // The net or a charge, without its sign, and how much of it has been given back.
 internal data Component { whole: Int, given: Int } where 0 <= given <= whole
@@ -34,6 +34,11 @@ fn Component.remainder(self, reached: Int, total: Int) -> Int {
   claim result == @whole * reached - share_of(@whole, reached, total) * total
 
   Int(i128(@whole) * reached % total)
+}
+
+// Its share, rounded up.
+fn Component.ceiling(self, reached: Int, total: Int) -> Int {
+  @share(reached, total) + @remainder(reached, total).sign()
 }
 
 // The most of the gross that can be given back before its share is more than `units`.
@@ -106,9 +111,7 @@ internal fn give_net(components: [Component], units: Int) -> List<Component> {
   net = Component { ..components[0], given: components[0].given + units }
   charges = components[1..]
   total = components.sum(each => each.whole)
-  nearest =
-    total.mul_div(net.given, net.whole, :half_up) else panic("a part fits if its whole does")
-
+  nearest = part_of(total, net.given, net.whole)
   proof whole_net_takes_all(net, charges, nearest, total)
   charged = nearest - net.given
   is_enough = charged >= minimums(charges, nearest, total).sum()
@@ -132,12 +135,18 @@ internal fn give_net(components: [Component], units: Int) -> List<Component> {
   [net] + allotted
 }
 
+// Returns `part / whole` of `units`, to the nearest unit.
+internal fn part_of(units: Int, part: Int, whole: Int) -> Int {
+  units.mul_div(part, whole, :half_up) else panic("a part fits if its whole does")
+}
+
 // Brings what's been given up to `units` in all, going by each component's share at `reached`.
 fn allot(components: [Component], units: Int, reached: Int, total: Int) -> List<Component> {
   require 0 <= reached <= total, total > 0
   proved require units >= components.sum(each => each.given)
   proved require (units - 1) * total < components.sum(each => each.whole) * reached
     or units <= components.sum(each => minimum(each.whole, each.given, reached, total))
+    or units <= ceilings(components, reached, total).sum()
   claim follows(result, components) and result.sum(each => each.given) == units
   claim if units >= components.sum(each => minimum(each.whole, each.given, reached, total)) {
     is_fair(result, components, reached, total)
@@ -146,13 +155,10 @@ fn allot(components: [Component], units: Int, reached: Int, total: Int) -> List<
   floors = shares(components, reached, total)
   if units >= floors.sum() {
     // The largest remainders are rounded up.
-    ceilings = components.map(each => {
-      max(each.given, each.share(reached, total) + each.remainder(reached, total).sign())
-    })
-
-    proof ceilings_cover(components, ceilings, reached, total)
+    rounded_up = ceilings(components, reached, total)
+    proof ceilings_cover(components, rounded_up, reached, total)
     ranks = components.map(each => -each.remainder(reached, total))
-    after = top_up(components, floors, ceilings, ranks, units)
+    after = top_up(components, floors, rounded_up, ranks, units)
     proof none_short_is_fair(after, components, reached, total)
     return after
   }
@@ -175,6 +181,10 @@ fn shares(components: [Component], reached: Int, total: Int) -> List<Int> {
   claim result == components.map(each => max(each.given, share_of(each.whole, reached, total)))
 
   components.map(each => max(each.given, each.share(reached, total)))
+}
+
+fn ceilings(components: [Component], reached: Int, total: Int) -> List<Int> {
+  components.map(each => max(each.given, each.ceiling(reached, total)))
 }
 
 fn minimums(components: [Component], reached: Int, total: Int) -> List<Int> {

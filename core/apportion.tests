@@ -47,3 +47,36 @@ test "from any state at all, a refund is exact and takes nothing back" (
     expect before.given <= min(by_net[at].given, by_gross[at].given)
   }
 }
+
+test "so is one of a sale with cash differences, and a refund of the net leaves some gross" (
+  net: (u8, u8),
+  charges: [(Bool, u8, u8)],
+  share: u8,
+) {
+  var wholes: List<Int> = [max(net.0, net.1)], lefts: List<Int> = [min(net.0, net.1)]
+  for (is_difference, a, b) in charges {
+    wholes.push(if is_difference { -Int(max(a, b)) / 4 } else { max(a, b) })
+    lefts.push(if is_difference { -Int(min(a, b)) / 4 } else { min(a, b) })
+  }
+
+  gross = lefts.sum()
+  if wholes.sum(units => units.abs()) >= 3 * wholes.sum() or gross < 0 { return }
+  if gross > wholes.sum() { return }
+
+  var refunds = List<List<Int>>()
+  if gross > 0 {
+    refunds.push(offset_gross(wholes, lefts, gross * share / 256))
+    expect refunds[0].sum() == gross * share / 256
+  }
+
+  units = lefts[0] * share / 256
+  if units > 0 {
+    refund = offset_net(wholes, lefts, units)
+    expect refund[0] == units and 0 <= refund.sum() < max(gross, 1)
+    refunds.push(refund)
+  }
+
+  for refund in refunds {
+    for at, left in lefts { expect min(left, 0) <= refund[at] <= max(left, 0) }
+  }
+}

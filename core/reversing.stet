@@ -7,8 +7,8 @@ import ./amount {
   parts_have_one_sign, totals_have_one_sign,
 }
 import ./apportion {
-  Component, are_all_given, can_keep_up, follows, give_gross, give_net, minimum, share_of,
-  still_keep_up, sum_is_bounded,
+  Component, are_all_given, can_keep_up, follows, give_gross, give_net, minimum, offset_gross,
+  offset_net, share_of, still_keep_up, sum_is_bounded,
 }
 import ./problem { Problem }
 import ./subtotal { Figure }
@@ -32,12 +32,18 @@ internal fn take_off(edit left: Amount, original: Amount, portion: Portion) -> A
 
   Portion { figure, units, part, whole } = portion
   {
-    // A first reversal has no earlier rounding to make up for. Where signs differ, the gross may be
-    // next to nothing, so it can't say how much of the original should be back.
-    reversal = if left == original or not original.has_one_sign() {
+    is_rounded_down = original.is_rounded_down()
+    reversal = if is_rounded_down and units == left.figure(figure) {
+      // Even a first share could leave some net, and as much of a cash difference.
+      left.negated()
+    } else if left == original or not (is_rounded_down or original.has_one_sign()) {
+      // A first reversal has no earlier rounding to make up for. In an exchange, the gross may be
+      // next to nothing, so it can't say how much of the original should be back.
       share = left.times_ratio_giving(-part, whole, figure, -units)
       proof share_undoes_part(share, left, part, whole)
       share
+    } else if is_rounded_down {
+      with_offsets(original, left, figure, units.abs())
     } else {
       in_proportion(original, left, figure, units.abs())
     }
@@ -57,7 +63,7 @@ internal fn take_off(edit left: Amount, original: Amount, portion: Portion) -> A
 }
 
 internal spec fn goes_by_what_is_left(left: Amount, original: Amount) -> Bool {
-  left == original or not parts_have_one_sign(original)
+  left == original or not (parts_have_one_sign(original) or original.is_rounded_down())
 }
 
 // What's been given back of the net and each charge is less than two minor units from its share of
@@ -120,6 +126,30 @@ fn in_proportion(original: Amount, left: Amount, figure: Figure, units: Int) -> 
   }
 
   reversal
+}
+
+// The same for a sale that's rounded down for cash, if `units` isn't the last of its figure.
+fn with_offsets(original: Amount, left: Amount, figure: Figure, units: Int) -> Amount
+    fails Problem {
+  if original.gross < 0 {
+    return with_offsets(original.negated(), left.negated(), figure, units).negated()
+  }
+
+  names = original.charges().keys()
+  wholes = figures_of(original, names)
+  lefts = figures_of(left, names)
+  given = match figure {
+    :net => offset_net(wholes, lefts, units)
+    :gross => offset_gross(wholes, lefts, units)
+  }
+
+  original.part(left, given[0], names, given[1..]).negated()
+}
+
+// Returns the net, and then each of the named charges.
+fn figures_of(amount: Amount, names: [Text]) -> List<Int> {
+  charges = amount.charges()
+  [amount.net] + names.map(name => charges[name])
 }
 
 // Returns the names of the charges, and a component for the net and then for each of those.

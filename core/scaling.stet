@@ -2,7 +2,7 @@
 
 part proofs/scaling
 
-import ./apportion { Component, give_gross }
+import ./apportion { Component, give_gross, part_of }
 import ./problem { Problem }
 import ./subtotal { Subtotal, narrow }
 
@@ -88,8 +88,8 @@ internal fn scaled(subtotals: [Subtotal], ratio: Ratio) -> List<Subtotal> fails 
   refilled(subtotals, nets, rows_of(subtotals, cells, shares))
 }
 
-// Splits `net`, and each of the named `charges`, among the schedules that have some `left`. No
-// figure has a sign, and each schedule stays near its share of the `original`.
+// Splits `net`, and each of the named `charges`, among the schedules that have some `left`. The
+// figures have the signs of a sale, and each schedule stays near its share of the `original`.
 internal fn apportioned(
   original: [Subtotal],
   left: [Subtotal],
@@ -109,6 +109,8 @@ internal fn apportioned(
     }
   }
 
+  gross = original.sum(each => each.gross)
+  reached = (gross - left.sum(each => each.gross)).abs() + (net + charges.sum())
   nets = List.filled_by(original.size, at => Component.new(original[at].net, left[at].net))
   groups = cells_of(original).group_by(cell => cell.name)
   var cells = List<Cell>(), shares = List<Int>()
@@ -116,7 +118,11 @@ internal fn apportioned(
     group = groups[name]
     prove every cell in group { cell.name == name and cell.is_in(original) }
     parts = group.map(cell => Component.new(cell.units, left[cell.row].charges[cell.column]))
-    added = split(parts, charges[done])
+    added = match group.find_where(cell => cell.units * gross.sign() < 0) {
+      none => split(parts, charges[done])
+      some(at) => split_with_difference(parts, at, charges[done], reached, gross.abs())
+    }
+
     prove every other: Text {
       shares_named(cells + group, shares + added, cells.size + group.size, other)
         == shares_named(cells, shares, cells.size, other)
@@ -146,6 +152,25 @@ fn split(parts: [Component], units: Int) -> List<Int> {
 
   after = give_gross(parts, units)
   List.filled_by(parts.size, at => after[at].given - parts[at].given)
+}
+
+// The same, where the part `at` is a negative cash difference. It gives back its share at `reached`
+// of the `gross`, so far as the other charges of its name can make up the rest.
+fn split_with_difference(
+  take parts: List<Component>,
+  at: Int,
+  units: Int,
+  reached: Int,
+  gross: Int,
+) -> List<Int> {
+  claim result.size == old parts.size and result.sum() == units
+
+  difference = replace(edit parts[at], Component { whole: 0, given: 0 })
+  due = max(part_of(difference.whole, reached, gross) - difference.given, 0)
+  offset = due.clamp(-units, parts.sum(each => each.whole - each.given) - units)
+  var shares = split(parts, units + offset)
+  shares[at] -= offset
+  shares
 }
 
 // Gives each subtotal's schedule a new net and a new row of charges.

@@ -2,7 +2,7 @@
 
 import json
 import netgross { Amount, Balance, Charge, Figure, Schedule }
-import ./samples { Line, vat }
+import ./samples { Line, vat, wine }
 
 // Returns what's given back in all, with the sign of the sale.
 fn return_singly(edit balance: Balance, count: Int) -> Amount {
@@ -127,6 +127,23 @@ test "the last of its gross waits for the last of its net" {
   for _ in 0..2 { _ = balance.reverse(:net, 1) }
   expect balance.remaining.gross == 1
   expect balance.reverse(:net, 1).gross == -1 and balance.remaining.is_zero()
+}
+
+test "items of a multiple of such a bill come back as they were priced" {
+  bill = Amount.from_net(500, wine()).rounded_for_cash(100, each("Rounding", "Duty"))
+  var balance = Balance.new(bill.times(7), items: 7)
+  for count in [1, 3, 2, 1] { expect balance.reverse_items(count) == bill.times(-count) }
+}
+
+test "a bill whose difference is as large as its gross still goes by what's left" {
+  bill = Amount.from_net(130, vat(20)).rounded_for_cash(100, "Rounding", :down).discounted(37)
+  expect "{bill}" == "93 net + -56 Rounding + 19 VAT = 56 gross"
+
+  var balance = Balance.new(bill)
+  for _ in 0..30 {
+    left = balance.remaining
+    expect balance.reverse(:net, 2) == left.times_ratio(-2, left.net)
+  }
 }
 
 test "a first return that takes all of its gross cancels it" {

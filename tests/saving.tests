@@ -1,5 +1,5 @@
 import json
-import netgross { Amount, Balance, Figure }
+import netgross { Amount, Balance, Figure, Schedule }
 import ./samples { Line, basket, stacked, vat, wine }
 
 // Users keep this text, so it has to stay readable.
@@ -127,6 +127,24 @@ test "one that was edited to be out of proportion catches up" {
     read_balance(Amount.from_net(100, wine()).times(2), Amount.from_net(500, wine()).times(2))
   expect "{balance.reverse(:gross, 100)}" == "0 net + -100 Duty + 0 VAT = -100 gross"
   expect "{balance.reverse_items(2)}" == "-200 net + -434 Duty + -146 VAT = -780 gross"
+}
+
+test "so does a bill for cash that drifted under an earlier version" {
+  bill = Amount.from_net(2001, vat(20)).rounded_for_cash(5, "Rounding")
+  var balance = read_balance(bill.minus(Amount.from_net(2, vat(20)).times(200)), bill)
+  expect "{balance.reverse(:net, 2)}" == "-2 net + 0 Rounding + -80 VAT = -82 gross"
+  expect "{balance.reverse(:gross, 1918)}" == "-1599 net + 1 Rounding + -320 VAT = -1918 gross"
+}
+
+test "and one that was left with some net but no gross can still be canceled" {
+  bill = Amount.from_net(130, Schedule.new([])).rounded_for_cash(100, "Rounding")
+  left = Amount.from_net(2, Schedule.new([])).rounded_for_cash(100, "Rounding")
+  var refunded = read_balance(left, bill), returned = read_balance(left, bill)
+  for _ in 0..2 {
+    expect "{refunded.reverse(:net, 1)}" == "-1 net + 1 Rounding = 0 gross"
+  }
+
+  expect returned.reverse_items(1) == left.negated()
 }
 
 test "a damaged amount is refused" {

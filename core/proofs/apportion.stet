@@ -3,14 +3,14 @@
 
 part of apportion
 
-proof fn ceilings_cover(components: [Component], ceilings: [Int], reached: Int, total: Int) {
-  require ceilings.size == components.size
-  require every at in 0..ceilings.size { ceilings[at] * total >= components[at].whole * reached }
-  claim ceilings.sum() * total >= components.sum(each => each.whole) * reached
+proof fn ceilings_cover(components: [Component], highs: [Int], reached: Int, total: Int) {
+  require highs.size == components.size
+  require every at in 0..highs.size { highs[at] * total >= components[at].whole * reached }
+  claim highs.sum() * total >= components.sum(each => each.whole) * reached
 
-  last = ceilings.size - 1
+  last = highs.size - 1
   if last >= 0 {
-    ceilings_cover(components[..last], ceilings[..last], reached, total)
+    ceilings_cover(components[..last], highs[..last], reached, total)
   }
 }
 
