@@ -1,7 +1,7 @@
 // Shares and reversals of a sum of many schedules, where tax could move from one rate to another.
 
-import netgross { Amount, Balance, Base, Charge, Schedule, SummaryRow }
-import ./samples { summary_text }
+import netgross { Amount, Balance, Base, Charge, Figure, Percent, Schedule, SummaryRow }
+import ./samples { Line, basket, summary_text }
 
 // Each line has its own shipping, and so its own schedule.
 fn shipped(count: Int, on: Base = :net) -> Amount {
@@ -60,4 +60,145 @@ test "even if the shipping is taxed" {
 test "a credit's share mirrors its sale's in every row" {
   total = shipped(200, each<Base>(:net, :net_and(["Shipping"])))
   expect total.negated().times_ratio(1, 8).summary() == total.times_ratio(1, 8).negated().summary()
+}
+
+// Lines that differ only in their nets and their shipping. A surcharge is levied on their VAT.
+data Range { rate: Tier, is_shipping_taxed: Bool, has_surcharge: Bool, net: u8, step: u8 }
+
+table Tier | percent: Percent {
+  zero     | 0
+  reduced  | 5
+  standard | 20
+  luxury   | 33.3
+}
+
+type Ranges = List<Range> where 1 <= it.size <= 3
+type Count = Int where 10 <= it <= 60
+
+fn Range.schedule(self, shipping: Int) -> Schedule {
+  on: Base = if @is_shipping_taxed { :net_and(["Shipping"]) } else { :net }
+  var charges: List<Charge> = [
+    Charge.flat("Shipping", shipping),
+    Charge.percent("VAT", @rate.percent, on),
+  ]
+  if @has_surcharge {
+    charges.push(Charge.percent("Surcharge", 10, :charges(["VAT"])))
+  }
+
+  Schedule.new(charges)
+}
+
+// The ranges take turns, so that their schedules are sorted in among each other.
+fn sum_of(ranges: [Range], count: Int) -> Amount {
+  Amount.sum(:net, List.filled_by(count * ranges.size, at => {
+    range = ranges[at % ranges.size]
+    Amount.from_net(range.net + at * range.step % 7, range.schedule(100 + at))
+  }))
+}
+
+// How many figures make up a row's base, if schedules with the same percentages count as one.
+fn figures_in(row: SummaryRow, ranges: [Range]) -> Int {
+  kinds = Set.of(ranges.map(range => (range.rate, range.is_shipping_taxed, range.has_surcharge)))
+  kinds.keys().sum(((rate, is_shipping_taxed, has_surcharge)) => {
+    if row.name == "Surcharge" {
+      return if has_surcharge { 1 } else { 0 }
+    }
+
+    if row.rate != rate.percent { 0 } else if is_shipping_taxed { 2 } else { 1 }
+  })
+}
+
+fn row_in(amount: Amount, like: SummaryRow) -> SummaryRow {
+  rows = amount.summary()
+  rows.first_where(row => row.name == like.name and row.rate == like.rate)
+    else SummaryRow { ..like, base: like.base.map(_ => 0), charge: 0 }
+}
+
+// Expects each row of `given` to be near `part / whole` of the total's.
+fn expect_rows_near(
+  given: Amount,
+  total: Amount,
+  part: Int,
+  whole: Int,
+  ranges: [Range],
+  charge_limit: Int,
+  figure_limit: Int,
+) {
+  for row in total.summary() {
+    share = row_in(given, row)
+    expect (share.charge * whole - row.charge * part).abs() < charge_limit * whole
+    if (share.base, row.base) is (some(units), some(base)) {
+      expect (units * whole - base * part).abs() < figure_limit * figures_in(row, ranges) * whole
+    }
+  }
+}
+
+test "any share is within a unit of each row's charge, and of each figure in its base" (
+  ranges: Ranges,
+  count: Count,
+  numerator: i8,
+  below: u8,
+) {
+  total = sum_of(ranges, count)
+  share = total.times_ratio(numerator, Int(below) + 1)
+  expect_rows_near(share, total, numerator, Int(below) + 1, ranges, 1, 1)
+  expect total.negated().times_ratio(numerator, Int(below) + 1) == share.negated()
+}
+
+test "so is each row's charge in a share of any basket, even one with credits" (
+  lines: [Line],
+  numerator: i16,
+  below: u16,
+) {
+  total = basket(:net, lines)
+  share = total.times_ratio(numerator, Int(below) + 1)
+  for row in total.summary() + share.summary() {
+    error = row_in(share, row).charge * (Int(below) + 1) - row_in(total, row).charge * numerator
+    expect error.abs() <= below
+  }
+}
+
+// A return, if there's no figure. Its size is in 2,000ths of the items, or of what's left.
+data Step { figure: Figure?, size: u8 }
+
+type Steps = List<Step> where 1 <= it.size <= 3
+
+// These are README.md's limits.
+test "no run of reversals takes a row far from its share" (
+  ranges: Ranges,
+  count: Count,
+  steps: Steps,
+) {
+  unrounded = sum_of(ranges, count)
+  for (sale, charge_limit, figure_limit) in [
+    (unrounded, 4, 6),
+    (unrounded.rounded_for_cash(500, "Rounding", :down), 9, 9),
+    (unrounded.rounded_for_cash(500, "Shipping", :down), 9, 9),
+  ] {
+    var balance = Balance.new(sale, items: 2000)
+    for done in 0..7 {
+      Step { figure, size } = steps[done % steps.size]
+      _ = match figure {
+        none => balance.reverse_items(size)
+        some(which) => balance.reverse(which, balance.remaining.figure(which) * size / 2000)
+      }
+
+      given = sale.minus(balance.remaining)
+      expect_rows_near(given, sale, given.gross, sale.gross, ranges, charge_limit, figure_limit)
+    }
+  }
+}
+
+test "nor does a long run of small ones, on many lines" {
+  ranges = [Tier.reduced, :standard].map(rate => {
+    Range { rate, is_shipping_taxed: true, has_surcharge: true, net: 100, step: 0 }
+  })
+
+  sale = sum_of(ranges, 100)
+  var balance = Balance.new(sale, items: 200)
+  for _ in 0..200 {
+    _ = balance.reverse_items(1)
+    given = sale.minus(balance.remaining)
+    expect_rows_near(given, sale, given.gross, sale.gross, ranges, 4, 6)
+  }
 }
