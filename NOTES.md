@@ -34,6 +34,9 @@
 17. Refunds of a bill that's rounded down for cash stay less than three units from their share of
     each component, and paying back all its gross cancels it. Such a bill is a sale whose only
     negative figures are cash differences, together smaller than its gross. A credit mirrors this.
+18. A share or a reversal keeps the tax at each rate in proportion. In a share or a first reversal,
+    each summary row's charge is less than a unit from its exact share. README.md has the limits for
+    bases and for later reversals.
 
 ## Other rules that a user would notice
 - An amount doesn't know its currency. The caller keeps currencies apart.

@@ -3,6 +3,7 @@
 part proofs/scaling
 
 import ./apportion { Component, give_gross, part_of }
+import ./charge { Charge }
 import ./problem { Problem }
 import ./subtotal { Subtotal, narrow }
 
@@ -63,6 +64,7 @@ internal spec fn are_multiples(products: [Subtotal], subtotals: [Subtotal], fact
 // total runs through all the nets and then all the charges. It therefore stops at both the net and
 // the gross, and each of those is rounded just once. It takes the charges of one name together, so
 // their sum is less than a minor unit from its exact share, however many schedules have it.
+// The same goes for a charge at one rate, and for any component under the schedules of one kind.
 internal fn scaled(subtotals: [Subtotal], ratio: Ratio) -> List<Subtotal> fails Problem {
   claim if succeeds {
     result.sum(each => each.net) == ratio.rounded(subtotals.sum(each => each.net))
@@ -75,9 +77,10 @@ internal fn scaled(subtotals: [Subtotal], ratio: Ratio) -> List<Subtotal> fails 
     }
   }
 
-  nets = ratio.shares(subtotals.map(each => each.net), 0)
-  var cells = cells_of(subtotals)
-  cells.sort_by(cell => cell.name)
+  kinds = kinds_of(subtotals)
+  nets = nets_of(subtotals, kinds)
+  net_shares = ratio.shares(nets.map(each => each.units), 0)
+  cells = cells_of(subtotals, kinds)
   shares = ratio.shares(cells.map(cell => cell.units), subtotals.sum(each => each.net))
   prove every name: Text {
     ratio.is_near(shares_named(cells, shares, cells.size, name), units_named(cells, name))
@@ -85,7 +88,7 @@ internal fn scaled(subtotals: [Subtotal], ratio: Ratio) -> List<Subtotal> fails 
     name_is_rounded_once(ratio, cells, shares, subtotals.sum(each => each.net), name)
   }
 
-  refilled(subtotals, nets, rows_of(subtotals, cells, shares))
+  refilled(subtotals, by_row(nets, net_shares), rows_of(subtotals, cells, shares))
 }
 
 // Splits `net`, and each of the named `charges`, among the schedules that have some `left`. The
@@ -111,13 +114,17 @@ internal fn apportioned(
 
   gross = original.sum(each => each.gross)
   reached = (gross - left.sum(each => each.gross)).abs() + (net + charges.sum())
-  nets = List.filled_by(original.size, at => Component.new(original[at].net, left[at].net))
-  groups = cells_of(original).group_by(cell => cell.name)
+  kinds = kinds_of(original)
+  groups = cells_of(original, kinds).group_by(cell => cell.name)
   var cells = List<Cell>(), shares = List<Int>()
   for done, name in names {
     group = groups[name]
     prove every cell in group { cell.name == name and cell.is_in(original) }
-    parts = group.map(cell => Component.new(cell.units, left[cell.row].charges[cell.column]))
+    parts = group.map(cell => Part {
+      path: [cell.rate, cell.kind, cell.row],
+      component: Component.new(cell.units, left[cell.row].charges[cell.column]),
+    })
+
     added = match group.find_where(cell => cell.units * gross.sign() < 0) {
       none => split(parts, charges[done])
       some(at) => split_with_difference(parts, at, charges[done], reached, gross.abs())
@@ -135,7 +142,13 @@ internal fn apportioned(
     shares.extend(added)
   }
 
-  refilled(original, split(nets, net), rows_of(original, cells, shares))
+  nets = nets_of(original, kinds)
+  net_parts = nets.map(each => Part {
+    path: [no_rate, each.kind, each.row],
+    component: Component.new(each.units, left[each.row].net),
+  })
+
+  refilled(original, by_row(nets, split(net_parts, net)), rows_of(original, cells, shares))
 }
 
 // The figure that's in the same place as `name`, or else 0.
@@ -144,20 +157,36 @@ internal spec fn listed(names: [Text], figures: [Int], name: Str) -> Int {
   figures.get(at) else 0
 }
 
-// Returns how many of `units` each part gives back.
-fn split(parts: [Component], units: Int) -> List<Int> {
+// A net or a charge under one schedule. Its `path` is its rate, its kind and its row.
+type Part { path: [Int; 3], component: Component }
+
+// Returns how many of `units` each part gives back. They're split among the rates, then among each
+// rate's kinds, and only then among schedules, so that many small errors can't add up in one row of
+// a summary. The parts are in the order of their paths, and agree on those before `level`.
+fn split(parts: [Part], units: Int, level: Int = 0) -> List<Int> {
   claim result.size == parts.size and result.sum() == units
 
   if parts.size == 1 { return [units] }
 
-  after = give_gross(parts, units)
-  List.filled_by(parts.size, at => after[at].given - parts[at].given)
+  groups = parts.chunks_by(part => part.path[level])
+  before = groups.map(group => Component {
+    whole: group.sum(part => part.component.whole),
+    given: group.sum(part => part.component.given),
+  })
+
+  after = give_gross(before, units)
+  var shares = List<Int>()
+  for at, group in groups {
+    shares.extend(split(group, after[at].given - before[at].given, level + 1))
+  }
+
+  shares
 }
 
 // The same, where the part `at` is a negative cash difference. It gives back its share at `reached`
 // of the `gross`, so far as the other charges of its name can make up the rest.
 fn split_with_difference(
-  take parts: List<Component>,
+  take parts: List<Part>,
   at: Int,
   units: Int,
   reached: Int,
@@ -165,9 +194,9 @@ fn split_with_difference(
 ) -> List<Int> {
   claim result.size == old parts.size and result.sum() == units
 
-  difference = replace(edit parts[at], Component { whole: 0, given: 0 })
+  difference = replace(edit parts[at].component, Component { whole: 0, given: 0 })
   due = max(part_of(difference.whole, reached, gross) - difference.given, 0)
-  offset = due.clamp(-units, parts.sum(each => each.whole - each.given) - units)
+  offset = due.clamp(-units, parts.sum(part => part.component.whole - part.component.given) - units)
   var shares = split(parts, units + offset)
   shares[at] -= offset
   shares
@@ -233,10 +262,58 @@ fn rows_of(subtotals: [Subtotal], cells: [Cell], shares: [Int]) -> List<List<Int
   rows
 }
 
-// One charge of one subtotal.
-type Cell { name: Str, row: Int, column: Int, units: Int }
+// Numbers the schedules, so that those with the same percentages are of one kind. Their components
+// count toward the same bases. A cash difference's kind comes first, apart from other flat charges.
+fn kinds_of(subtotals: [Subtotal]) -> List<Int> {
+  claim result.size == subtotals.size
 
-fn cells_of(subtotals: [Subtotal]) -> List<Cell> {
+  if subtotals.size == 1 { return [0] }
+
+  var seen = Map<List<Charge>, Int>(), kinds = List<Int>()
+  for subtotal in subtotals {
+    percentages = subtotal.schedule.charges.filter(charge => charge.rule is :percent(_))
+    next = seen.size
+    kinds.push(
+      if subtotal.schedule.is_for_cash() { -1 } else { seen.get_or_insert(percentages, next) }
+    )
+  }
+
+  kinds
+}
+
+// The net of one subtotal.
+type Net { kind: Int, row: Int, units: Int }
+
+// They're in order of kind.
+fn nets_of(subtotals: [Subtotal], kinds: [Int]) -> List<Net> {
+  claim result.size == subtotals.size
+  claim result.sum(each => each.units) == subtotals.sum(each => each.net)
+
+  var nets =
+    List.filled_by(subtotals.size, row => Net { kind: kinds[row], row, units: subtotals[row].net })
+  nets.sort_by(each => each.kind)
+  nets
+}
+
+// Puts a share for each net back in the subtotals' order.
+fn by_row(nets: [Net], shares: [Int]) -> List<Int> {
+  proved require shares.size == nets.size
+  claim result.size == nets.size and result.sum() == shares.sum()
+
+  var rows = List.filled(nets.size, 0)
+  for at, each in nets { rows[each.row] += shares[at] }
+  rows
+}
+
+// One charge of one subtotal. Its `rate` is in the units of a Percent.
+type Cell { name: Str, rate: Int, kind: Int, row: Int, column: Int, units: Int }
+
+// Stands for the rate of a figure that has none.
+const no_rate = -1
+
+// They're in order of name, rate and kind.
+fn cells_of(subtotals: [Subtotal], kinds: [Int]) -> List<Cell> {
+  claim are_in_order(result)
   claim result.sum(cell => cell.units)
     == subtotals.sum(each => each.gross) - subtotals.sum(each => each.net)
   claim every name: Text {
@@ -255,10 +332,13 @@ fn cells_of(subtotals: [Subtotal]) -> List<Cell> {
           == subtotals[..row].sum(each => each.charge(name)) + subtotal.charge_among(column, name)
       }
 
-      cells.push(Cell { name: subtotal.schedule.charges[column].name, row, column, units })
+      charge = subtotal.schedule.charges[column]
+      rate = if charge.rule is :percent(percentage) { percentage.rate.units } else { no_rate }
+      cells.push(Cell { name: charge.name, rate, kind: kinds[row], row, column, units })
     }
   }
 
+  cells.sort_by(cell => (cell.name, cell.rate, cell.kind))
   cells
 }
 
