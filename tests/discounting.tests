@@ -150,6 +150,18 @@ test "nor does it leave room for such a charge in a fixed gross" {
   expect "{screws.discounted(1200)}" == "8000 net + 0 A + 800 B = 8800 gross"
 }
 
+test "a discount off the net rounds every schedule afresh, even one that gets no share" {
+  cheap = Amount.from_net(3, vat(20)).times(1000)
+  total = Amount.sum(:net, [Amount.from_net(9000, vat(0)), Amount.from_net(9000, vat(5)), cheap])
+  expect "{total.discounted(0)}" == "21000 net + 1450 VAT = 22450 gross"
+
+  sign = each(1, -1)
+  for (units, gross) in [(1, 22_049), (3, 22_047), (4, 22_046), (5, 22_045)] {
+    discounted = total.times(sign).discounted(sign * units).times(sign)
+    expect discounted.gross == gross and discounted.charge("VAT") == 1050
+  }
+}
+
 test "a small discount doesn't hand the net what the lines rounded up" {
   things = Amount.from_gross(99, vat(20)).times(10)
   expect "{things}" == "820 net + 170 VAT = 990 gross"
