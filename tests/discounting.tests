@@ -1,7 +1,7 @@
 import netgross { Amount, Balance, Charge, Figure, Percent, Schedule }
 import ./samples {
-  Drafts, Kind, Line, Price, basket, due_on, has_nothing_negative, rounded_up, schedule_of, sliver,
-  stacked, vat, whole_rate, wine, with_duty,
+  Drafts, Kind, Line, Price, Rate, basket, due_on, has_nothing_negative, rounded_up, schedule_of,
+  sliver, stacked, vat, whole_rate, wine, with_duty,
 }
 
 test "a discount comes off the fixed figure, and leaves a flat charge alone" {
@@ -223,6 +223,32 @@ test "each charge that a discount lowers is its rate of the figures on the invoi
     :percent(percentage) = charge.rule else continue
     expected = min(due_on(discounted, percentage), things.charge(charge.name))
     expect (discounted.charge(charge.name) - expected).abs() <= slack
+  }
+}
+
+// A schedule's charges have names of its own, so that they show apart on the invoice. The first is
+// 100% of its net.
+fn labeled(label: Int, rate: Percent, rounding: Round) -> Schedule {
+  Schedule.new([
+    Charge.percent("net {label}", 100),
+    Charge.percent("tax {label}", rate, rounding: rounding),
+  ])
+}
+
+test "any discount off a sum's net leaves each schedule's tax at its rate, unless that's higher" (
+  lines: [(Pennies, u8, Rate, Round)],
+  units: u8,
+) {
+  schedules = List.filled_by(lines.size, at => labeled(at, lines[at].2.percent(), lines[at].3))
+  total = Amount.sum(:net, List.filled_by(lines.size, at => {
+    Amount.from_net(lines[at].0, schedules[at]).times(lines[at].1)
+  }))
+
+  if total.net == 0 { return }
+  discounted = total.discounted(1 + units % total.net)
+  for at, schedule in schedules {
+    due = Amount.from_net(discounted.charge("net {at}"), schedule).charge("tax {at}")
+    expect discounted.charge("tax {at}") == min(due, total.charge("tax {at}"))
   }
 }
 
