@@ -15,7 +15,7 @@
 5. Each charge is what I defined: its rate, on its base, rounded my way. That holds when an amount
    is priced, in `rounded_once`, and after a discount unless it would break rule 6, which wins. Sums
    and whole multiples keep their lines' rounding, and shares and reversals go in proportion.
-6. A discount never makes anything cost more.
+6. A discount takes off exactly its figure, and never makes anything cost more.
 7. The rounding report accounts for the whole difference between the lines and the total.
 8. What I get back in all for a number of items has the same gross whether I return them together or
    one by one.
@@ -65,8 +65,10 @@
   or if that would break rule 16 too, as it can where an exchange left a taxed flat charge negative.
 - Rule 16 goes by schedule. A charge's total can still fall below zero where another schedule has a
   credit of that name.
-- A discount of a unit or more off a net also drops any charge that a share or an exchange left with
-  nothing to be levied on.
+- A discount of a unit or more off a net rounds afresh every schedule whose net is above 0, even one
+  with no share, unless that would break rule 16. It also drops any charge that a share or an
+  exchange left with nothing to be levied on. Off a gross, a schedule with no share stays as it was,
+  and so does a line with no share of a voucher.
 - A discount rounds once for each schedule, so discount the lines before adding them to keep their
   own rounding. Where that would raise a charge, the charge stays as it was, and the others are
   worked out as if it were flat.

@@ -127,10 +127,16 @@ fn reduced(subtotal: Subtotal, fixed: Figure, cut: Int) -> Subtotal fails Proble
     every name: Text { result.charge(name) <= subtotal.charge(name) }
   }
 
-  if cut == 0 {
-    return if fixed == :net and subtotal.net == 0 { without_leftovers(subtotal) } else { subtotal }
-  }
+  if cut > 0 { return rounded_afresh(subtotal, fixed, cut) }
+  if fixed == :gross or subtotal.net < 0 { return subtotal }
+  if subtotal.net == 0 { return without_leftovers(subtotal) }
 
+  // If only those with a share were rounded afresh, a larger discount could leave a larger bill. A
+  // share of 0 is never refused, though.
+  rounded_afresh(subtotal, :net, 0) catch _ { subtotal }
+}
+
+fn rounded_afresh(subtotal: Subtotal, fixed: Figure, cut: Int) -> Subtotal fails Problem {
   units = subtotal.figure(fixed) - cut
   charges = repriced(subtotal, fixed, units)
   var discounted = Subtotal.new(subtotal.schedule, fixed, units, charges)

@@ -304,6 +304,15 @@ test "a sum's discount is refused if making the schedule free would take its cha
   expect total.discounted(1800) fails :gross_too_small
 }
 
+test "a schedule that would refuse a share of 0 stays as it was" {
+  // Rounded afresh, its VAT would be -1.
+  exchange = Amount.from_net(263, wine()).minus(Amount.from_net(0, wine()).times(2))
+  expect "{exchange}" == "263 net + -267 Duty + 0 VAT = -4 gross"
+
+  total = exchange.plus(Amount.from_net(10_000, vat(5)))
+  expect total.discounted(10) == exchange.plus(Amount.from_net(9990, vat(5)))
+}
+
 test "a credit under another schedule can still outweigh what's left of a charge" {
   total = Amount.from_net(1000, vat(5)).plus(Amount.from_net(-200, vat(20)))
   expect total.charge("VAT") == 10 and total.discounted(500).charge("VAT") == -15

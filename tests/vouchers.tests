@@ -98,6 +98,13 @@ test "a voucher can't name an unknown line, or one line twice" {
   expect order == mixed_order()
 }
 
+test "a line that gets no share keeps its own rounding" {
+  cheap = Amount.from_net(3, vat(20)).times(1000)
+  var order = order_of([Amount.from_net(9000, vat(5)), cheap])
+  order.apply_voucher(1)
+  expect cuts(order) == [1, 0] and order.lines[1].as_sold() == cheap
+}
+
 test "a line with several schedules takes one share" {
   hamper = Amount.from_gross(920, wine()).plus(Amount.from_gross(400, vat(5)))
   var order = order_of([hamper, Amount.from_gross(3000, vat(20))])
