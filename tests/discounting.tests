@@ -1,7 +1,7 @@
 import netgross { Amount, Balance, Charge, Figure, Percent, Schedule }
 import ./samples {
   Drafts, Kind, Line, Price, Rate, basket, due_on, has_nothing_negative, rounded_up, schedule_of,
-  sliver, stacked, vat, whole_rate, wine, with_duty,
+  sliver, stacked, two_bags, vat, whole_rate, wine, with_duty,
 }
 
 test "a discount comes off the fixed figure, and leaves a flat charge alone" {
@@ -271,6 +271,21 @@ test "a cheap line doesn't stop a discount on a large order" {
   bag = Amount.from_gross(5, rounded_up(2))
   order = Amount.from_gross(10_000, vat(20)).plus(bag)
   expect order.discounted_percent(80) == Amount.from_gross(2001, vat(20)).plus(bag.times(0))
+}
+
+test "what's made free keeps its flat charges, and no charge is higher than it was" {
+  expect "{two_bags()}" == "6 net + 20 Duty + 0 Cess + 2 GST + 2 PST = 30 gross"
+  expect "{two_bags().discounted(10)}" == "0 net + 20 Duty + 0 Cess + 0 GST + 0 PST = 20 gross"
+  expect two_bags().discounted(11) fails :gross_too_small
+  expect two_bags().negated().discounted(-10) == two_bags().discounted(10).negated()
+}
+
+test "so such bags don't stop a discount on a sum" {
+  total = Amount.from_gross(100_000, vat(20)).plus(two_bags())
+  expect "{total.discounted(95_000)}"
+    == "4175 net + 20 Duty + 0 Cess + 0 GST + 0 PST + 835 VAT = 5030 gross"
+  expect total.discounted(100_010).gross == 20
+  expect total.discounted(100_011) fails :gross_too_small
 }
 
 test "a discount that would take a charge below zero is refused" {

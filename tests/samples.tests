@@ -38,6 +38,18 @@ pub fn sliver() -> Amount {
   Amount.from_net(2, schedule).with_fixed(:gross).times_ratio(2, 3)
 }
 
+// Each bag rounds its Cess down to 0, but on the Duty of both it would be 1.
+pub fn two_bags() -> Amount {
+  schedule = Schedule.new([
+    Charge.flat("Duty", 10),
+    Charge.percent("Cess", 4, on: :charges(["Duty"])),
+    Charge.percent("GST", 5, rounding: :up),
+    Charge.percent("PST", 7, rounding: :up),
+  ])
+
+  Amount.from_gross(15, schedule).times(2)
+}
+
 pub type Price = Int where 0 <= it <= 1_000_000
 pub type SignedPrice = Int where -1_000_000 <= it <= 1_000_000
 pub type PerMille = Int where 0 <= it <= 1500

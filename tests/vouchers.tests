@@ -1,6 +1,6 @@
 import netgross { Amount, Order, OrderError }
 import ./samples {
-  mixed_order, order_of, refusal, rounded_up, sliver, summary_text, vat, wine, wine_order,
+  mixed_order, order_of, refusal, rounded_up, sliver, summary_text, two_bags, vat, wine, wine_order,
 }
 
 fn sold(order: Order) -> List<Text> { order.lines.map(line => "{line.as_sold()}") }
@@ -117,6 +117,19 @@ test "a line that would refuse its share is made free, and the others share the 
   var order = order_of([goods, Amount.from_gross(5, rounded_up(2)), goods])
   expect order.apply_voucher_percent(80) == 8004
   expect cuts(order) == [4000, 5, 3999]
+}
+
+test "two small bags don't block a voucher" {
+  var order = order_of([Amount.from_gross(100_000, vat(20)), two_bags()])
+  var afresh = copy order
+  order.apply_voucher(95_000)
+  expect sold(order)
+    == ["4175 net + 835 VAT = 5010 gross", "0 net + 20 Duty + 0 Cess + 0 GST + 0 PST = 20 gross"]
+
+  expect refusal(() => afresh.apply_voucher(100_011))
+    == OrderError { line: none, reason: :problem(:out_of_range(100_010)) }
+  afresh.apply_voucher(100_010)
+  expect afresh.as_sold().gross == 20
 }
 
 test "a voucher that's too small for that is refused" {
