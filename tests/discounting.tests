@@ -1,7 +1,7 @@
 import netgross { Amount, Balance, Charge, Figure, Percent, Schedule }
 import ./samples {
-  Drafts, Kind, Line, Price, Rate, basket, due_on, has_nothing_negative, rounded_up, schedule_of,
-  sliver, stacked, two_bags, vat, whole_rate, wine, with_duty,
+  Draft, Drafts, Kind, Line, Price, Rate, basket, charges_when_free, due_on, has_nothing_negative,
+  order_of, rounded_up, schedule_of, sliver, stacked, two_bags, vat, whole_rate, wine, with_duty,
 }
 
 test "a discount comes off the fixed figure, and leaves a flat charge alone" {
@@ -364,6 +364,29 @@ test "a large order takes any discount, whatever cheap lines it has" (
 
   discounted = order.discounted(goods.gross * share / 255)
   expect has_nothing_negative(discounted) and has_nothing_negative(order.minus(discounted))
+}
+
+test "any number of cheap things can be made free, and never stop a large discount" (
+  flat: u8,
+  drafts: Drafts,
+  net: Pennies,
+  count: u8,
+) {
+  schedule = schedule_of([Draft.flat(flat)] + drafts.first_items(4))
+  things = Amount.from_net(net, schedule).times(count).with_fixed(:gross)
+  kept = charges_when_free(schedule, things.charges().values())
+  room = things.gross - kept.values().sum()
+  expect things.discounted(room).net == 0 and things.discounted(room).charges() == kept
+  expect things.discounted(room + 1) fails _
+
+  // Whatever they're left with, a large order takes the discount.
+  goods = Amount.from_gross(1_000_000 * max(room, 1), vat(20))
+  for left in 0..=min(room, 8) {
+    units = (goods.gross + room) / max(room, 1) * (room - left)
+    var order = order_of([goods, things])
+    expect order.apply_voucher(units) succeeds
+    expect goods.plus(things).discounted(units) == order.as_sold()
+  }
 }
 
 test "a gross that's just above a free thing's can be discounted, though its net is 0" {

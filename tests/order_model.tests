@@ -1,8 +1,8 @@
 // Compares an order with a plain list of balances, which is written from the rules alone.
 
 import json
-import netgross { Amount, Balance, CreditLine, CreditNote, Figure, Order, Percent }
-import ./samples { Kind, Line, Price, rounded_up }
+import netgross { Amount, Balance, CreditLine, CreditNote, Figure, Order, Percent, Schedule }
+import ./samples { Kind, Line, Price, charges_when_free, rounded_up, two_bags }
 
 // With only a few, steps often name the same line.
 type Label = a | b | c | d
@@ -15,6 +15,7 @@ type Goods =
   | priced(Kind, Price)
   | cheap(Kind, u8)
   | bag(u8)
+  | bags_with_duty
   | huge(u8)
   | credit
   | cash(Kind, Price, Round)
@@ -37,6 +38,7 @@ fn Goods.amount(self, fixed: Figure) -> Amount {
     :priced(kind, extra) => Line { kind, extra, is_credit: false }.sale(fixed)
     :cheap(kind, extra) => Line { kind, extra, is_credit: false }.sale(fixed).times(10)
     :bag(extra) => Amount.from_gross(4 + extra % 4, rounded_up(4)).with_fixed(fixed)
+    :bags_with_duty => two_bags().with_fixed(fixed)
     :huge(less) => Amount.from_gross(Int.max_value() / 2 - less, rounded_up(1)).with_fixed(fixed)
     :credit => Amount.from_net(-1, rounded_up(0)).with_fixed(fixed)
     :cash(kind, extra, rounding) => {
@@ -55,7 +57,7 @@ fn Units.of(self, whole: Int) -> Int {
 
 // An amount's schedules only show in its saved text.
 data Saved is json.Json { fixed: Figure, subtotals: List<SavedPart> }
-data SavedPart { schedule: json.RawJson, net: Int, charges: List<Int>, gross: Int }
+data SavedPart { schedule: Schedule, net: Int, charges: List<Int>, gross: Int }
 
 fn parts_of(amount: Amount) -> List<SavedPart> { json.decode<Saved>(json.encode(amount)).subtotals }
 
@@ -67,15 +69,7 @@ fn above_free(amount: Amount) -> Int {
   if amount.fixed == :net { return amount.net }
 
   parts_of(amount)
-    .map(part => {
-      no_net = Saved {
-        fixed: :net,
-        subtotals: [SavedPart { ..part, net: 0, gross: part.gross - part.net }],
-      }
-
-      max(part.gross - json.decode<Amount>(json.encode(no_net)).rounded_once().gross, 0)
-    })
-    .sum()
+    .sum(part => part.gross - charges_when_free(part.schedule, part.charges).values().sum())
 }
 
 data Refused {}

@@ -143,6 +143,27 @@ pub fn base_on(invoice: Amount, percentage: Percentage) -> Int {
   }
 }
 
+// The flat charges stay. The rest are levied on those alone, but none is higher than it was.
+pub fn charges_when_free(schedule: Schedule, before: [Int]) -> Map<Text, Int> {
+  var kept = Map<Text, Int>()
+  for at, charge in schedule.charges.value {
+    kept[charge.name] = match charge.rule {
+      :flat(_) => before[at]
+      :percent(percentage) => {
+        base = match percentage.on {
+          :net => 0
+          :net_and(names) | :charges(names) => names.sum(name => kept[name])
+        }
+
+        due = base.mul_div(percentage.rate.units, whole_rate, percentage.rounding)
+        min(before[at], due else panic("a sample's charges are small"))
+      }
+    }
+  }
+
+  kept
+}
+
 pub fn has_nothing_negative(amount: Amount) -> Bool {
   amount.net >= 0 and amount.charges().all((_, units) => units >= 0)
 }
