@@ -58,8 +58,10 @@
 - A gross whose net is negative can't be discounted. That can follow an exchange, or `rounded_once`
   on a schedule with a gross of a few units, and then 100% off the sum is refused.
 - A percentage off a fixed gross is a percentage of all of it, flat charges included.
+- A line or a schedule that's made free has no net. It keeps only its flat charges and what's levied
+  on them, rounded once, with none higher than it was.
 - A discount on a sum is spread over its schedules, in proportion to how far each one's fixed figure
-  is above a free thing's. A schedule whose net or fixed figure comes to a credit gets none.
+  would fall if it were made free. A schedule whose net or fixed figure comes to a credit gets none.
 - If a schedule's share of a discount would leave less than its rounded charges, or break rule 16,
   it's made free, and the others share the rest. The discount is refused if it's too small for that,
   or if that would break rule 16 too, as it can where an exchange left a taxed flat charge negative.

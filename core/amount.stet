@@ -439,7 +439,7 @@ pub fn Amount.discounted_percent(self, rate: Percent, rounding: Round = :half_up
   @discounted(discount.percent_of(@figure(@fixed), rate, rounding))
 }
 
-// Returns how far the fixed figure is above a free thing's, which is all that can come off a sale.
+// Returns how far the fixed figure would fall if it were made free, which is all that can come off.
 internal fn Amount.room(self) -> Int fails Problem {
   @subtotals.map(subtotal => discount.room_in(subtotal, @fixed)).sum()
 }

@@ -14,16 +14,19 @@ internal fn percent_of(units: Int, rate: Percent, rounding: Round) -> Int fails 
   to_units(Fraction.whole(units).percent(rate), rounding)
 }
 
-// How far a subtotal's fixed figure is above a free thing's. A credit has no room for a discount.
+// How far a subtotal's fixed figure would fall if it were made free. A credit has no room for a
+// discount.
 internal fn room_in(subtotal: Subtotal, fixed: Figure) -> Int fails Problem {
   if subtotal.net < 0 or subtotal.figure(fixed) <= 0 { return 0 }
 
   match fixed {
     :net => subtotal.net
-    :gross =>
-      narrow(max(subtotal.gross - pricing.least_gross(subtotal.schedule, subtotal.charges), 0))
+    :gross => narrow(subtotal.gross - charges_when_free(subtotal).sum(units => i128(units)))
   }
 }
+
+// The flat charges and what's levied on them, rounded once, with none higher than it was.
+fn charges_when_free(subtotal: Subtotal) -> List<Int> fails Problem { repriced(subtotal, :net, 0) }
 
 // Takes `units` in all off the subtotals' fixed figures.
 internal fn spread(subtotals: [Subtotal], fixed: Figure, units: Int) -> List<Subtotal>
@@ -35,25 +38,20 @@ internal fn spread(subtotals: [Subtotal], fixed: Figure, units: Int) -> List<Sub
     result.sum(each => each.figure(fixed)) == subtotals.sum(each => each.figure(fixed)) - units
   }
 
-  cuts = cuts_for(subtotals, fixed, units)
+  rooms = subtotals.map(subtotal => room_in(subtotal, fixed))
+  if units > rooms.sum(room => i128(room)) { fail :gross_too_small }
+
+  cuts = share_out(units, rooms, (at, cut) => is_refused(subtotals[at], fixed, cut))
   var discounted = List<Subtotal>()
   for at, subtotal in subtotals {
     invariant discounted.sum(each => each.figure(fixed))
       == subtotals[..at].sum(each => each.figure(fixed)) - cuts[..at].sum()
     invariant none_turn_negative(discounted, subtotals[..at])
 
-    discounted.push(reduced(subtotal, fixed, cuts[at]))
+    discounted.push(reduced(subtotal, fixed, cuts[at], is_made_free: cuts[at] == rooms[at]))
   }
 
   discounted
-}
-
-fn cuts_for(subtotals: [Subtotal], fixed: Figure, units: Int) -> List<Int> fails Problem {
-  claim if succeeds { result.size == subtotals.size and result.sum() == units }
-
-  rooms = subtotals.map(subtotal => room_in(subtotal, fixed))
-  if units > rooms.sum(room => i128(room)) { fail :gross_too_small }
-  share_out(units, rooms, (at, cut) => is_refused(subtotals[at], fixed, cut))
 }
 
 // Shares out `units` in proportion to `rooms`. If the one at a position `refuses` its share, it
@@ -91,7 +89,7 @@ fn is_refused(subtotal: Subtotal, fixed: Figure, cut: Int) -> Bool fails Problem
   // Charges can't overrun a fixed net, and only a negative one can take another below zero.
   if fixed == :net and subtotal.charges.all(units => units >= 0) { return false }
 
-  _ = reduced(subtotal, fixed, cut) catch :gross_too_small { return true }
+  _ = reduced(subtotal, fixed, cut, is_made_free: false) catch :gross_too_small { return true }
   false
 }
 
@@ -115,7 +113,8 @@ spec fn has_no_new_negative(after: Subtotal, before: Subtotal) -> Bool {
     and every at, units in before.charges { units < 0 or after.charges[at] >= 0 }
 }
 
-fn reduced(subtotal: Subtotal, fixed: Figure, cut: Int) -> Subtotal fails Problem {
+fn reduced(subtotal: Subtotal, fixed: Figure, cut: Int, is_made_free: Bool) -> Subtotal
+    fails Problem {
   require cut >= 0
   claim if succeeds { has_no_new_negative(result, subtotal) }
   claim if succeeds { result.figure(fixed) == subtotal.figure(fixed) - cut }
@@ -127,18 +126,24 @@ fn reduced(subtotal: Subtotal, fixed: Figure, cut: Int) -> Subtotal fails Proble
     every name: Text { result.charge(name) <= subtotal.charge(name) }
   }
 
-  if cut > 0 { return rounded_afresh(subtotal, fixed, cut) }
+  if cut > 0 { return rounded_afresh(subtotal, fixed, cut, is_made_free) }
   if fixed == :gross or subtotal.net < 0 { return subtotal }
   if subtotal.net == 0 { return without_leftovers(subtotal) }
 
   // If only those with a share were rounded afresh, a larger discount could leave a larger bill. A
   // share of 0 is never refused, though.
-  rounded_afresh(subtotal, :net, 0) catch _ { subtotal }
+  rounded_afresh(subtotal, :net, 0, is_made_free: false) catch _ { subtotal }
 }
 
-fn rounded_afresh(subtotal: Subtotal, fixed: Figure, cut: Int) -> Subtotal fails Problem {
+fn rounded_afresh(subtotal: Subtotal, fixed: Figure, cut: Int, is_made_free: Bool) -> Subtotal
+    fails Problem {
   units = subtotal.figure(fixed) - cut
-  charges = repriced(subtotal, fixed, units)
+  charges = if is_made_free {
+    charges_when_free(subtotal)
+  } else {
+    repriced(subtotal, fixed, units)
+  }
+
   var discounted = Subtotal.new(subtotal.schedule, fixed, units, charges)
   if discounted.net < 0 { fail :gross_too_small }
 

@@ -137,7 +137,7 @@ fn levy_on_rounded(
 }
 
 // Returns the gross at a net of zero, which is the flat charges and what's levied on them.
-internal fn least_gross(schedule: Schedule, flats: [Int]) -> i128 fails Problem {
+fn least_gross(schedule: Schedule, flats: [Int]) -> i128 fails Problem {
   charges_on(Fraction.whole(0), schedule, flats).sum(charge => i128(charge))
 }
 
