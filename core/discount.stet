@@ -5,6 +5,7 @@ import ./charge { Percent }
 import ./fraction { Fraction }
 import ./pricing
 import ./problem { Problem }
+import ./resplitting { Change, Resplitter }
 import ./rounding { to_units }
 import ./subtotal { Figure, Subtotal, narrow }
 
@@ -63,26 +64,32 @@ internal fn share_out<E>(
 ) -> List<Int> fails E {
   claim if succeeds { result.size == old rooms.size and result.sum() == units }
 
-  var cuts = List.filled(rooms.size, 0), left = units
+  if rooms.size == 1 { return [units] }
+
+  var cuts = List.filled(rooms.size, 0), left = units, splitter = Resplitter.new(rooms)
   loop {
     invariant cuts.sum() + left == units
 
-    shared = left
-    shares = decimal.split_by_weights(shared, rooms) else panic("a discount that fits has room")
-    for at, share in shares {
+    // A share that stood in an earlier round still stands, so only those that changed are tried.
+    var freed = List<Int>()
+    for change in splitter.split(left) {
       invariant cuts.sum() + left == units
 
+      Change { at, rank, share } = change
       if 0 < share < rooms[at] <= left and refuses(at, share) {
         cuts[at] += rooms[at]
         left -= rooms[at]
         rooms[at] = 0
+        freed.push(rank)
       }
     }
 
-    if left == shared {
-      return List.filled_by(cuts.size, at => cuts[at] + shares[at])
-    }
+    if freed.is_empty() { break }
+    splitter.drop(freed)
   }
+
+  shares = decimal.split_by_weights(left, rooms) else panic("a discount that fits has room")
+  List.filled_by(cuts.size, at => cuts[at] + shares[at])
 }
 
 fn is_refused(subtotal: Subtotal, fixed: Figure, cut: Int) -> Bool fails Problem {
