@@ -1,7 +1,10 @@
 // Laws about several calls. This file is only here for its proofs, and users can't import it.
 
 import big
-import ./core/amount { Amount, Measure, is_canceled, is_part_of, is_within, parts_have_one_sign }
+import ./core/amount {
+  Amount, Measure, is_canceled, is_part_of, is_rounded_down_for_cash, is_within,
+  parts_have_one_sign,
+}
 import ./core/balance { Balance, tracks }
 import ./core/charge { Percent }
 import ./core/credit_note { CreditNote }
@@ -119,7 +122,8 @@ pub fn reverse_in_parts(amount: Amount, items: Int, parts: [Part]) -> List<Amoun
   }
 
   // They cancel every component once all the items are back, or a refund takes the last of its
-  // figure. Unless the components differ in sign, they also do so whenever they cover the gross.
+  // figure. They also do so whenever they cover the gross, if the components have one sign or the
+  // amount is rounded down for cash.
   claim if succeeds and parts.sum(part => items_in(part)) == items { cancel(result, amount) }
   claim if succeeds
       and parts.last() is some(:refunded(figure, units))
@@ -129,6 +133,10 @@ pub fn reverse_in_parts(amount: Amount, items: Int, parts: [Part]) -> List<Amoun
   }
 
   claim if succeeds and has_one_sign(amount) and cover(result, amount, :gross) {
+    cancel(result, amount)
+  }
+
+  claim if succeeds and is_rounded_down_for_cash(amount) and cover(result, amount, :gross) {
     cancel(result, amount)
   }
 

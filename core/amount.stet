@@ -248,6 +248,9 @@ internal fn Amount.times_ratio_giving(
   proved require (units * denominator - @figure(figure) * numerator).abs() < denominator
   claim if succeeds { result.fixed == @fixed and result.figure(figure) == units }
   claim if succeeds { is_share(result, self, numerator, denominator) }
+  claim if succeeds and units * denominator == @figure(figure) * numerator {
+    2 * (result.gross * denominator - @gross * numerator).abs() <= denominator
+  }
 
   ratio = @ratio(numerator, denominator).leaning(@figure(figure), units)
   Amount.of(@fixed, scaled(@subtotals, ratio))
@@ -294,14 +297,28 @@ internal fn Amount.has_one_sign(self) -> Bool {
 // Whether it's a sale whose only negative figures are cash differences, which together are smaller
 // than its gross. The credit that mirrors such a sale counts too.
 internal fn Amount.is_rounded_down(self) -> Bool {
+  claim if result {
+    not parts_have_one_sign(self) and is_under_twice_its_gross(self)
+  }
+
   if @has_one_sign() { return false }
 
-  // Without their signs, the components come to the gross plus twice the differences.
   sign = @gross.sign()
-  @subtotals.sum(each => each.magnitude()) < 3 * i128(@gross).abs() and @subtotals.all(each => {
-    sign * each.net >= 0
-      and (each.schedule.is_for_cash() or each.charges.all(units => sign * units >= 0))
-  })
+  is_rest_a_sale = @subtotals.all(each => each.has_sign_but_for_cash(sign))
+  taken_off = @subtotals.sum(each => each.taken_off_for_cash(sign))
+  prove if is_rest_a_sale and taken_off < i128(@gross).abs() { is_under_twice_its_gross(self) } by {
+    components_are_bounded(@subtotals, sign)
+  }
+
+  is_rest_a_sale and taken_off < i128(@gross).abs()
+}
+
+// What `is_rounded_down` returns, for use in claims.
+pub spec fn is_rounded_down_for_cash(amount: Amount) -> Bool { amount.is_rounded_down() }
+
+internal spec fn is_under_twice_its_gross(amount: Amount) -> Bool {
+  amount.net.abs() < 2 * amount.gross.abs()
+    and every name: Text { amount.charged(name).abs() < 2 * amount.gross.abs() }
 }
 
 // No two components differ in sign, counting each schedule's separately.

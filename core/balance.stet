@@ -6,7 +6,7 @@ import big
 import json { Json }
 import ./amount { Amount, add_up, is_canceled, is_part_of, is_share }
 import ./problem { Problem, check_part, is_part }
-import ./reversing { Portion, goes_by_what_is_left, is_on_track, take_off }
+import ./reversing { Portion, ends_with_its_gross, goes_by_what_is_left, is_on_track, take_off }
 import ./subtotal { Figure }
 
 // What's left of an amount after its reversals so far.
@@ -44,7 +44,9 @@ pub Balance is Equal
 // Whether it's what's left of `original`, and can stay in proportion to that. This isn't a claim on
 // the type, since there's no quick way to test it as a saved balance is read.
 pub spec fn tracks(balance: Balance, original: Amount) -> Bool {
-  balance.original == original and is_on_track(balance.remaining, original)
+  balance.original == original
+    and is_on_track(balance.remaining, original)
+    and ends_with_its_gross(balance.remaining, original)
 }
 
 // `items` is how many equal things the amount paid for. Only `reverse_items` uses it.

@@ -28,13 +28,21 @@ fn Sides.new(wholes: [Int], lefts: [Int]) -> Sides {
   }
 }
 
+// Each is between zero and its limit.
+internal spec fn are_within(figures: [Int], limits: [Int]) -> Bool {
+  figures.size == limits.size
+    and every at, limit in limits { min(limit, 0) <= figures[at] <= max(limit, 0) }
+}
+
 // Returns how much of each component goes with `units` of the gross, which isn't the last of it.
 internal fn offset_gross(wholes: [Int], lefts: [Int], units: Int) -> List<Int> {
   require 0 <= units < lefts.sum()
+  proved require are_within(lefts, wholes)
+  claim are_within(result, lefts) and result.sum() == units
 
   sides = Sides.new(wholes, lefts)
   total = sides.total()
-  gross = wholes.sum() - lefts.sum() + units
+  gross = sides.gross_given() + units
   reached = part_of(total, gross, wholes.sum())
   offset = sides.offset_at(reached)
   sides.moves_to(Sides {
@@ -47,6 +55,9 @@ internal fn offset_gross(wholes: [Int], lefts: [Int], units: Int) -> List<Int> {
 // there's any left.
 internal fn offset_net(wholes: [Int], lefts: [Int], units: Int) -> List<Int> {
   require not lefts.is_empty(), 0 < units < lefts[0], lefts.sum() >= 0
+  proved require are_within(lefts, wholes)
+  claim are_within(result, lefts) and result[0] == units
+  claim 0 <= result.sum() < max(lefts.sum(), 1)
 
   sides = Sides.new(wholes, lefts)
   total = sides.total()
@@ -57,7 +68,7 @@ internal fn offset_net(wholes: [Int], lefts: [Int], units: Int) -> List<Int> {
     .clamp(charges.sum(each => each.given), maximums(charges, reached, total).sum())
 
   // However far out a saved balance is, the refund neither charges nor pays more than is left.
-  most = net.given + charged - (wholes.sum() - lefts.sum())
+  most = net.given + charged - sides.gross_given()
   offset = sides.offset_at(reached).clamp(most - max(lefts.sum() - 1, 0), most)
   sides.moves_to(Sides {
     positive: [net] + allot_with_lead(charges, charged, reached, total),
@@ -66,6 +77,10 @@ internal fn offset_net(wholes: [Int], lefts: [Int], units: Int) -> List<Int> {
 }
 
 fn Sides.total(self) -> Int { @positive.sum(each => each.whole) }
+
+fn Sides.gross_given(self) -> Int {
+  @positive.sum(each => each.given) - @negative.sum(each => each.given)
+}
 
 // The gross that goes with `reached`.
 fn Sides.gross_at(self, reached: Int) -> Int {
@@ -101,6 +116,12 @@ fn Sides.reached_by(self, net: Component) -> Int {
 }
 
 fn Sides.moves_to(self, after: Sides) -> List<Int> {
+  proved require follows(after.positive, @positive) and follows(after.negative, @negative)
+  proved require @negative.size == @positive.size
+  claim result.sum()
+    == (after.positive.sum(each => each.given) - @positive.sum(each => each.given))
+      - (after.negative.sum(each => each.given) - @negative.sum(each => each.given))
+
   List.filled_by(@positive.size, at => {
     (after.positive[at].given - @positive[at].given)
       - (after.negative[at].given - @negative[at].given)

@@ -3,8 +3,9 @@
 part proofs/proportion, proofs/reversing
 
 import ./amount {
-  Amount, add_up, charge_names, is_canceled, is_part_of, is_share, is_within, named_charges_add_up,
-  parts_have_one_sign, totals_have_one_sign,
+  Amount, add_up, charge_names, is_canceled, is_part_of, is_rounded_down_for_cash, is_share,
+  is_under_twice_its_gross, is_within, named_charges_add_up, parts_have_one_sign,
+  totals_have_one_sign,
 }
 import ./apportion {
   Component, are_all_given, can_keep_up, follows, give_gross, give_net, minimum, offset_gross,
@@ -16,11 +17,18 @@ import ./subtotal { Figure }
 // Exactly `units` of `figure`, which is about `part / whole` of what's left.
 internal data Portion { figure: Figure, units: Int, part: Int, whole: Int } where 0 < part <= whole
 
+// Its units are less than one from that fraction of what's `left`, and exactly that for the net. If
+// they're all that's left, the fraction leaves less than a unit of anything under twice the gross.
+internal spec fn Portion.fits(self, left: Amount) -> Bool {
+  (@units * @whole - left.figure(@figure) * @part).abs() < @whole
+    and (@figure == :gross or @units * @whole == left.net * @part)
+    and (@units != left.figure(@figure) or (2 * left.gross.abs() - 1) * (@whole - @part) < @whole)
+}
+
 // Takes `portion` off what's left of `original`, and returns the reversal.
 internal fn take_off(edit left: Amount, original: Amount, portion: Portion) -> Amount {
   proved require is_part_of(left, original)
-  proved require (portion.units * portion.whole - left.figure(portion.figure) * portion.part).abs()
-    < portion.whole
+  proved require portion.fits(left)
   claim result.figure(portion.figure) == -portion.units and add_up(old left, result, left)
   claim is_part_of(left, old left)
   claim if portion.part == portion.whole { is_canceled(left) }
@@ -29,21 +37,35 @@ internal fn take_off(edit left: Amount, original: Amount, portion: Portion) -> A
   }
 
   claim if is_on_track(old left, original) { is_on_track(left, original) }
+  claim if ends_with_its_gross(old left, original) { ends_with_its_gross(left, original) }
 
   Portion { figure, units, part, whole } = portion
   {
     is_rounded_down = original.is_rounded_down()
     reversal = if is_rounded_down and units == left.figure(figure) {
       // Even a first share could leave some net, and as much of a cash difference.
-      left.negated()
+      all = left.negated()
+      prove if left == original { is_share(all, left, -part, whole) } by {
+        all_is_a_share(all, left, part, whole)
+      }
+
+      all
     } else if left == original or not (is_rounded_down or original.has_one_sign()) {
       // A first reversal has no earlier rounding to make up for. In an exchange, the gross may be
       // next to nothing, so it can't say how much of the original should be back.
       share = left.times_ratio_giving(-part, whole, figure, -units)
       proof share_undoes_part(share, left, part, whole)
+      prove if is_rounded_down and figure == :net { share.gross != -left.gross } by {
+        some_gross_is_left(left.net, -share.net, left.gross, -share.gross, part, whole)
+      }
+
       share
     } else if is_rounded_down {
-      with_offsets(original, left, figure, units.abs())
+      if original.gross < 0 {
+        offset_part(original.negated(), left.negated(), figure, -units)
+      } else {
+        offset_part(original, left, figure, units).negated()
+      }
     } else {
       in_proportion(original, left, figure, units.abs())
     }
@@ -63,7 +85,7 @@ internal fn take_off(edit left: Amount, original: Amount, portion: Portion) -> A
 }
 
 internal spec fn goes_by_what_is_left(left: Amount, original: Amount) -> Bool {
-  left == original or not (parts_have_one_sign(original) or original.is_rounded_down())
+  left == original or not (parts_have_one_sign(original) or is_rounded_down_for_cash(original))
 }
 
 // What's been given back of the net and each charge is less than two minor units from its share of
@@ -89,6 +111,11 @@ pub spec fn is_on_track(left: Amount, original: Amount) -> Bool {
   if parts_have_one_sign(original) and original.gross != 0 and left != original {
     can_stay_in_proportion(left, original)
   }
+}
+
+// If the original is rounded down for cash, nothing is left of it once its gross is back.
+pub spec fn ends_with_its_gross(left: Amount, original: Amount) -> Bool {
+  if is_rounded_down_for_cash(original) and left.gross == 0 { is_canceled(left) }
 }
 
 // Returns the reversal of `units` that keeps each component near its share of the original.
@@ -128,26 +155,31 @@ fn in_proportion(original: Amount, left: Amount, figure: Figure, units: Int) -> 
   reversal
 }
 
-// The same for a sale that's rounded down for cash, if `units` isn't the last of its figure.
-fn with_offsets(original: Amount, left: Amount, figure: Figure, units: Int) -> Amount
-    fails Problem {
-  if original.gross < 0 {
-    return with_offsets(original.negated(), left.negated(), figure, units).negated()
-  }
+// The same for a sale that's rounded down for cash, if `units` isn't the last of its figure. The
+// part that it returns is positive.
+fn offset_part(original: Amount, left: Amount, figure: Figure, units: Int) -> Amount fails Problem {
+  proved require is_part_of(left, original)
+  claim if succeeds { is_part_of(result, left) and result.figure(figure) == units }
+  claim if succeeds and left.gross != 0 { result.gross != left.gross }
 
   names = original.charges().keys()
   wholes = figures_of(original, names)
   lefts = figures_of(left, names)
+  prove lists_charges(names, original) and lists_charges(names, left)
+  proof listed_charges_add_up(names, left)
+  prove lefts.sum() == left.gross
   given = match figure {
     :net => offset_net(wholes, lefts, units)
     :gross => offset_gross(wholes, lefts, units)
   }
 
-  original.part(left, given[0], names, given[1..]).negated()
+  original.part(left, given[0], names, given[1..])
 }
 
 // Returns the net, and then each of the named charges.
 fn figures_of(amount: Amount, names: [Text]) -> List<Int> {
+  claim result == [amount.net] + names.map(name => amount.charged(name))
+
   charges = amount.charges()
   [amount.net] + names.map(name => charges[name])
 }

@@ -164,7 +164,10 @@ type Part { path: [Int; 3], component: Component }
 // rate's kinds, and only then among schedules, so that many small errors can't add up in one row of
 // a summary. The parts are in the order of their paths, and agree on those before `level`.
 fn split(parts: [Part], units: Int, level: Int = 0) -> List<Int> {
+  require level <= 3
   claim result.size == parts.size and result.sum() == units
+  claim terminates
+  decreases 3 - level
 
   if parts.size == 1 { return [units] }
 
@@ -177,6 +180,11 @@ fn split(parts: [Part], units: Int, level: Int = 0) -> List<Int> {
   after = give_gross(before, units)
   var shares = List<Int>()
   for at, group in groups {
+    invariant shares.size == groups[..at].sum(each => each.size)
+    invariant shares.sum()
+      == after[..at].sum(each => each.given) - before[..at].sum(each => each.given)
+
+    // allow(deep-input): a path has three levels
     shares.extend(split(group, after[at].given - before[at].given, level + 1))
   }
 

@@ -8,8 +8,16 @@ proof fn return_is_near(lot: Lot, gross: Int, items: Int, later_gross: Int, late
   require 0 <= later_items < items <= lot.items
   require lot.leaves(gross, items), lot.leaves(later_gross, later_items)
   claim ((gross - later_gross) * items - gross * (items - later_items)).abs() < items
+  claim if later_gross == 0 { (2 * gross.abs() - 1) * later_items < items }
 
   error = gross * lot.items - lot.gross * items
   later_error = later_gross * lot.items - lot.gross * later_items
   prove -lot.items <= 2 * error <= lot.items and -lot.items <= 2 * later_error <= lot.items
+  if later_gross == 0 and later_items > 0 {
+    prove 2 * lot.gross.abs() * later_items <= lot.items
+    prove (2 * gross.abs() - 1) * lot.items < 2 * lot.gross.abs() * items
+    prove (2 * gross.abs() - 1) * lot.items * later_items
+      < 2 * lot.gross.abs() * items * later_items
+    prove (2 * gross.abs() - 1) * later_items * lot.items < items * lot.items
+  }
 }

@@ -32,6 +32,33 @@ proof fn share_undoes_part(share: Amount, left: Amount, part: Int, whole: Int) {
   }
 }
 
+// If too little would be left of each component to make a unit, all of it is still a fair share.
+proof fn all_is_a_share(all: Amount, amount: Amount, part: Int, whole: Int) {
+  require undoes(all, amount), is_under_twice_its_gross(amount), 0 < part <= whole
+  require (2 * amount.gross.abs() - 1) * (whole - part) < whole
+  claim is_share(all, amount, -part, whole)
+
+  prove amount.net.abs() * (whole - part) < whole
+  prove every name: Text { amount.charged(name).abs() * (whole - part) < whole }
+}
+
+// A unit of such a net is worth more than half a unit of the gross.
+proof fn some_gross_is_left(
+  net: Int,
+  net_given: Int,
+  gross: Int,
+  gross_given: Int,
+  part: Int,
+  whole: Int,
+) {
+  require 0 < part <= whole, net.abs() < 2 * gross.abs()
+  require net_given != net, net_given * whole == net * part
+  require 2 * (gross_given * whole - gross * part).abs() <= whole
+  claim gross_given != gross
+
+  prove net.abs() * (whole - part) >= whole
+}
+
 // Every charge that isn't 0 is named, and none twice.
 spec fn lists_charges(names: [Text], amount: Amount) -> Bool {
   names.all_distinct(name => name)
@@ -55,6 +82,13 @@ proof fn charges_add_up(names: [Text], amount: Amount) {
   require (amount.net >= 0 and every name: Text { amount.charged(name) >= 0 })
     or (amount.net <= 0 and every name: Text { amount.charged(name) <= 0 })
   claim amount.net.abs() + names.sum(name => amount.charged(name).abs()) == amount.gross.abs()
+
+  listed_charges_add_up(names, amount)
+}
+
+proof fn listed_charges_add_up(names: [Text], amount: Amount) {
+  require lists_charges(names, amount)
+  claim amount.net + names.sum(name => amount.charged(name)) == amount.gross
 
   named_charges_add_up(charge_names(amount), amount)
   lists_agree(names, charge_names(amount), amount, name => amount.charged(name))
