@@ -107,6 +107,12 @@ pub fn Amount.charge(self, name: Str) -> Int {
 // What `charge` returns, for use in claims.
 pub spec fn Amount.charged(self, name: Str) -> Int { @subtotals.sum(each => each.charge(name)) }
 
+// The part of that total which is at one rate, as in a row of the summary. The rate is in the units
+// of a Percent, and is -1 for a flat charge.
+pub spec fn Amount.charged_at(self, name: Str, rate: Int) -> Int {
+  @subtotals.sum(each => each.charge_at(name, rate))
+}
+
 // Lets one claim cover the net, the gross and each charge.
 pub type Measure = net | gross | charge(Text)
 
@@ -230,6 +236,13 @@ pub fn Amount.times_ratio(self, numerator: Int, denominator: Int) -> Amount fail
   claim if succeeds {
     every name: Text {
       (result.charged(name) * denominator - @charged(name) * numerator).abs() < denominator
+    }
+  }
+
+  claim if succeeds {
+    every name: Text, rate: Int {
+      (result.charged_at(name, rate) * denominator - @charged_at(name, rate) * numerator).abs()
+        < denominator
     }
   }
 

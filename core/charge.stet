@@ -34,6 +34,14 @@ pub fn Charge.percent(
   Charge { name, rule: :percent(Percentage { rate, on, rounding }) }
 }
 
+// Stands for the rate of a figure that has none.
+internal const no_rate = -1
+
+// Its rate in the units of a Percent, or `no_rate` if it's flat.
+internal fn Charge.rate_units(self) -> Int {
+  if @rule is :percent(percentage) { percentage.rate.units } else { no_rate }
+}
+
 internal fn Charge.is_negative(self) -> Bool {
   match @rule {
     :flat(units) => units < 0

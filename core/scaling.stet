@@ -3,7 +3,7 @@
 part proofs/scaling
 
 import ./apportion { Component, give_gross, part_of }
-import ./charge { Charge }
+import ./charge { Charge, no_rate }
 import ./problem { Problem }
 import ./subtotal { Subtotal, narrow }
 
@@ -77,18 +77,40 @@ internal fn scaled(subtotals: [Subtotal], ratio: Ratio) -> List<Subtotal> fails 
     }
   }
 
+  claim if succeeds {
+    every name: Text, rate: Int {
+      ratio.is_near(
+        result.sum(each => each.charge_at(name, rate)),
+        subtotals.sum(each => each.charge_at(name, rate)),
+      )
+    }
+  }
+
   kinds = kinds_of(subtotals)
   nets = nets_of(subtotals, kinds)
   net_shares = ratio.shares(nets.map(each => each.units), 0)
   cells = cells_of(subtotals, kinds)
   shares = ratio.shares(cells.map(cell => cell.units), subtotals.sum(each => each.net))
-  prove every name: Text {
-    ratio.is_near(shares_named(cells, shares, cells.size, name), units_named(cells, name))
+  prove every name: Text, rate: Int? {
+    ratio.is_near(
+      shares_named(cells, shares, cells.size, name, rate),
+      units_named(cells, name, rate),
+    )
   } by {
-    name_is_rounded_once(ratio, cells, shares, subtotals.sum(each => each.net), name)
+    name_is_rounded_once(ratio, cells, shares, subtotals.sum(each => each.net), name, rate)
   }
 
-  refilled(subtotals, by_row(nets, net_shares), rows_of(subtotals, cells, shares))
+  parts = refilled(subtotals, by_row(nets, net_shares), rows_of(subtotals, cells, shares))
+  prove every name: Text, rate: Int? {
+    ratio.is_near(
+      parts.sum(each => each.charge_at(name, rate)),
+      subtotals.sum(each => each.charge_at(name, rate)),
+    )
+  }
+
+  proof any_rate_is_all(parts)
+  proof any_rate_is_all(subtotals)
+  parts
 }
 
 // Splits `net`, and each of the named `charges`, among the schedules that have some `left`. The
@@ -118,6 +140,10 @@ internal fn apportioned(
   groups = cells_of(original, kinds).group_by(cell => cell.name)
   var cells = List<Cell>(), shares = List<Int>()
   for done, name in names {
+    invariant every other: Text {
+      shares_named(cells, shares, cells.size, other, none) == listed(names[..done], charges, other)
+    }
+
     group = groups[name]
     prove every cell in group { cell.name == name and cell.is_in(original) }
     parts = group.map(cell => Part {
@@ -131,8 +157,8 @@ internal fn apportioned(
     }
 
     prove every other: Text {
-      shares_named(cells + group, shares + added, cells.size + group.size, other)
-        == shares_named(cells, shares, cells.size, other)
+      shares_named(cells + group, shares + added, cells.size + group.size, other, none)
+        == shares_named(cells, shares, cells.size, other, none)
           + (if other == name { charges[done] } else { 0 })
     } by {
       group_is_added(cells, shares, group, added, group.size, name, other)
@@ -148,7 +174,14 @@ internal fn apportioned(
     component: Component.new(each.units, left[each.row].net),
   })
 
-  refilled(original, by_row(nets, split(net_parts, net)), rows_of(original, cells, shares))
+  given = refilled(original, by_row(nets, split(net_parts, net)), rows_of(original, cells, shares))
+  prove every name: Text {
+    given.sum(each => each.charge_at(name, none))
+      == shares_named(cells, shares, cells.size, name, none)
+  }
+
+  proof any_rate_is_all(given)
+  given
 }
 
 // The figure that's in the same place as `name`, or else 0.
@@ -220,9 +253,9 @@ fn refilled(subtotals: [Subtotal], nets: [Int], charges: [List<Int>]) -> List<Su
   }
 
   claim if succeeds {
-    every name: Text {
-      result.sum(each => each.charge(name))
-        == charge_in_rows(subtotals, charges, subtotals.size, name)
+    every name: Text, rate: Int? {
+      result.sum(each => each.charge_at(name, rate))
+        == charge_in_rows(subtotals, charges, subtotals.size, name, rate)
     }
   }
 
@@ -231,8 +264,9 @@ fn refilled(subtotals: [Subtotal], nets: [Int], charges: [List<Int>]) -> List<Su
     invariant shares.sum(each => each.net) == nets[..at].sum()
     invariant shares.sum(each => each.gross)
       == nets[..at].sum() + charges[..at].sum(row => row.sum())
-    invariant every name: Text {
-      shares.sum(each => each.charge(name)) == charge_in_rows(subtotals, charges, at, name)
+    invariant every name: Text, rate: Int? {
+      shares.sum(each => each.charge_at(name, rate))
+        == charge_in_rows(subtotals, charges, at, name, rate)
     }
 
     shares.push(Subtotal.new(subtotal.schedule, :net, nets[at], charges[at]))
@@ -245,25 +279,26 @@ fn refilled(subtotals: [Subtotal], nets: [Int], charges: [List<Int>]) -> List<Su
 fn rows_of(subtotals: [Subtotal], cells: [Cell], shares: [Int]) -> List<List<Int>> {
   proved require shares.size == cells.size and every cell in cells { cell.is_in(subtotals) }
   claim result.size == subtotals.size and result.sum(row => row.sum()) == shares.sum()
-  claim every name: Text {
-    charge_in_rows(subtotals, result, subtotals.size, name)
-      == shares_named(cells, shares, cells.size, name)
+  claim every name: Text, rate: Int? {
+    charge_in_rows(subtotals, result, subtotals.size, name, rate)
+      == shares_named(cells, shares, cells.size, name, rate)
   }
 
   var rows = subtotals.map(subtotal => List.filled(subtotal.charges.size, 0))
   for at, cell in cells {
-    invariant every name: Text {
-      charge_in_rows(subtotals, rows, subtotals.size, name) == shares_named(cells, shares, at, name)
+    invariant every name: Text, rate: Int? {
+      charge_in_rows(subtotals, rows, subtotals.size, name, rate)
+        == shares_named(cells, shares, at, name, rate)
     }
 
     spec before = rows
     rows[cell.row][cell.column] += shares[at]
-    prove every name: Text {
-      charge_in_rows(subtotals, rows, subtotals.size, name)
-        == charge_in_rows(subtotals, before, subtotals.size, name)
-          + (if cell.name == name { shares[at] } else { 0 })
+    prove every name: Text, rate: Int? {
+      charge_in_rows(subtotals, rows, subtotals.size, name, rate)
+        == charge_in_rows(subtotals, before, subtotals.size, name, rate)
+          + (if cell.is_of(name, rate) { shares[at] } else { 0 })
     } by {
-      one_cell_changes(subtotals, before, rows, cell, shares[at], name)
+      one_cell_changes(subtotals, before, rows, cell, shares[at], name, rate)
     }
   }
 
@@ -313,19 +348,16 @@ fn by_row(nets: [Net], shares: [Int]) -> List<Int> {
   rows
 }
 
-// One charge of one subtotal. Its `rate` is in the units of a Percent.
+// One charge of one subtotal.
 type Cell { name: Str, rate: Int, kind: Int, row: Int, column: Int, units: Int }
-
-// Stands for the rate of a figure that has none.
-const no_rate = -1
 
 // They're in order of name, rate and kind.
 fn cells_of(subtotals: [Subtotal], kinds: [Int]) -> List<Cell> {
   claim are_in_order(result)
   claim result.sum(cell => cell.units)
     == subtotals.sum(each => each.gross) - subtotals.sum(each => each.net)
-  claim every name: Text {
-    units_named(result, name) == subtotals.sum(each => each.charge(name))
+  claim every name: Text, rate: Int? {
+    units_named(result, name, rate) == subtotals.sum(each => each.charge_at(name, rate))
   }
 
   claim every cell in result { cell.is_in(subtotals) }
@@ -335,13 +367,18 @@ fn cells_of(subtotals: [Subtotal], kinds: [Int]) -> List<Cell> {
     spec before = cells.sum(cell => cell.units)
     for column, units in subtotal.charges {
       invariant cells.sum(cell => cell.units) == before + subtotal.charges[..column].sum()
-      invariant every name: Text {
-        units_named(cells, name)
-          == subtotals[..row].sum(each => each.charge(name)) + subtotal.charge_among(column, name)
+      invariant every name: Text, rate: Int? {
+        units_named(cells, name, rate)
+          == subtotals[..row].sum(each => each.charge_at(name, rate))
+            + (if subtotal.schedule.has_rate(name, rate) {
+              subtotal.charge_among(column, name)
+            } else {
+              0
+            })
       }
 
       charge = subtotal.schedule.charges[column]
-      rate = if charge.rule is :percent(percentage) { percentage.rate.units } else { no_rate }
+      rate = charge.rate_units()
       cells.push(Cell { name: charge.name, rate, kind: kinds[row], row, column, units })
     }
   }

@@ -74,6 +74,12 @@ internal fn Schedule.has_percentage(self, name: Str) -> Bool {
   @charges.any(charge => charge.name == name and charge.rule is :percent(_))
 }
 
+// `rate` is as `Charge.rate_units` gives it, or none for any rate.
+internal spec fn Schedule.has_rate(self, name: Str, rate: Int?) -> Bool {
+  units = rate else return true
+  @position(name) is some(at) and @charges[at].rate_units() == units
+}
+
 internal fn Schedule.levies_on(self, name: Str) -> Bool {
   @charges.any(charge => charge.rule is :percent(percentage) and percentage.on.names().has(name))
 }

@@ -51,6 +51,11 @@ internal spec fn Subtotal.charge_among(self, count: Int, name: Str) -> Int {
   if @schedule.position(name) is some(at) and at < count { @charges[at] } else { 0 }
 }
 
+// The charge `name`, if it has this rate.
+internal spec fn Subtotal.charge_at(self, name: Str, rate: Int?) -> Int {
+  if @schedule.has_rate(name, rate) { @charge(name) } else { 0 }
+}
+
 // The sum of the net and the charges, taken without their signs.
 internal fn Subtotal.magnitude(self) -> i128 {
   i128(@net).abs() + @charges.sum(charge => i128(charge).abs())
