@@ -1,13 +1,11 @@
 # Notes
 
 ## Open questions
-1. May rounding for cash move a fixed gross? The ticket sends the gross to a multiple of the step,
-   but doesn't lift rule 2, which is in SPEC.md too. So a fixed gross that isn't already a multiple
-   is refused. To round one anyway, call `with_fixed(:net)` first.
+None.
 
 ## Rules that must always hold
 1. The net plus every charge is exactly the gross.
-2. The figure that I fixed never moves to absorb rounding.
+2. The figure that I fixed never moves to absorb rounding, even for cash.
 3. Partial reversals that together cover an amount cancel its net, each charge and its gross to
    zero. No reversal gives back less than nothing, or more than is left, of any of them, and a
    refund gives exactly the figure that I asked for.
@@ -59,7 +57,8 @@
   on a schedule with a gross of a few units, and then 100% off the sum is refused.
 - A percentage off a fixed gross is a percentage of all of it, flat charges included.
 - A line or a schedule that's made free has no net. It keeps only its flat charges and what's levied
-  on them, rounded once, with none higher than it was.
+  on them, rounded once, with none higher than it was. Off a net, a schedule that had no net to
+  begin with keeps its own rounding.
 - A discount on a sum is spread over its schedules, in proportion to how far each one's fixed figure
   would fall if it were made free. A schedule whose net or fixed figure comes to a credit gets none.
 - If a schedule's share of a discount would leave less than its rounded charges, or break rule 16,
@@ -109,8 +108,6 @@
   even one that comes to 0.
 - A negative cash difference stays through a discount, so 100% off the net can leave a gross below
   zero. Once the differences are as large as the gross, the bill is reversed as an exchange is.
-- Each reversal of an exchange goes by what's left, so a long run of small ones can drift from the
-  original's proportions.
 - A saved balance that had drifted catches up as fast as its later reversals allow. If it has some
   net left but no gross, the next return cancels it.
 - A voucher goes by its lines as they stand, so a percentage is of what earlier vouchers left. It

@@ -155,8 +155,8 @@ fn in_proportion(original: Amount, left: Amount, figure: Figure, units: Int) -> 
   reversal
 }
 
-// The same for a sale that's rounded down for cash, if `units` isn't the last of its figure. The
-// part that it returns is positive.
+// Returns the part that goes with `units`, in a sale that's rounded down for cash. They aren't the
+// last of their figure.
 fn offset_part(original: Amount, left: Amount, figure: Figure, units: Int) -> Amount fails Problem {
   proved require is_part_of(left, original)
   claim if succeeds { is_part_of(result, left) and result.figure(figure) == units }

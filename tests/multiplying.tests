@@ -1,5 +1,5 @@
 import netgross { Amount, Charge, Figure, Schedule }
-import ./samples { Line, basket, vat, wine }
+import ./samples { Line, basket, summary_text, vat, wine }
 
 test "a multiple has a flat charge for each item" {
   expect "{Amount.from_net(500, wine()).times(6)}" == "3000 net + 1602 Duty + 918 VAT = 5520 gross"
@@ -58,6 +58,12 @@ test "half of an even exchange cancels half of its credit" {
   exchange = Amount.from_gross(126, vat(20)).minus(Amount.from_gross(126, vat(0)))
   expect "{exchange.times_ratio(1, 2)}" == "-11 net + 11 VAT = 0 gross"
   expect "{exchange.negated().times_ratio(1, 2)}" == "11 net + -11 VAT = 0 gross"
+}
+
+test "but if every total is 0, a row can miss its mirror" {
+  exchange = Amount.from_net(101, vat(0)).minus(Amount.from_net(101, Schedule.new([])))
+  expect summary_text(exchange.times_ratio(1, 2)) == "VAT 0%: 0 on 50"
+  expect summary_text(exchange.negated().times_ratio(1, 2)) == "VAT 0%: 0 on -51"
 }
 
 test "a credit's share mirrors its sale's, even where the net or the gross is 0" (
