@@ -175,11 +175,6 @@ internal fn apportioned(
   })
 
   given = refilled(original, by_row(nets, split(net_parts, net)), rows_of(original, cells, shares))
-  prove every name: Text {
-    given.sum(each => each.charge_at(name, none))
-      == shares_named(cells, shares, cells.size, name, none)
-  }
-
   proof any_rate_is_all(given)
   given
 }

@@ -79,11 +79,8 @@ proof fn components_are_bounded(subtotals: [Subtotal], sign: Int) {
   }
 
   if subtotals.last() is some(last) {
-    earlier = subtotals[..subtotals.size - 1]
-    components_are_bounded(earlier, sign)
+    components_are_bounded(subtotals[..subtotals.size - 1], sign)
     subtotal_is_bounded(last, sign)
-    prove taken_off
-      == earlier.sum(each => each.taken_off_for_cash(sign)) + last.taken_off_for_cash(sign)
   }
 }
 

@@ -14,10 +14,12 @@ proof fn return_is_near(lot: Lot, gross: Int, items: Int, later_gross: Int, late
   later_error = later_gross * lot.items - lot.gross * later_items
   prove -lot.items <= 2 * error <= lot.items and -lot.items <= 2 * later_error <= lot.items
   if later_gross == 0 and later_items > 0 {
+    // The later items' exact share is at most a half.
     prove 2 * lot.gross.abs() * later_items <= lot.items
+
+    // The earlier items' was less than a half below the gross.
     prove (2 * gross.abs() - 1) * lot.items < 2 * lot.gross.abs() * items
     prove (2 * gross.abs() - 1) * lot.items * later_items
       < 2 * lot.gross.abs() * items * later_items
-    prove (2 * gross.abs() - 1) * later_items * lot.items < items * lot.items
   }
 }

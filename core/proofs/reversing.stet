@@ -38,7 +38,6 @@ proof fn all_is_a_share(all: Amount, amount: Amount, part: Int, whole: Int) {
   require (2 * amount.gross.abs() - 1) * (whole - part) < whole
   claim is_share(all, amount, -part, whole)
 
-  prove amount.net.abs() * (whole - part) < whole
   prove every name: Text { amount.charged(name).abs() * (whole - part) < whole }
 }
 
@@ -55,8 +54,6 @@ proof fn some_gross_is_left(
   require net_given != net, net_given * whole == net * part
   require 2 * (gross_given * whole - gross * part).abs() <= whole
   claim gross_given != gross
-
-  prove net.abs() * (whole - part) >= whole
 }
 
 // Every charge that isn't 0 is named, and none twice.
