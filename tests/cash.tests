@@ -1,5 +1,7 @@
 import json
-import netgross { Amount, Balance, Charge, Figure, OrderError, Problem, Schedule, ScheduleError }
+import netgross {
+  Amount, Balance, Charge, Figure, Order, OrderError, Problem, Schedule, ScheduleError,
+}
 import ./samples { Line, basket, order_of, summary_text, vat, wine }
 
 fn bill() -> Amount { Amount.from_net(1999, vat(8.1)) }
@@ -62,6 +64,19 @@ test "a difference that only lowers an untaxed charge leaves a line that an orde
   crates = with_deposit(25).plus(with_deposit(15)).rounded_for_cash(110, "Deposit")
   expect "{crates}" == "2010 net + 402 VAT + 8 Deposit = 2420 gross"
   expect order_of([crates]).as_sold() == crates
+}
+
+test "a bill that's rounded up for cash takes a voucher as a line, and its items cancel it" {
+  line = bill().rounded_for_cash(5, "Rounding", :up)
+  expect "{line}" == "1999 net + 4 Rounding + 162 VAT = 2165 gross"
+
+  var order = Order.new(:net)
+  order.add_line("a", line, items: 2)
+  order.apply_voucher(500)
+  expect "{order.as_sold()}" == "1499 net + 4 Rounding + 121 VAT = 1624 gross"
+  expect "{order.return_items([("a", 1)]).total}" == "-750 net + -2 Rounding + -60 VAT = -812 gross"
+  expect "{order.return_items([("a", 1)]).total}" == "-749 net + -2 Rounding + -61 VAT = -812 gross"
+  expect order.remaining().is_zero()
 }
 
 test "an order refuses one that goes below zero, or that's kept apart from a taxed charge" {

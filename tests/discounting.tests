@@ -1,7 +1,8 @@
 import netgross { Amount, Balance, Charge, Figure, Percent, Schedule }
 import ./samples {
   Draft, Drafts, Kind, Line, Price, Rate, basket, charges_when_free, due_on, has_nothing_negative,
-  order_of, rounded_up, schedule_of, sliver, stacked, two_bags, vat, whole_rate, wine, with_duty,
+  order_of, rounded_up, schedule_of, sliver, stacked, summary_text, two_bags, vat, whole_rate, wine,
+  with_duty,
 }
 
 test "a discount comes off the fixed figure, and leaves a flat charge alone" {
@@ -160,6 +161,13 @@ test "a discount off the net rounds every schedule afresh, even one that gets no
     discounted = total.times(sign).discounted(sign * units).times(sign)
     expect discounted.gross == gross and discounted.charge("VAT") == 1050
   }
+}
+
+test "off the gross, a schedule that gets no share stays as it was" {
+  total = Amount.from_gross(9000, vat(5)).plus(Amount.from_gross(3, vat(20)).times(1000))
+  expect "{total}" == "10571 net + 1429 VAT = 12000 gross"
+  expect "{total.discounted(1)}" == "10570 net + 1429 VAT = 11999 gross"
+  expect summary_text(total.discounted(1)) == "VAT 5%: 429 on 8570; VAT 20%: 1000 on 2000"
 }
 
 test "a small discount doesn't hand the net what the lines rounded up" {

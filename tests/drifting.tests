@@ -153,6 +153,19 @@ test "a first return that takes all of its gross cancels it" {
   expect "{balance.remaining}" == "0 net + 0 Rounding = 0 gross"
 }
 
+test "a refund of a cash bill's net goes past the net's deadline if its charges need that" {
+  fees = [("A", 1), ("B", 2), ("C", 2), ("D", 1)].map(((name, units)) => Charge.flat(name, units))
+  bill = Amount.from_net(384, Schedule.new(fees))
+    .rounded_for_cash(389, "Rounding", :down)
+    .rounded_for_cash(196, "B", :down)
+  expect "{bill}" == "384 net + 1 A + -191 B + 2 C + 1 D + -1 Rounding = 196 gross"
+
+  var balance = Balance.new(bill, items: 10)
+  for gross in [20, 19] { expect balance.reverse_items(1).gross == -gross }
+  expect balance.reverse(:net, 4).gross == -2
+  expect balance.reverse(:net, 3).gross == -1
+}
+
 // A `few` is 1 to 4, and a `share` is in 255ths of what's left.
 type Quantity = few(u8) | share(u8)
 

@@ -62,6 +62,17 @@ test "a credit's share mirrors its sale's in every row" {
   expect total.negated().times_ratio(1, 8).summary() == total.times_ratio(1, 8).negated().summary()
 }
 
+test "a share treats a user's lone flat charge of 0 as it does a cash difference" {
+  (shipping, half, summary) = each(
+    (0, "101 net + 5 GST + 0 Shipping = 106 gross", "GST 10%: 5 on 50"),
+    (2, "101 net + 5 GST + 1 Shipping = 107 gross", "GST 10%: 5 on 51; Shipping: 1"),
+  )
+
+  taxed = Amount.from_net(101, Schedule.new([Charge.percent("GST", 10)]))
+  total = taxed.plus(Amount.from_net(101, Schedule.new([Charge.flat("Shipping", shipping)])))
+  expect "{total.times_ratio(1, 2)}" == half and summary_text(total.times_ratio(1, 2)) == summary
+}
+
 // Lines that differ only in their nets and their shipping. A surcharge is levied on their VAT.
 data Range { rate: Tier, is_shipping_taxed: Bool, has_surcharge: Bool, net: u8, step: u8 }
 

@@ -105,6 +105,16 @@ test "a line that gets no share keeps its own rounding" {
   expect cuts(order) == [1, 0] and order.lines[1].as_sold() == cheap
 }
 
+test "a voucher off a line's net rounds all its schedules afresh, even one that gets no share" {
+  line = Amount.from_net(9000, vat(5)).plus(Amount.from_net(3, vat(20)).times(1000))
+  expect "{line}" == "12000 net + 1450 VAT = 13450 gross"
+
+  var order = order_of([line])
+  order.apply_voucher(1)
+  expect sold(order) == ["11999 net + 1050 VAT = 13049 gross"]
+  expect summary_text(order.as_sold()) == "VAT 5%: 450 on 8999; VAT 20%: 600 on 3000"
+}
+
 test "a line with several schedules takes one share" {
   hamper = Amount.from_gross(920, wine()).plus(Amount.from_gross(400, vat(5)))
   var order = order_of([hamper, Amount.from_gross(3000, vat(20))])
