@@ -1,16 +1,14 @@
 // Laws about several calls. This file is only here for its proofs, and users can't import it.
 
 import big
-import ./core/amount {
-  Amount, Measure, is_canceled, is_part_of, is_rounded_down_for_cash, is_within,
-  parts_have_one_sign,
-}
+import ./core/amount { Amount, Measure, is_canceled, is_part_of, is_within }
 import ./core/balance { Balance, tracks }
 import ./core/charge { Percent }
 import ./core/credit_note { CreditNote }
 import ./core/line { left_in, sold_in }
 import ./core/order { Order }
 import ./core/reversing { is_in_proportion }
+import ./core/signs { is_rounded_down_for_cash, subtotals_have_one_sign }
 import ./core/subtotal { Figure }
 
 // Rounding for cash again to the same step isn't refused, and changes nothing, however it rounds.
@@ -117,7 +115,7 @@ pub type Part = returned(Int) | refunded(Figure, Int)
 pub fn reverse_in_parts(amount: Amount, items: Int, parts: [Part]) -> List<Amount> {
   require items >= 1
   claim if succeeds { stay_within(result, amount) }
-  claim if succeeds and parts_have_one_sign(amount) and amount.gross != 0 {
+  claim if succeeds and subtotals_have_one_sign(amount) and amount.gross != 0 {
     stay_in_proportion(result, amount)
   }
 
@@ -132,7 +130,7 @@ pub fn reverse_in_parts(amount: Amount, items: Int, parts: [Part]) -> List<Amoun
     cancel(result, amount)
   }
 
-  claim if succeeds and has_one_sign(amount) and cover(result, amount, :gross) {
+  claim if succeeds and totals_have_one_sign(amount) and cover(result, amount, :gross) {
     cancel(result, amount)
   }
 
@@ -159,7 +157,7 @@ pub fn reverse_in_parts(amount: Amount, items: Int, parts: [Part]) -> List<Amoun
     })
   }
 
-  prove if parts_have_one_sign(amount) and amount.gross != 0 {
+  prove if subtotals_have_one_sign(amount) and amount.gross != 0 {
     stay_in_proportion(reversals, amount)
   } by {
     proportion_carries_over(reversals, amount, balance.remaining)
@@ -167,15 +165,18 @@ pub fn reverse_in_parts(amount: Amount, items: Int, parts: [Part]) -> List<Amoun
 
   // These add up to the gross less the net, and numbers of one sign only come to 0 if each is 0.
   left = balance.remaining.charges()
-  prove if has_one_sign(amount) {
+  prove if totals_have_one_sign(amount) {
     left.values().all(units => units >= 0) or left.values().all(units => units <= 0)
   }
 
-  prove if has_one_sign(amount) and balance.remaining.gross == 0 {
+  prove if totals_have_one_sign(amount) and balance.remaining.gross == 0 {
     left.values().all(units => units == 0)
   }
 
-  prove if has_one_sign(amount) and balance.remaining.gross == 0 { is_canceled(balance.remaining) }
+  prove if totals_have_one_sign(amount) and balance.remaining.gross == 0 {
+    is_canceled(balance.remaining)
+  }
+
   reversals
 }
 
@@ -183,7 +184,7 @@ spec fn items_in(part: Part) -> Int {
   if part is :returned(count) { count } else { 0 }
 }
 
-spec fn has_one_sign(amount: Amount) -> Bool {
+spec fn totals_have_one_sign(amount: Amount) -> Bool {
   (amount.net >= 0 and every name: Text { amount.charged(name) >= 0 })
     or (amount.net <= 0 and every name: Text { amount.charged(name) <= 0 })
 }

@@ -300,55 +300,6 @@ internal fn Amount.has_nothing_negative(self) -> Bool {
   @subtotals.all(each => each.net >= 0 and each.charges.all(units => units >= 0))
 }
 
-internal fn Amount.has_one_sign(self) -> Bool {
-  claim result == parts_have_one_sign(self)
-
-  @has_nothing_negative()
-    or @subtotals.all(each => each.net <= 0 and each.charges.all(units => units <= 0))
-}
-
-// Whether it's a sale whose only negative figures are cash differences, which together are smaller
-// than its gross. The credit that mirrors such a sale counts too.
-internal fn Amount.is_rounded_down(self) -> Bool {
-  claim if result {
-    not parts_have_one_sign(self) and is_under_twice_its_gross(self)
-  }
-
-  if @has_one_sign() { return false }
-
-  sign = @gross.sign()
-  is_rest_a_sale = @subtotals.all(each => each.has_sign_but_for_cash(sign))
-  taken_off = @subtotals.sum(each => each.taken_off_for_cash(sign))
-  prove if is_rest_a_sale and taken_off < i128(@gross).abs() { is_under_twice_its_gross(self) } by {
-    components_are_bounded(@subtotals, sign)
-  }
-
-  is_rest_a_sale and taken_off < i128(@gross).abs()
-}
-
-// What `is_rounded_down` returns, for use in claims.
-pub spec fn is_rounded_down_for_cash(amount: Amount) -> Bool { amount.is_rounded_down() }
-
-internal spec fn is_under_twice_its_gross(amount: Amount) -> Bool {
-  amount.net.abs() < 2 * amount.gross.abs()
-    and every name: Text { amount.charged(name).abs() < 2 * amount.gross.abs() }
-}
-
-// No two components differ in sign, counting each schedule's separately.
-pub spec fn parts_have_one_sign(amount: Amount) -> Bool {
-  claim if result { totals_have_one_sign(amount) }
-
-  amount.subtotals.all(each => each.net >= 0 and each.charges.all(units => units >= 0))
-    or amount.subtotals.all(each => each.net <= 0 and each.charges.all(units => units <= 0))
-}
-
-internal spec fn totals_have_one_sign(amount: Amount) -> Bool {
-  (0 <= amount.net <= amount.gross
-      and every name: Text { 0 <= amount.charged(name) <= amount.gross })
-    or (amount.gross <= amount.net <= 0
-      and every name: Text { amount.gross <= amount.charged(name) <= 0 })
-}
-
 // Each component of `part` is between zero and that of `whole`.
 pub spec fn is_part_of(part: Amount, whole: Amount) -> Bool {
   is_within(part.net, whole.net)

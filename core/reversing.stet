@@ -3,15 +3,17 @@
 part proofs/proportion, proofs/reversing
 
 import ./amount {
-  Amount, add_up, charge_names, is_canceled, is_part_of, is_rounded_down_for_cash, is_share,
-  is_under_twice_its_gross, is_within, named_charges_add_up, parts_have_one_sign,
-  totals_have_one_sign,
+  Amount, add_up, charge_names, is_canceled, is_part_of, is_share, is_within, named_charges_add_up,
 }
 import ./apportion {
   Component, are_all_given, can_keep_up, follows, give_gross, give_net, minimum, offset_gross,
   offset_net, share_of, still_keep_up, sum_is_bounded,
 }
 import ./problem { Problem }
+import ./signs {
+  Signs, is_rounded_down_for_cash, is_under_twice_its_gross, signs_of, subtotals_have_one_sign,
+  totals_are_within_gross,
+}
 import ./subtotal { Figure }
 
 // Exactly `units` of `figure`, which is about `part / whole` of what's left.
@@ -41,7 +43,8 @@ internal fn take_off(edit left: Amount, original: Amount, portion: Portion) -> A
 
   Portion { figure, units, part, whole } = portion
   {
-    is_rounded_down = original.is_rounded_down()
+    signs = signs_of(original)
+    is_rounded_down = signs == :rounded_down_for_cash
     reversal = if is_rounded_down and units == left.figure(figure) {
       // Even a first share could leave some net, and as much of a cash difference.
       all = left.negated()
@@ -50,7 +53,7 @@ internal fn take_off(edit left: Amount, original: Amount, portion: Portion) -> A
       }
 
       all
-    } else if left == original or not (is_rounded_down or original.has_one_sign()) {
+    } else if left == original or signs == :exchange {
       // A first reversal has no earlier rounding to make up for. In an exchange, the gross may be
       // next to nothing, so it can't say how much of the original should be back.
       share = left.times_ratio_giving(-part, whole, figure, -units)
@@ -73,7 +76,7 @@ internal fn take_off(edit left: Amount, original: Amount, portion: Portion) -> A
     spec before = left
     left = left.plus(reversal)
     prove if before == original { is_on_track(left, original) } by {
-      if parts_have_one_sign(original) and original.gross != 0 {
+      if subtotals_have_one_sign(original) and original.gross != 0 {
         share_is_on_track(reversal, original, left, part, whole)
       }
     }
@@ -85,7 +88,7 @@ internal fn take_off(edit left: Amount, original: Amount, portion: Portion) -> A
 }
 
 internal spec fn goes_by_what_is_left(left: Amount, original: Amount) -> Bool {
-  left == original or not (parts_have_one_sign(original) or is_rounded_down_for_cash(original))
+  left == original or not (subtotals_have_one_sign(original) or is_rounded_down_for_cash(original))
 }
 
 // What's been given back of the net and each charge is less than two minor units from its share of
@@ -108,7 +111,7 @@ spec fn is_near_share(units: Int, whole: Int, gross: Int, whole_gross: Int) -> B
 
 // If the original is one that has to stay in proportion, then it is, and it can go on being so.
 pub spec fn is_on_track(left: Amount, original: Amount) -> Bool {
-  if parts_have_one_sign(original) and original.gross != 0 and left != original {
+  if subtotals_have_one_sign(original) and original.gross != 0 and left != original {
     can_stay_in_proportion(left, original)
   }
 }
@@ -121,7 +124,7 @@ pub spec fn ends_with_its_gross(left: Amount, original: Amount) -> Bool {
 // Returns the reversal of `units` that keeps each component near its share of the original.
 fn in_proportion(original: Amount, left: Amount, figure: Figure, units: Int) -> Amount
     fails Problem {
-  proved require totals_have_one_sign(original) and is_part_of(left, original)
+  proved require totals_are_within_gross(original) and is_part_of(left, original)
   proved require 0 <= units <= left.figure(figure).abs()
   claim if succeeds {
     undoes_part_of(result, left) and result.figure(figure).abs() == units
@@ -186,7 +189,7 @@ fn figures_of(amount: Amount, names: [Text]) -> List<Int> {
 
 // Returns the names of the charges, and a component for the net and then for each of those.
 fn components_of(original: Amount, left: Amount) -> (List<Text>, List<Component>) {
-  proved require totals_have_one_sign(original) and is_part_of(left, original)
+  proved require totals_are_within_gross(original) and is_part_of(left, original)
   claim lists_charges(result.0, original) and describe(result.1, result.0, original, left)
   claim result.1.sum(each => each.whole) == original.gross.abs()
   claim result.1.sum(each => each.given) == original.gross.abs() - left.gross.abs()

@@ -71,19 +71,6 @@ internal fn Subtotal.is_part_of(self, whole: Subtotal) -> Bool {
   true
 }
 
-internal type Sign = Int where -1 <= it <= 1
-
-// Whether no component is against this `sign`, unless it's a cash difference.
-internal fn Subtotal.has_sign_but_for_cash(self, sign: Sign) -> Bool {
-  i128(sign) * @net >= 0
-    and (@schedule.is_for_cash() or @charges.all(units => i128(sign) * units >= 0))
-}
-
-// The size of its cash difference, if that's against a gross of this `sign`.
-internal fn Subtotal.taken_off_for_cash(self, sign: Sign) -> i128 {
-  if @schedule.is_for_cash() { max(-i128(sign) * @charges[0], 0) } else { 0 }
-}
-
 internal fn Subtotal.flat_charges(self) -> List<Int> {
   @schedule.charges.filter(charge => charge.rule is :flat(_)).map(flat => @charge(flat.name))
 }

@@ -66,30 +66,3 @@ proof fn first_charges_add_up(names: [Text], subtotal: Subtotal, count: Int) {
     first_charges_add_up(names, subtotal, count - 1)
   }
 }
-
-// No component is larger than the gross would be without the cash differences.
-proof fn components_are_bounded(subtotals: [Subtotal], sign: Int) {
-  require sign == 1 or sign == -1, subtotals.all(each => each.has_sign_but_for_cash(sign))
-
-  spec taken_off = subtotals.sum(each => each.taken_off_for_cash(sign))
-  spec unrounded = sign * subtotals.sum(each => each.gross) + taken_off
-  claim 0 <= sign * subtotals.sum(each => each.net) <= unrounded
-  claim every name: Text {
-    -taken_off <= sign * subtotals.sum(each => each.charge(name)) <= unrounded
-  }
-
-  if subtotals.last() is some(last) {
-    components_are_bounded(subtotals[..subtotals.size - 1], sign)
-    subtotal_is_bounded(last, sign)
-  }
-}
-
-proof fn subtotal_is_bounded(subtotal: Subtotal, sign: Int) {
-  require sign == 1 or sign == -1, subtotal.has_sign_but_for_cash(sign)
-
-  spec taken_off = subtotal.taken_off_for_cash(sign)
-  claim 0 <= sign * subtotal.net <= sign * subtotal.gross + taken_off
-  claim every name: Text {
-    -taken_off <= sign * subtotal.charge(name) <= sign * subtotal.gross + taken_off
-  }
-}

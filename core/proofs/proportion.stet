@@ -75,7 +75,7 @@ spec fn are_near_in_size(left: Amount, original: Amount) -> Bool {
 }
 
 proof fn proportion_ignores_signs(left: Amount, original: Amount) {
-  require totals_have_one_sign(original), original.gross != 0, is_part_of(left, original)
+  require totals_are_within_gross(original), original.gross != 0, is_part_of(left, original)
   claim is_in_proportion(left, original) == are_near_in_size(left, original)
 
   signs_are_ignored(original.net, left.net, original.gross, left.gross)
@@ -93,7 +93,7 @@ proof fn keeping_up_is_the_same(
   left: Amount,
   original: Amount,
 ) {
-  require totals_have_one_sign(original), original.gross != 0, is_part_of(left, original)
+  require totals_are_within_gross(original), original.gross != 0, is_part_of(left, original)
   require lists_charges(names, original), describe(components, names, original, left)
   require components.sum(each => each.given) == original.gross.abs() - left.gross.abs()
 
@@ -143,7 +143,7 @@ proof fn step_stays_on_track(
   before: [Component],
   after: [Component],
 ) {
-  require totals_have_one_sign(original), original.gross != 0, is_part_of(left, original)
+  require totals_are_within_gross(original), original.gross != 0, is_part_of(left, original)
   require lists_charges(names, original), describe(before, names, original, left)
   require before.sum(each => each.whole) == original.gross.abs()
   require before.sum(each => each.given) == original.gross.abs() - left.gross.abs()
@@ -215,7 +215,7 @@ proof fn share_leaves_room(
   names: [Text],
   later: Int,
 ) {
-  require totals_have_one_sign(original), original.gross != 0, is_part_of(left, original)
+  require totals_are_within_gross(original), original.gross != 0, is_part_of(left, original)
   require is_share(share, original, -part, whole), add_up(original, share, left)
   require lists_charges(names, original), later >= original.gross.abs() - left.gross.abs()
   claim needed_in_all(names, left, original, later) <= later
@@ -264,7 +264,7 @@ proof fn needs_fit(
 }
 
 proof fn share_is_on_track(share: Amount, original: Amount, left: Amount, part: Int, whole: Int) {
-  require totals_have_one_sign(original), original.gross != 0, is_part_of(left, original)
+  require totals_are_within_gross(original), original.gross != 0, is_part_of(left, original)
   require is_share(share, original, -part, whole), add_up(original, share, left)
   claim can_stay_in_proportion(left, original)
 

@@ -155,7 +155,9 @@ proof fn step_undoes_part(
   before: [Component],
   after: [Component],
 ) {
-  require totals_have_one_sign(original), is_part_of(left, original), lists_charges(names, original)
+  require totals_are_within_gross(original),
+    is_part_of(left, original),
+    lists_charges(names, original)
   require describe(before, names, original, left), is_step(reversal, original, names, before, after)
   require before.sum(each => each.whole) == original.gross.abs()
   require before.sum(each => each.given) == original.gross.abs() - left.gross.abs()
