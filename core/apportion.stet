@@ -5,7 +5,7 @@
 // away. A tiny component that was rounded up stays ahead for a long time, and the others have to
 // fall behind to make up for it.
 
-part offsetting, proofs/apportion
+part sides, offsetting, proofs/apportion, proofs/sides
 
 // The net or a charge, without its sign, and how much of it has been given back.
 internal data Component { whole: Int, given: Int } where 0 <= given <= whole

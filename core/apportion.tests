@@ -63,15 +63,16 @@ test "so is one of a sale with cash differences, and a refund of the net leaves 
   if wholes.sum(units => units.abs()) >= 3 * wholes.sum() or gross < 0 { return }
   if gross > wholes.sum() { return }
 
+  sides = Sides.new(wholes, lefts)
   var refunds = List<List<Int>>()
   if gross > 0 {
-    refunds.push(offset_gross(wholes, lefts, gross * share / 256))
+    refunds.push(sides.moves_to(offset_gross(sides, gross * share / 256)))
     expect refunds[0].sum() == gross * share / 256
   }
 
   units = lefts[0] * share / 256
   if units > 0 {
-    refund = offset_net(wholes, lefts, units)
+    refund = sides.moves_to(offset_net(sides, units))
     expect refund[0] == units and 0 <= refund.sum() < max(gross, 1)
     refunds.push(refund)
   }

@@ -10,56 +10,29 @@
 
 part of apportion
 
-// Both lists have every component, with a whole of 0 on the side that it isn't on.
-type Sides { positive: List<Component>, negative: List<Component> }
+// Gives back `units` more of the gross, which aren't the last of it.
+internal fn offset_gross(sides: Sides, units: Int) -> Sides {
+  require 0 <= units < sides.gross_left()
+  claim result.follow(sides) and result.given_sum() == sides.given_sum() + units
 
-fn Sides.new(wholes: [Int], lefts: [Int]) -> Sides {
-  require lefts.size == wholes.size
-
-  Sides {
-    positive: List.filled_by(
-      wholes.size,
-      at => Component.new(max(wholes[at], 0), max(lefts[at], 0)),
-    ),
-    negative: List.filled_by(
-      wholes.size,
-      at => Component.new(min(wholes[at], 0), min(lefts[at], 0)),
-    ),
-  }
-}
-
-// Each is between zero and its limit.
-internal spec fn are_within(figures: [Int], limits: [Int]) -> Bool {
-  figures.size == limits.size
-    and every at, limit in limits { min(limit, 0) <= figures[at] <= max(limit, 0) }
-}
-
-// Returns how much of each component goes with `units` of the gross, which isn't the last of it.
-internal fn offset_gross(wholes: [Int], lefts: [Int], units: Int) -> List<Int> {
-  require 0 <= units < lefts.sum()
-  proved require are_within(lefts, wholes)
-  claim are_within(result, lefts) and result.sum() == units
-
-  sides = Sides.new(wholes, lefts)
   total = sides.total()
   gross = sides.gross_given() + units
-  reached = part_of(total, gross, wholes.sum())
+  reached = part_of(total, gross, sides.gross())
   offset = sides.offset_at(reached)
-  sides.moves_to(Sides {
+  Sides {
     positive: allot_with_lead(sides.positive, gross + offset, reached, total),
     negative: allot_with_lead(sides.negative, offset, reached, total),
-  })
+  }
 }
 
 // The same for `units` of the net, which is the first component. It leaves some of the gross, if
 // there's any left.
-internal fn offset_net(wholes: [Int], lefts: [Int], units: Int) -> List<Int> {
-  require not lefts.is_empty(), 0 < units < lefts[0], lefts.sum() >= 0
-  proved require are_within(lefts, wholes)
-  claim are_within(result, lefts) and result[0] == units
-  claim 0 <= result.sum() < max(lefts.sum(), 1)
+internal fn offset_net(sides: Sides, units: Int) -> Sides {
+  require not sides.positive.is_empty(), sides.gross_left() >= 0
+  require 0 < units < sides.positive[0].whole - sides.positive[0].given
+  claim result.follow(sides) and result.positive[0].given == sides.positive[0].given + units
+  claim 0 <= result.given_sum() - sides.given_sum() < max(sides.left_sum(), 1)
 
-  sides = Sides.new(wholes, lefts)
   total = sides.total()
   net = Component { ..sides.positive[0], given: sides.positive[0].given + units }
   charges = sides.positive[1..]
@@ -69,17 +42,11 @@ internal fn offset_net(wholes: [Int], lefts: [Int], units: Int) -> List<Int> {
 
   // However far out a saved balance is, the refund neither charges nor pays more than is left.
   most = net.given + charged - sides.gross_given()
-  offset = sides.offset_at(reached).clamp(most - max(lefts.sum() - 1, 0), most)
-  sides.moves_to(Sides {
+  offset = sides.offset_at(reached).clamp(most - max(sides.gross_left() - 1, 0), most)
+  Sides {
     positive: [net] + allot_with_lead(charges, charged, reached, total),
     negative: allot_with_lead(sides.negative, offset, reached, total),
-  })
-}
-
-fn Sides.total(self) -> Int { @positive.sum(each => each.whole) }
-
-fn Sides.gross_given(self) -> Int {
-  @positive.sum(each => each.given) - @negative.sum(each => each.given)
+  }
 }
 
 // The gross that goes with `reached`.
@@ -113,19 +80,6 @@ fn Sides.reached_by(self, net: Component) -> Int {
   deadline = net.deadline(net.given, total)
   is_enough = @charged_at(deadline, net) >= minimums(charges, deadline, total).sum()
   if is_enough { deadline } else { deadline + 1 }
-}
-
-fn Sides.moves_to(self, after: Sides) -> List<Int> {
-  proved require follows(after.positive, @positive) and follows(after.negative, @negative)
-  proved require @negative.size == @positive.size
-  claim result.sum()
-    == (after.positive.sum(each => each.given) - @positive.sum(each => each.given))
-      - (after.negative.sum(each => each.given) - @negative.sum(each => each.given))
-
-  List.filled_by(@positive.size, at => {
-    (after.positive[at].given - @positive[at].given)
-      - (after.negative[at].given - @negative[at].given)
-  })
 }
 
 // Like `allot`, but `units` may be more than the components' shares.

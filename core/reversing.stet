@@ -6,8 +6,8 @@ import ./amount {
   Amount, add_up, charge_names, is_canceled, is_part_of, is_share, is_within, named_charges_add_up,
 }
 import ./apportion {
-  Component, are_all_given, can_keep_up, follows, give_gross, give_net, minimum, offset_gross,
-  offset_net, share_of, still_keep_up, sum_is_bounded,
+  Component, Sides, are_all_given, are_within, can_keep_up, follows, give_gross, give_net, minimum,
+  offset_gross, offset_net, share_of, still_keep_up, sum_is_bounded,
 }
 import ./problem { Problem }
 import ./signs {
@@ -63,14 +63,8 @@ internal fn take_off(edit left: Amount, original: Amount, portion: Portion) -> A
       }
 
       share
-    } else if is_rounded_down {
-      if original.gross < 0 {
-        offset_part(original.negated(), left.negated(), figure, -units)
-      } else {
-        offset_part(original, left, figure, units).negated()
-      }
     } else {
-      in_proportion(original, left, figure, units.abs())
+      share_of_original(original, left, signs, figure, units.abs())
     }
 
     spec before = left
@@ -121,88 +115,65 @@ pub spec fn ends_with_its_gross(left: Amount, original: Amount) -> Bool {
   if is_rounded_down_for_cash(original) and left.gross == 0 { is_canceled(left) }
 }
 
-// Returns the reversal of `units` that keeps each component near its share of the original.
-fn in_proportion(original: Amount, left: Amount, figure: Figure, units: Int) -> Amount
-    fails Problem {
-  proved require totals_are_within_gross(original) and is_part_of(left, original)
-  proved require 0 <= units <= left.figure(figure).abs()
+// Returns the reversal of `units` that keeps each component near its share of the original. A
+// credit is worked out as the sale that it mirrors.
+fn share_of_original(
+  original: Amount,
+  left: Amount,
+  signs: Signs,
+  figure: Figure,
+  units: Int,
+) -> Amount fails Problem {
+  proved require signs != :exchange and is_part_of(left, original)
+  proved require if signs == :one_sign { totals_are_within_gross(original) }
+  proved require 0 <= units <= as_sale(left.figure(figure), original)
   claim if succeeds {
-    undoes_part_of(result, left) and result.figure(figure).abs() == units
+    undoes_part_of(result, left) and paid(result.figure(figure), original) == units
   }
 
-  claim if succeeds and units == left.figure(figure).abs() { undoes(result, left) }
-  claim if succeeds and original.gross != 0 and can_stay_in_proportion(left, original) {
-    every later: Amount {
-      if add_up(left, result, later) { can_stay_in_proportion(later, original) }
-    }
+  claim if succeeds and signs == :one_sign {
+    stays_on_track(result, original, left)
+      and (units != left.figure(figure).abs() or undoes(result, left))
   }
 
-  (names, before) = components_of(original, left)
-  after = match figure {
-    :net => give_net(before, units)
-    :gross => give_gross(before, units)
+  claim if succeeds and signs != :one_sign and left.gross != 0 { result.gross != -left.gross }
+
+  (names, before) = sides_of(original, left)
+  proof positive_side_is_all(before, names, original, left)
+  after = match (signs, figure) {
+    (:one_sign, :net) => Sides { ..before, positive: give_net(before.positive, units) }
+    (:one_sign, :gross) => Sides { ..before, positive: give_gross(before.positive, units) }
+    (_, :net) => offset_net(before, units)
+    (_, :gross) => offset_gross(before, units)
   }
 
-  given = List.filled_by(before.size, at => after[at].given - before[at].given)
-  part = original.part(left, given[0], names, given[1..])
-  reversal = if original.gross < 0 { part } else { part.negated() }
-  proof step_undoes_part(reversal, original, left, names, before, after)
-  prove if original.gross != 0 and can_stay_in_proportion(left, original) {
-    every later: Amount {
-      if add_up(left, reversal, later) { can_stay_in_proportion(later, original) }
-    }
+  given = before.moves_to(after)
+  sale = original.part(left, given[0], names, given[1..])
+  reversal = if original.gross < 0 { sale } else { sale.negated() }
+  proof moves_undo_part(reversal, original, left, names, before, after)
+  prove if signs == :one_sign {
+    stays_on_track(reversal, original, left)
+      and (not are_all_given(after.positive) or undoes(reversal, left))
   } by {
-    step_stays_on_track(reversal, original, left, names, before, after)
+    moves_stay_on_track(reversal, original, left, names, before, after)
   }
 
   reversal
 }
 
-// Returns the part that goes with `units`, in a sale that's rounded down for cash. They aren't the
-// last of their figure.
-fn offset_part(original: Amount, left: Amount, figure: Figure, units: Int) -> Amount fails Problem {
-  proved require is_part_of(left, original)
-  claim if succeeds { is_part_of(result, left) and result.figure(figure) == units }
-  claim if succeeds and left.gross != 0 { result.gross != left.gross }
-
-  names = original.charges().keys()
-  wholes = figures_of(original, names)
-  lefts = figures_of(left, names)
-  prove lists_charges(names, original) and lists_charges(names, left)
-  proof listed_charges_add_up(names, left)
-  prove lefts.sum() == left.gross
-  given = match figure {
-    :net => offset_net(wholes, lefts, units)
-    :gross => offset_gross(wholes, lefts, units)
-  }
-
-  original.part(left, given[0], names, given[1..])
-}
-
-// Returns the net, and then each of the named charges.
-fn figures_of(amount: Amount, names: [Text]) -> List<Int> {
-  claim result == [amount.net] + names.map(name => amount.charged(name))
-
-  charges = amount.charges()
-  [amount.net] + names.map(name => charges[name])
-}
-
 // Returns the names of the charges, and a component for the net and then for each of those.
-fn components_of(original: Amount, left: Amount) -> (List<Text>, List<Component>) {
-  proved require totals_are_within_gross(original) and is_part_of(left, original)
-  claim lists_charges(result.0, original) and describe(result.1, result.0, original, left)
-  claim result.1.sum(each => each.whole) == original.gross.abs()
-  claim result.1.sum(each => each.given) == original.gross.abs() - left.gross.abs()
+fn sides_of(original: Amount, left: Amount) -> (List<Text>, Sides) {
+  proved require is_part_of(left, original)
+  claim lists_charges(result.0, original) and stand_for(result.1, result.0, original, left)
 
-  wholes = original.charges()
-  lefts = left.charges()
-  names = wholes.keys()
-  charges = names.map(name => Component.new(wholes[name], lefts[name]))
+  sign = if original.gross < 0 { -1 } else { 1 }
+  charged = original.charges()
+  charges_left = left.charges()
+  names = charged.keys()
+  wholes = [sign * original.net] + names.map(name => sign * charged[name])
+  lefts = [sign * left.net] + names.map(name => sign * charges_left[name])
   prove lists_charges(names, original) and lists_charges(names, left)
-  proof charges_add_up(names, original)
-  proof charges_add_up(names, left)
-  prove charges.sum(each => each.whole) == names.sum(name => original.charged(name).abs())
-  prove charges.sum(each => each.given)
-    == names.sum(name => original.charged(name).abs()) - names.sum(name => left.charged(name).abs())
-  (names, [Component.new(original.net, left.net)] + charges)
+  proof figures_add_up(wholes, names, original, original)
+  proof figures_add_up(lefts, names, left, original)
+  (names, Sides.new(wholes, lefts))
 }

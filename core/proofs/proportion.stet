@@ -299,3 +299,37 @@ proof fn share_is_on_track(share: Amount, original: Amount, left: Amount, part: 
     }
   }
 }
+
+// If what's left can stay in proportion, it still can after this reversal.
+spec fn stays_on_track(reversal: Amount, original: Amount, left: Amount) -> Bool {
+  if original.gross != 0 and can_stay_in_proportion(left, original) {
+    every later: Amount {
+      if add_up(left, reversal, later) { can_stay_in_proportion(later, original) }
+    }
+  }
+}
+
+proof fn moves_stay_on_track(
+  reversal: Amount,
+  original: Amount,
+  left: Amount,
+  names: List<Text>,
+  before: Sides,
+  after: Sides,
+) {
+  require totals_are_within_gross(original),
+    is_part_of(left, original),
+    lists_charges(names, original)
+  require stand_for(before, names, original, left),
+    makes_moves(reversal, original, names, before, after)
+  require after.negative == before.negative, still_keep_up(after.positive, before.positive)
+  require undoes_part_of(reversal, left)
+  claim stays_on_track(reversal, original, left)
+  claim if are_all_given(after.positive) { undoes(reversal, left) }
+
+  positive_side_is_all(before, names, original, left)
+  step_undoes_all(reversal, original, left, names, before.positive, after.positive)
+  if original.gross != 0 and can_stay_in_proportion(left, original) {
+    step_stays_on_track(reversal, original, left, names, before.positive, after.positive)
+  }
+}

@@ -147,7 +147,74 @@ spec fn paid(units: Int, original: Amount) -> Int {
   if original.gross < 0 { units } else { -units }
 }
 
-proof fn step_undoes_part(
+// A figure of `original`, or of a part of it, with the sign that it would have in a sale.
+spec fn as_sale(units: Int, original: Amount) -> Int { -paid(units, original) }
+
+// The net of `amount` and then each named charge, with the signs that they'd have in a sale.
+spec fn figures_of(amount: Amount, names: [Text], original: Amount) -> [Int] {
+  [as_sale(amount.net, original)] + names.map(name => as_sale(amount.charged(name), original))
+}
+
+proof fn figures_add_up(figures: [Int], names: [Text], amount: Amount, original: Amount) {
+  require lists_charges(names, amount), figures == figures_of(amount, names, original)
+  claim figures.sum() == as_sale(amount.gross, original)
+
+  listed_charges_add_up(names, amount)
+}
+
+spec fn stand_for(sides: Sides, names: [Text], original: Amount, left: Amount) -> Bool {
+  sides.are_of(figures_of(original, names, original), figures_of(left, names, original))
+    and sides.whole_sum() == original.gross.abs()
+    and sides.left_sum() == left.gross.abs()
+}
+
+// Whether `reversal` gives back just what `after` has given and `before` hasn't, on both sides.
+spec fn makes_moves(
+  reversal: Amount,
+  original: Amount,
+  names: [Text],
+  before: Sides,
+  after: Sides,
+) -> Bool {
+  after.follow(before)
+    and paid(reversal.net, original) == before.moved(after, 0)
+    and paid(reversal.gross, original) == after.given_sum() - before.given_sum()
+    and every at in 0..names.size {
+      paid(reversal.charged(names[at]), original) == before.moved(after, at + 1)
+    }
+    and every name: Text { names.has(name) or reversal.charged(name) == 0 }
+}
+
+proof fn moves_undo_part(
+  reversal: Amount,
+  original: Amount,
+  left: Amount,
+  names: [Text],
+  before: Sides,
+  after: Sides,
+) {
+  require is_part_of(left, original), lists_charges(names, original)
+  require stand_for(before, names, original, left),
+    makes_moves(reversal, original, names, before, after)
+  require 0 <= after.given_sum() - before.given_sum() <= before.left_sum()
+  claim undoes_part_of(reversal, left)
+}
+
+// With one sign, the positive side is the whole amount.
+proof fn positive_side_is_all(sides: Sides, names: [Text], original: Amount, left: Amount) {
+  require is_part_of(left, original), stand_for(sides, names, original, left)
+  claim if totals_are_within_gross(original) {
+    describe(sides.positive, names, original, left)
+      and sides.positive.sum(each => each.whole) == original.gross.abs()
+      and sides.positive.sum(each => each.given) == original.gross.abs() - left.gross.abs()
+  }
+
+  prove if totals_are_within_gross(original) {
+    every each in sides.negative { each.whole == 0 }
+  }
+}
+
+proof fn step_undoes_all(
   reversal: Amount,
   original: Amount,
   left: Amount,
@@ -161,12 +228,8 @@ proof fn step_undoes_part(
   require describe(before, names, original, left), is_step(reversal, original, names, before, after)
   require before.sum(each => each.whole) == original.gross.abs()
   require before.sum(each => each.given) == original.gross.abs() - left.gross.abs()
-  claim undoes_part_of(reversal, left)
   claim if are_all_given(after) { undoes(reversal, left) }
 
-  prove before.sum(each => each.given)
-    <= after.sum(each => each.given)
-    <= before.sum(each => each.whole)
   prove if are_all_given(after) {
     after.sum(each => each.given) == before.sum(each => each.whole)
   }
