@@ -41,106 +41,84 @@ internal fn take_off(edit left: Amount, original: Amount, portion: Portion) -> A
   claim if is_on_track(old left, original) { is_on_track(left, original) }
   claim if ends_with_its_gross(old left, original) { ends_with_its_gross(left, original) }
 
-  Portion { figure, units, part, whole } = portion
+  signs = signs_of(original)
+  is_last = portion.units == left.figure(portion.figure)
   {
-    signs = signs_of(original)
-    is_rounded_down = signs == :rounded_down_for_cash
-    reversal = if is_rounded_down and units == left.figure(figure) {
-      // Even a first share could leave some net, and as much of a cash difference.
-      all = left.negated()
-      prove if left == original { is_share(all, left, -part, whole) } by {
-        all_is_a_share(all, left, part, whole)
-      }
-
-      all
-    } else if left == original or signs == :exchange {
-      // A first reversal has no earlier rounding to make up for. In an exchange, the gross may be
-      // next to nothing, so it can't say how much of the original should be back.
-      share = left.times_ratio_giving(-part, whole, figure, -units)
-      proof share_undoes_part(share, left, part, whole)
-      prove if is_rounded_down and figure == :net { share.gross != -left.gross } by {
-        some_gross_is_left(left.net, -share.net, left.gross, -share.gross, part, whole)
-      }
-
-      share
-    } else {
-      share_of_original(original, left, signs, figure, units.abs())
+    reversal = match method_for(signs, is_first: left == original, is_last) {
+      :everything => everything(left, portion)
+      :share_of_what_is_left => share_of_what_is_left(left, portion)
+      :share_of_original => share_of_original(left, original, signs, portion)
     }
 
-    spec before = left
     left = left.plus(reversal)
-    prove if before == original { is_on_track(left, original) } by {
-      if subtotals_have_one_sign(original) and original.gross != 0 {
-        share_is_on_track(reversal, original, left, part, whole)
-      }
-    }
-
     reversal
   } catch _ {
     panic("no part of an amount is larger than the whole")
   }
 }
 
-internal spec fn goes_by_what_is_left(left: Amount, original: Amount) -> Bool {
-  left == original or not (subtotals_have_one_sign(original) or is_rounded_down_for_cash(original))
+type Method = everything | share_of_what_is_left | share_of_original
+
+// A reversal `is_last` if it takes all that's left of its figure.
+table method_for(signs: Signs, is_first: Bool, is_last: Bool) -> Method {
+  // Even a first share of such a bill could leave some net, and as much of a cash difference.
+  :rounded_down_for_cash              | _     | true => :everything
+  // There's no earlier rounding to make up for.
+  _                                   | true  | _    => :share_of_what_is_left
+  // The gross may be next to nothing, so it can't say how much of the original should be back.
+  :exchange                           | _     | _    => :share_of_what_is_left
+  :one_sign or :rounded_down_for_cash | false | _    => :share_of_original
 }
 
-// What's been given back of the net and each charge is less than two minor units from its share of
-// the original, going by how much of the gross has been given back.
-pub spec fn is_in_proportion(left: Amount, original: Amount) -> Bool {
-  given = original.gross - left.gross
-  is_near_share(original.net - left.net, original.net, given, original.gross) and every name: Text {
-    is_near_share(
-      original.charged(name) - left.charged(name),
-      original.charged(name),
-      given,
-      original.gross,
-    )
+// Returns the reversal of all that's left.
+fn everything(left: Amount, portion: Portion) -> Amount {
+  proved require portion.fits(left) and portion.units == left.figure(portion.figure)
+  claim undoes(result, left)
+  claim if is_under_twice_its_gross(left) {
+    is_share(result, left, -portion.part, portion.whole)
+  } by {
+    all_is_a_share(result, left, portion.part, portion.whole)
   }
+
+  left.negated()
 }
 
-spec fn is_near_share(units: Int, whole: Int, gross: Int, whole_gross: Int) -> Bool {
-  (units * whole_gross - whole * gross).abs() < 2 * whole_gross.abs()
-}
-
-// If the original is one that has to stay in proportion, then it is, and it can go on being so.
-pub spec fn is_on_track(left: Amount, original: Amount) -> Bool {
-  if subtotals_have_one_sign(original) and original.gross != 0 and left != original {
-    can_stay_in_proportion(left, original)
+// Returns the reversal that's the portion's plain share of what's left.
+fn share_of_what_is_left(left: Amount, portion: Portion) -> Amount fails Problem {
+  proved require portion.fits(left)
+  claim if succeeds {
+    result.figure(portion.figure) == -portion.units
+      and is_share(result, left, -portion.part, portion.whole)
+      and is_good_start(result, left, portion)
   }
-}
 
-// If the original is rounded down for cash, nothing is left of it once its gross is back.
-pub spec fn ends_with_its_gross(left: Amount, original: Amount) -> Bool {
-  if is_rounded_down_for_cash(original) and left.gross == 0 { is_canceled(left) }
+  share = left.times_ratio_giving(-portion.part, portion.whole, portion.figure, -portion.units)
+  proof share_is_good_start(share, left, portion)
+  share
 }
 
 // Returns the reversal of `units` that keeps each component near its share of the original. A
 // credit is worked out as the sale that it mirrors.
-fn share_of_original(
-  original: Amount,
-  left: Amount,
-  signs: Signs,
-  figure: Figure,
-  units: Int,
-) -> Amount fails Problem {
+fn share_of_original(left: Amount, original: Amount, signs: Signs, portion: Portion) -> Amount
+    fails Problem {
   proved require signs != :exchange and is_part_of(left, original)
   proved require if signs == :one_sign { totals_are_within_gross(original) }
-  proved require 0 <= units <= as_sale(left.figure(figure), original)
+  proved require is_within(portion.units, left.figure(portion.figure))
   claim if succeeds {
-    undoes_part_of(result, left) and paid(result.figure(figure), original) == units
+    undoes_part_of(result, left) and result.figure(portion.figure) == -portion.units
   }
 
   claim if succeeds and signs == :one_sign {
     stays_on_track(result, original, left)
-      and (units != left.figure(figure).abs() or undoes(result, left))
+      and (portion.units != left.figure(portion.figure) or undoes(result, left))
   }
 
   claim if succeeds and signs != :one_sign and left.gross != 0 { result.gross != -left.gross }
 
+  units = portion.units.abs()
   (names, before) = sides_of(original, left)
   proof positive_side_is_all(before, names, original, left)
-  after = match (signs, figure) {
+  after = match (signs, portion.figure) {
     (:one_sign, :net) => Sides { ..before, positive: give_net(before.positive, units) }
     (:one_sign, :gross) => Sides { ..before, positive: give_gross(before.positive, units) }
     (_, :net) => offset_net(before, units)

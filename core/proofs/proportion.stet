@@ -3,6 +3,31 @@
 
 part of reversing
 
+// What's been given back of the net and each charge is less than two minor units from its share of
+// the original, going by how much of the gross has been given back.
+pub spec fn is_in_proportion(left: Amount, original: Amount) -> Bool {
+  given = original.gross - left.gross
+  is_near_share(original.net - left.net, original.net, given, original.gross) and every name: Text {
+    is_near_share(
+      original.charged(name) - left.charged(name),
+      original.charged(name),
+      given,
+      original.gross,
+    )
+  }
+}
+
+spec fn is_near_share(units: Int, whole: Int, gross: Int, whole_gross: Int) -> Bool {
+  (units * whole_gross - whole * gross).abs() < 2 * whole_gross.abs()
+}
+
+// If the original is one that has to stay in proportion, then it is, and it can go on being so.
+pub spec fn is_on_track(left: Amount, original: Amount) -> Bool {
+  if subtotals_have_one_sign(original) and original.gross != 0 and left != original {
+    can_stay_in_proportion(left, original)
+  }
+}
+
 // This is `can_keep_up`, in terms of amounts.
 spec fn can_stay_in_proportion(left: Amount, original: Amount) -> Bool {
   opaque

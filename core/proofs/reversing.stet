@@ -2,6 +2,15 @@
 
 part of reversing
 
+internal spec fn goes_by_what_is_left(left: Amount, original: Amount) -> Bool {
+  left == original or not (subtotals_have_one_sign(original) or is_rounded_down_for_cash(original))
+}
+
+// If the original is rounded down for cash, nothing is left of it once its gross is back.
+pub spec fn ends_with_its_gross(left: Amount, original: Amount) -> Bool {
+  if is_rounded_down_for_cash(original) and left.gross == 0 { is_canceled(left) }
+}
+
 spec fn undoes_part_of(reversal: Amount, left: Amount) -> Bool {
   is_within(-reversal.net, left.net)
     and is_within(-reversal.gross, left.gross)
@@ -54,6 +63,45 @@ proof fn some_gross_is_left(
   require net_given != net, net_given * whole == net * part
   require 2 * (gross_given * whole - gross * part).abs() <= whole
   claim gross_given != gross
+}
+
+// What later reversals need of a share. It's within the amount, and is all of it if the portion is.
+// It leaves a plain sale on track, and a cash bill with some gross for any net that's left.
+spec fn is_good_start(share: Amount, amount: Amount, portion: Portion) -> Bool {
+  undoes_part_of(share, amount)
+    and (portion.part < portion.whole or undoes(share, amount))
+    and (if subtotals_have_one_sign(amount) and amount.gross != 0 {
+      every left: Amount {
+        if add_up(amount, share, left) { can_stay_in_proportion(left, amount) }
+      }
+    })
+    and (if is_under_twice_its_gross(amount) and portion.units != amount.figure(portion.figure) {
+      share.gross != -amount.gross
+    })
+}
+
+proof fn share_is_good_start(share: Amount, amount: Amount, portion: Portion) {
+  require portion.fits(amount), share.figure(portion.figure) == -portion.units
+  require is_share(share, amount, -portion.part, portion.whole)
+  require if portion.figure == :net {
+    2 * (share.gross * portion.whole + amount.gross * portion.part).abs() <= portion.whole
+  }
+
+  claim is_good_start(share, amount, portion)
+
+  Portion { figure, units, part, whole } = portion
+  share_undoes_part(share, amount, part, whole)
+  if is_under_twice_its_gross(amount) and figure == :net and units != amount.net {
+    some_gross_is_left(amount.net, -share.net, amount.gross, -share.gross, part, whole)
+  }
+
+  if subtotals_have_one_sign(amount) and amount.gross != 0 {
+    prove every left: Amount {
+      if add_up(amount, share, left) { can_stay_in_proportion(left, amount) }
+    } by {
+      share_is_on_track(share, amount, left, part, whole)
+    }
+  }
 }
 
 // Every charge that isn't 0 is named, and none twice.
