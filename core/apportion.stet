@@ -111,28 +111,28 @@ internal fn give_net(components: [Component], units: Int) -> List<Component> {
   net = Component { ..components[0], given: components[0].given + units }
   charges = components[1..]
   total = components.sum(each => each.whole)
-  nearest = part_of(total, net.given, net.whole)
-  proof whole_net_takes_all(net, charges, nearest, total)
-  charged = nearest - net.given
-  is_enough = charged >= minimums(charges, nearest, total).sum()
-    and charged >= shares(charges, nearest, total).sum() - 1
-  if is_enough {
-    allotted = allot(charges, charged, nearest, total)
+  reached = reached_by(net, charges, total, figure => figure - net.given)
+  charged = max(reached - net.given, minimum_sum(charges, reached, total))
 
-    // Without this, what the lemma requires is only proved by the longer search.
-    prove follows([net] + allotted, components)
-    proof nearest_keeps_up(net, allotted, components, nearest, total)
-    proof all_or_less_is_given(allotted, charges)
-    return [net] + allotted
-  }
-
-  // One charge that goes short can always catch up, but several may not, as the net has jumped the
-  // queue. So the gross goes on to the net's deadline, by which time it would have had its turn.
-  deadline = net.deadline(net.given, total)
-  needed = max(deadline - net.given, minimums(charges, deadline, total).sum())
-  allotted = allot(charges, needed, deadline, total)
-  proof deadline_keeps_up(net, allotted, components, deadline, total)
+  // Without this, what `allot` requires is only proved by the longer search.
+  prove (reached - net.given - 1) * total < charges.sum(each => each.whole) * reached
+  allotted = allot(charges, charged, reached, total)
+  proof net_keeps_up(net, allotted, components, reached, total)
   [net] + allotted
+}
+
+// Returns how much of the `total` goes with what the `net` has given. `charged_at` says what such a
+// figure would leave for the charges.
+//
+// It's the nearest figure, even if one charge then goes short, since that one can always catch up.
+// Several may not, as the net has jumped the queue. So the figure then goes on to the net's
+// deadline, by which time it would have had its turn.
+fn reached_by(net: Component, charges: [Component], total: Int, charged_at: fn(Int) -> Int) -> Int {
+  nearest = part_of(total, net.given, net.whole)
+  charged = charged_at(nearest)
+  is_enough = charged >= minimum_sum(charges, nearest, total)
+    and charged >= charges.sum(each => max(each.given, each.share(nearest, total))) - 1
+  if is_enough { nearest } else { net.deadline(net.given, total) }
 }
 
 // Returns `part / whole` of `units`, to the nearest unit.
@@ -191,6 +191,12 @@ fn minimums(components: [Component], reached: Int, total: Int) -> List<Int> {
   claim result == components.map(each => minimum(each.whole, each.given, reached, total))
 
   components.map(each => max(each.given, each.share(reached, total) - 1))
+}
+
+fn minimum_sum(components: [Component], reached: Int, total: Int) -> Int {
+  claim result == components.sum(each => minimum(each.whole, each.given, reached, total))
+
+  components.sum(each => max(each.given, each.share(reached, total) - 1))
 }
 
 // Starts each at its low, and raises them to their highs, lowest rank first, until they add up to

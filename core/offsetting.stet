@@ -36,7 +36,7 @@ internal fn offset_net(sides: Sides, units: Int) -> Sides {
   total = sides.total()
   net = Component { ..sides.positive[0], given: sides.positive[0].given + units }
   charges = sides.positive[1..]
-  reached = sides.reached_by(net)
+  reached = sides.reached_for(net)
   charged = sides.charged_at(reached, net)
     .clamp(charges.sum(each => each.given), maximums(charges, reached, total).sum())
 
@@ -59,8 +59,8 @@ fn Sides.gross_at(self, reached: Int) -> Int {
 fn Sides.offset_at(self, reached: Int) -> Int {
   total = @total()
   gross = @gross_at(reached)
-  own_least = minimums(@negative, reached, total).sum()
-  others_least = minimums(@positive, reached, total).sum() - gross
+  own_least = minimum_sum(@negative, reached, total)
+  others_least = minimum_sum(@positive, reached, total) - gross
   min(max(reached - gross, max(own_least, others_least)), maximums(@negative, reached, total).sum())
 }
 
@@ -69,17 +69,17 @@ fn Sides.charged_at(self, reached: Int, net: Component) -> Int {
   @gross_at(reached) + @offset_at(reached) - net.given
 }
 
-// As in `give_net`, it's the nearest figure, unless the net would keep several charges short.
-fn Sides.reached_by(self, net: Component) -> Int {
+// Returns `reached` for a refund of the net.
+//
+// At the net's deadline, the charges may still lack a unit of their minimums. `give_net` just gives
+// it to them, but here the gross and the differences go by `reached`, so that has to move instead.
+// One past the deadline, the net is a unit short, as it may be, and the charges get that unit.
+fn Sides.reached_for(self, net: Component) -> Int {
   total = @total()
   charges = @positive[1..]
-  nearest = part_of(total, net.given, net.whole)
-  enough = max(minimums(charges, nearest, total).sum(), shares(charges, nearest, total).sum() - 1)
-  if @charged_at(nearest, net) >= enough { return nearest }
-
-  deadline = net.deadline(net.given, total)
-  is_enough = @charged_at(deadline, net) >= minimums(charges, deadline, total).sum()
-  if is_enough { deadline } else { deadline + 1 }
+  reached = reached_by(net, charges, total, figure => @charged_at(figure, net))
+  is_enough = @charged_at(reached, net) >= minimum_sum(charges, reached, total)
+  if is_enough { reached } else { reached + 1 }
 }
 
 // Like `allot`, but `units` may be more than the components' shares.

@@ -223,6 +223,44 @@ proof fn shortfall_is_bounded(components: [Component], reached: Int, later: Int,
   }
 }
 
+// Whether `reached` is the nearest figure to the net's, and leaves at most one charge short.
+spec fn is_near_enough(net: Component, charges: [Component], reached: Int, total: Int) -> Bool {
+  charged = reached - net.given
+  2 * (reached * net.whole - total * net.given).abs() <= net.whole
+    and charged >= charges.sum(each => minimum(each.whole, each.given, reached, total))
+    and charged >= charges.sum(each => max(each.given, share_of(each.whole, reached, total))) - 1
+}
+
+proof fn net_keeps_up(
+  net: Component,
+  charges: [Component],
+  before: [Component],
+  reached: Int,
+  total: Int,
+) {
+  require total == before.sum(each => each.whole), total > 0, follows([net] + charges, before)
+  require net.given > 0,
+    follows(charges, before[1..]),
+    is_fair(charges, before[1..], reached, total)
+  require is_near_enough(net, before[1..], reached, total)
+    or is_deadline(reached, net.whole, net.given, total)
+  require charges.sum(each => each.given) == max(
+    reached - net.given,
+    before[1..].sum(each => minimum(each.whole, each.given, reached, total)),
+  )
+  claim still_keep_up([net] + charges, before)
+  claim if net.given == net.whole { are_all_given([net] + charges) }
+
+  if is_near_enough(net, before[1..], reached, total) {
+    whole_net_takes_all(net, before[1..], reached, total)
+    nearest_keeps_up(net, charges, before, reached, total)
+  } else {
+    deadline_keeps_up(net, charges, before, reached, total)
+  }
+
+  all_or_less_is_given(charges, before[1..])
+}
+
 proof fn nearest_keeps_up(
   net: Component,
   charges: [Component],
