@@ -9,10 +9,11 @@ import ./charge { Charge, Percent }
 import ./discount
 import ./pricing
 import ./problem { Problem, check_part, is_part }
+import ./ratio { Ratio }
 import ./rounding { is_percent_of, is_rounded, to_multiple }
-import ./scaling { Ratio, apportioned, listed, multiplied, scaled }
+import ./scaling { apportioned, listed, scaled }
 import ./schedule { Schedule }
-import ./subtotal { Figure, Subtotal, merged }
+import ./subtotal { Figure, Subtotal, merged, multiplied }
 import ./summary { SummaryRow, summarize }
 
 pub type Amount {

@@ -135,7 +135,29 @@ proof fn sums_add_up(a: [Int], b: [Int], totals: [Int]) {
   if last >= 0 { sums_add_up(a[..last], b[..last], totals[..last]) }
 }
 
-internal fn Subtotal.times(self, count: Int) -> Subtotal fails Problem {
+// Multiplies by a whole number, which needs no rounding.
+internal fn multiplied(subtotals: [Subtotal], count: Int) -> List<Subtotal> fails Problem {
+  claim if succeeds { are_multiples(result, subtotals, count) }
+
+  var products = List<Subtotal>()
+  for done, subtotal in subtotals {
+    invariant are_multiples(products, subtotals[..done], count)
+
+    products.push(subtotal.times(count))
+  }
+
+  products
+}
+
+internal spec fn are_multiples(products: [Subtotal], subtotals: [Subtotal], factor: Int) -> Bool {
+  products.sum(each => each.net) == factor * subtotals.sum(each => each.net)
+    and products.sum(each => each.gross) == factor * subtotals.sum(each => each.gross)
+    and every name: Text {
+      products.sum(each => each.charge(name)) == factor * subtotals.sum(each => each.charge(name))
+    }
+}
+
+fn Subtotal.times(self, count: Int) -> Subtotal fails Problem {
   claim if succeeds {
     result.net == @net * count
       and result.gross == @gross * count
