@@ -3,6 +3,7 @@
 part proofs/scaling
 
 import ./apportion { Component, give_gross, part_of }
+import ./cash { is_cash_schedule }
 import ./charge { Charge, no_rate }
 import ./problem { Problem }
 import ./ratio { Ratio }
@@ -260,7 +261,7 @@ fn kinds_of(subtotals: [Subtotal]) -> List<Int> {
     percentages = subtotal.schedule.charges.filter(charge => charge.rule is :percent(_))
     next = seen.size
     kinds.push(
-      if subtotal.schedule.is_for_cash() { -1 } else { seen.get_or_insert(percentages, next) }
+      if is_cash_schedule(subtotal.schedule) { -1 } else { seen.get_or_insert(percentages, next) }
     )
   }
 

@@ -84,11 +84,6 @@ internal fn Schedule.levies_on(self, name: Str) -> Bool {
   @charges.any(charge => charge.rule is :percent(percentage) and percentage.on.names().has(name))
 }
 
-// Whether it's one that a cash difference is kept under.
-internal fn Schedule.is_for_cash(self) -> Bool {
-  @charges.size == 1 and @charges[0].rule is :flat(0)
-}
-
 // Turns one charge into a flat one, so that pricing takes its figure as given.
 internal fn Schedule.with_flat_at(self, at: Int) -> Schedule {
   var charges = copy @charges.value

@@ -3,6 +3,7 @@
 part proofs/signs
 
 import ./amount { Amount }
+import ./cash { is_cash_schedule }
 import ./subtotal { Subtotal }
 
 // The signs of an amount's components, counting each schedule's separately.
@@ -40,10 +41,11 @@ type Sign = Int where -1 <= it <= 1
 // Whether no component is against this `sign`, unless it's a cash difference.
 fn has_sign_but_for_cash(subtotal: Subtotal, sign: Sign) -> Bool {
   i128(sign) * subtotal.net >= 0
-    and (subtotal.schedule.is_for_cash() or subtotal.charges.all(units => i128(sign) * units >= 0))
+    and (is_cash_schedule(subtotal.schedule)
+      or subtotal.charges.all(units => i128(sign) * units >= 0))
 }
 
 // The size of its cash difference, if that's against a gross of this `sign`.
 fn taken_off_for_cash(subtotal: Subtotal, sign: Sign) -> i128 {
-  if subtotal.schedule.is_for_cash() { max(-i128(sign) * subtotal.charges[0], 0) } else { 0 }
+  if is_cash_schedule(subtotal.schedule) { max(-i128(sign) * subtotal.charges[0], 0) } else { 0 }
 }
