@@ -11,7 +11,7 @@ import ./pricing
 import ./problem { Problem, check_part, is_part }
 import ./ratio { Ratio }
 import ./rounding { is_percent_of, is_rounded, to_multiple }
-import ./scaling { apportioned, listed, scaled }
+import ./scaling { scaled }
 import ./schedule { Schedule }
 import ./subtotal { Figure, Subtotal, merged, multiplied }
 import ./summary { SummaryRow, summarize }
@@ -111,7 +111,7 @@ pub spec fn Amount.charged(self, name: Str) -> Int { @subtotals.sum(each => each
 // The part of that total which is at one rate, as in a row of the summary. The rate is in the units
 // of a Percent, and is -1 for a flat charge.
 pub spec fn Amount.charged_at(self, name: Str, rate: Int) -> Int {
-  @subtotals.sum(each => each.charge_at(name, rate))
+  @subtotals.sum(each => each.charge_at(name, :only(rate)))
 }
 
 // Lets one claim cover the net, the gross and each charge.
@@ -336,19 +336,6 @@ internal fn Amount.could_be_discounted_from(self, whole: Amount) -> Bool {
     and @could_be_left_of(whole)
     and @subtotals.map(each => each.flat_charges())
       == whole.subtotals.map(each => each.flat_charges())
-}
-
-// Returns a part of what's `left` of this amount, which has that net and those charges. It has
-// the signs of a sale, even if this is a credit.
-internal fn Amount.part(self, left: Amount, net: Int, names: [Text], charges: [Int]) -> Amount
-    fails Problem {
-  proved require names.all_distinct(name => name)
-  claim if succeeds { result.net == net and result.gross == net + charges.sum() }
-  claim if succeeds {
-    every name: Text { result.charged(name) == listed(names, charges, name) }
-  }
-
-  Amount.of(@fixed, apportioned(@subtotals, left.subtotals, net, names, charges))
 }
 
 // Returns the amount that cancels this one.

@@ -34,7 +34,7 @@ pub fn Charge.percent(
   Charge { name, rule: :percent(Percentage { rate, on, rounding }) }
 }
 
-// Stands for the rate of a figure that has none.
+// Stands for the rate of a net or a flat charge, which have none. It sorts before every real rate.
 internal const no_rate = -1
 
 // Its rate in the units of a Percent, or `no_rate` if it's flat.

@@ -9,6 +9,7 @@ import ./apportion {
   Component, Sides, are_all_given, are_within, can_keep_up, follows, give_gross, give_net, minimum,
   offset_gross, offset_net, share_of, still_keep_up, sum_is_bounded,
 }
+import ./distributing { distributed }
 import ./problem { Problem }
 import ./signs {
   Signs, is_rounded_down_for_cash, is_under_twice_its_gross, signs_of, subtotals_have_one_sign,
@@ -126,7 +127,8 @@ fn share_of_original(left: Amount, original: Amount, signs: Signs, portion: Port
   }
 
   given = before.moves_to(after)
-  sale = original.part(left, given[0], names, given[1..])
+  subtotals = distributed(original.subtotals, left.subtotals, given[0], names, given[1..])
+  sale = Amount.of(original.fixed, subtotals)
   reversal = if original.gross < 0 { sale } else { sale.negated() }
   proof moves_undo_part(reversal, original, left, names, before, after)
   prove if signs == :one_sign {

@@ -74,9 +74,12 @@ internal fn Schedule.has_percentage(self, name: Str) -> Bool {
   @charges.any(charge => charge.name == name and charge.rule is :percent(_))
 }
 
-// `rate` is as `Charge.rate_units` gives it, or none for any rate.
-internal spec fn Schedule.has_rate(self, name: Str, rate: Int?) -> Bool {
-  units = rate else return true
+// Lets one claim cover both a charge's total and its part at one rate, which is as
+// `Charge.rate_units` gives it.
+internal spec type Rates = all_rates | only(Int)
+
+internal spec fn Schedule.has_rate(self, name: Str, rates: Rates) -> Bool {
+  :only(units) = rates else return true
   @position(name) is some(at) and @charges[at].rate_units() == units
 }
 

@@ -2,7 +2,7 @@
 
 import json { Json }
 import ./problem { Problem, is_part }
-import ./schedule { Schedule }
+import ./schedule { Rates, Schedule }
 
 // The figure before the charges, or the one after them.
 pub type Figure = net | gross
@@ -51,9 +51,42 @@ internal spec fn Subtotal.charge_among(self, count: Int, name: Str) -> Int {
   if @schedule.position(name) is some(at) and at < count { @charges[at] } else { 0 }
 }
 
-// The charge `name`, if it has this rate.
-internal spec fn Subtotal.charge_at(self, name: Str, rate: Int?) -> Int {
-  if @schedule.has_rate(name, rate) { @charge(name) } else { 0 }
+// The charge `name`, if it has one of these rates.
+internal spec fn Subtotal.charge_at(self, name: Str, rates: Rates) -> Int {
+  if @schedule.has_rate(name, rates) { @charge(name) } else { 0 }
+}
+
+// Where a subtotal keeps one of its components.
+internal type Place = net | charge(at: Int)
+
+internal fn Subtotal.units_at(self, place: Place) -> Int {
+  match place {
+    :net => @net
+    :charge(at) => @charges[at]
+  }
+}
+
+// Adds `units` to one component, and so to the gross.
+internal fn Subtotal.add_at(edit self, place: Place, units: Int) fails Problem {
+  claim @schedule == old @schedule
+  claim if succeeds {
+    @gross == old @gross + units and @net == old @net + (if place is :net { units } else { 0 })
+  }
+
+  claim if succeeds {
+    every name: Text {
+      @charge(name)
+        == (old self).charge(name)
+          + (if place is :charge(at) and @schedule.position(name) == at { units } else { 0 })
+    }
+  }
+
+  sum = narrow(i128(@units_at(place)) + units)
+  @gross = narrow(i128(@gross) + units)
+  match place {
+    :net => @net = sum
+    :charge(at) => @charges[at] = sum
+  }
 }
 
 // The sum of the net and the charges, taken without their signs.
