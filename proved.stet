@@ -109,10 +109,10 @@ pub fn return_both_ways(balance: Balance, count: Int) -> (Amount, List<Amount>) 
   (reversal, reversals)
 }
 
-pub type Part = returned(Int) | refunded(Figure, Int)
+pub type Request = returned(Int) | refunded(Figure, Int)
 
 // Returns and refunds can be mixed in any order.
-pub fn reverse_in_parts(amount: Amount, items: Int, parts: [Part]) -> List<Amount> {
+pub fn reverse_in_parts(amount: Amount, items: Int, requests: [Request]) -> List<Amount> {
   require items >= 1
   claim if succeeds { stay_within(result, amount) }
   claim if succeeds and subtotals_have_one_sign(amount) and amount.gross != 0 {
@@ -122,9 +122,12 @@ pub fn reverse_in_parts(amount: Amount, items: Int, parts: [Part]) -> List<Amoun
   // They cancel every component once all the items are back, or a refund takes the last of its
   // figure. They also do so whenever they cover the gross, if the components have one sign or the
   // amount is rounded down for cash.
-  claim if succeeds and parts.sum(part => items_in(part)) == items { cancel(result, amount) }
+  claim if succeeds and requests.sum(request => items_in(request)) == items {
+    cancel(result, amount)
+  }
+
   claim if succeeds
-      and parts.last() is some(:refunded(figure, units))
+      and requests.last() is some(:refunded(figure, units))
       and units != 0
       and cover(result, amount, figure) {
     cancel(result, amount)
@@ -139,19 +142,19 @@ pub fn reverse_in_parts(amount: Amount, items: Int, parts: [Part]) -> List<Amoun
   }
 
   var balance = Balance.new(amount, items), reversals = List<Amount>()
-  for done, part in parts {
+  for done, request in requests {
     invariant leave(reversals, amount, balance.remaining) and is_part_of(balance.remaining, amount)
-    invariant balance.items == items - parts[..done].sum(each => items_in(each))
+    invariant balance.items == items - requests[..done].sum(each => items_in(each))
     invariant tracks(balance, amount)
     invariant if balance.items == 0 { is_canceled(balance.remaining) }
     invariant if done > 0
-        and parts[done - 1] is :refunded(figure, units)
+        and requests[done - 1] is :refunded(figure, units)
         and units != 0
         and balance.remaining.figure(figure) == 0 {
       is_canceled(balance.remaining)
     }
 
-    reversals.push(match part {
+    reversals.push(match request {
       :returned(count) => balance.reverse_items(count)
       :refunded(figure, units) => balance.reverse(figure, units)
     })
@@ -180,8 +183,8 @@ pub fn reverse_in_parts(amount: Amount, items: Int, parts: [Part]) -> List<Amoun
   reversals
 }
 
-spec fn items_in(part: Part) -> Int {
-  if part is :returned(count) { count } else { 0 }
+spec fn items_in(request: Request) -> Int {
+  if request is :returned(count) { count } else { 0 }
 }
 
 spec fn totals_have_one_sign(amount: Amount) -> Bool {

@@ -8,7 +8,7 @@ import ./cash
 import ./charge { Charge, Percent }
 import ./discount
 import ./pricing
-import ./problem { Problem, check_part, is_part }
+import ./problem { Problem, check_in_range, is_in_range }
 import ./ratio { Ratio }
 import ./rounding { is_percent_of, is_rounded, to_multiple }
 import ./scaling { scaled }
@@ -322,9 +322,9 @@ internal fn Amount.could_be_left_of(self, whole: Amount) -> Bool {
   }
 
   limits = whole.charges()
-  is_part(@net, whole.net)
-    and is_part(@gross, whole.gross)
-    and @charges().all((name, units) => is_part(units, limits[name]))
+  is_in_range(@net, whole.net)
+    and is_in_range(@gross, whole.gross)
+    and @charges().all((name, units) => is_in_range(units, limits[name]))
 }
 
 // A discount lowers the fixed figure, raises nothing and leaves the flat charges.
@@ -384,7 +384,7 @@ pub fn Amount.discounted(self, units: Int) -> Amount fails Problem {
   claim if succeeds and @figure(@fixed) < 0 { credits_no_more(result, self) }
   claim if succeeds and @figure(@fixed) >= 0 { makes_nothing_negative(result, self) }
 
-  check_part(units, @figure(@fixed))
+  check_in_range(units, @figure(@fixed))
   if units == 0 { return self }
   if units > 0 {
     return Amount.of(@fixed, discount.spread(@subtotals, @fixed, units))

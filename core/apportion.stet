@@ -7,6 +7,8 @@
 
 part sides, offsetting, proofs/apportion, proofs/sides
 
+import ./rounding { fraction_of }
+
 // The net or a charge, without its sign, and how much of it has been given back.
 internal data Component { whole: Int, given: Int } where 0 <= given <= whole
 
@@ -128,16 +130,11 @@ internal fn give_net(components: [Component], units: Int) -> List<Component> {
 // Several may not, as the net has jumped the queue. So the figure then goes on to the net's
 // deadline, by which time it would have had its turn.
 fn reached_by(net: Component, charges: [Component], total: Int, charged_at: fn(Int) -> Int) -> Int {
-  nearest = part_of(total, net.given, net.whole)
+  nearest = fraction_of(total, net.given, net.whole)
   charged = charged_at(nearest)
   is_enough = charged >= minimum_sum(charges, nearest, total)
     and charged >= charges.sum(each => max(each.given, each.share(nearest, total))) - 1
   if is_enough { nearest } else { net.deadline(net.given, total) }
-}
-
-// Returns `part / whole` of `units`, to the nearest unit.
-internal fn part_of(units: Int, part: Int, whole: Int) -> Int {
-  units.mul_div(part, whole, :half_up) else panic("a part fits if its whole does")
 }
 
 // Brings what's been given up to `units` in all, going by each component's share at `reached`.

@@ -5,8 +5,9 @@ part proofs/balance
 import big
 import json { Json }
 import ./amount { Amount, add_up, is_canceled, is_part_of, is_share }
-import ./problem { Problem, check_part, is_part }
+import ./problem { Problem, check_in_range, is_in_range }
 import ./reversing { Portion, ends_with_its_gross, goes_by_what_is_left, is_on_track, take_off }
+import ./rounding { fraction_of }
 import ./subtotal { Figure }
 
 // What's left of an amount after its reversals so far.
@@ -34,9 +35,7 @@ fn Lot.gross_left(self, items: Int) -> Int {
   claim @leaves(result, items)
 
   if items == @items { return @gross }
-  given =
-    @gross.mul_div(@items - items, @items, :half_up) else panic("a part fits if its whole does")
-  @gross - given
+  @gross - fraction_of(@gross, @items - items, @items)
 }
 
 pub Balance is Equal
@@ -62,7 +61,7 @@ internal fn Balance.is_untouched(self) -> Bool { @items == @lot.items and @remai
 
 // That's always so, unless it was read from text that was edited, or that an earlier version saved.
 internal fn Balance.has_possible_lot(self) -> Bool {
-  @lot.items >= 1 and is_part(@lot.gross, @original.gross)
+  @lot.items >= 1 and is_in_range(@lot.gross, @original.gross)
 }
 
 // Takes back `count` of the items that are left. Returns the reversal, which for a sale is
@@ -83,7 +82,7 @@ pub fn Balance.reverse_items(edit self, count: Int) -> Amount fails Problem {
   claim if count == 0 { succeeds and is_canceled(result) }
   claim if succeeds and @items == 0 { is_canceled(@remaining) }
 
-  check_part(count, @items)
+  check_in_range(count, @items)
   if count == 0 { return @remaining.zeroed() }
 
   gross_left = @lot.gross_left(@items - count)
@@ -91,8 +90,8 @@ pub fn Balance.reverse_items(edit self, count: Int) -> Amount fails Problem {
   portion = Portion {
     figure: :gross,
     units: @remaining.gross - gross_left,
-    part: count,
-    whole: @items,
+    numerator: count,
+    denominator: @items,
   }
 
   reversal = take_off(edit @remaining, @original, portion)
@@ -126,8 +125,8 @@ pub fn Balance.reverse(edit self, figure: Figure, units: Int) -> Amount fails Pr
   if units == 0 { return @remaining.zeroed() }
 
   left = @remaining.figure(figure)
-  check_part(units, left)
-  portion = Portion { figure, units, part: units.abs(), whole: left.abs() }
+  check_in_range(units, left)
+  portion = Portion { figure, units, numerator: units.abs(), denominator: left.abs() }
   reversal = take_off(edit @remaining, @original, portion)
   @lot = Lot { gross: @remaining.gross, items: @items }
   reversal

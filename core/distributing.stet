@@ -1,11 +1,12 @@
 // Shares what a later reversal gives back of each component among the schedules that have it.
 
-import ./apportion { Component, give_gross, part_of }
+import ./apportion { Component, give_gross }
 import ./cells {
   Cell, add_shares, all_rates_make_the_total, are_charges_of, cells_of, emptied,
   have_same_schedules, shares_named,
 }
 import ./problem { Problem }
+import ./rounding { fraction_of }
 import ./subtotal { Subtotal }
 
 // Splits `net`, and each of the named `charges`, among the schedules that have some `left`. The
@@ -110,7 +111,7 @@ fn split_with_difference(
   difference = together(cells[at..at + 1], left)
   others = cells[..at] + cells[at + 1..]
   rest = together(others, left)
-  due = max(part_of(difference.whole, reached, gross) - difference.given, 0)
+  due = max(fraction_of(difference.whole, reached, gross) - difference.given, 0)
   offset = due.clamp(-units, rest.whole - rest.given - units)
   var shares = split(others, left, units + offset)
   shares.insert(at, -offset)

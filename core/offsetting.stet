@@ -17,7 +17,7 @@ internal fn offset_gross(sides: Sides, units: Int) -> Sides {
 
   total = sides.total()
   gross = sides.gross_given() + units
-  reached = part_of(total, gross, sides.gross())
+  reached = fraction_of(total, gross, sides.gross())
   offset = sides.offset_at(reached)
   Sides {
     positive: allot_with_lead(sides.positive, gross + offset, reached, total),
@@ -51,7 +51,7 @@ internal fn offset_net(sides: Sides, units: Int) -> Sides {
 
 // The gross that goes with `reached`.
 fn Sides.gross_at(self, reached: Int) -> Int {
-  reached - part_of(@negative.sum(each => each.whole), reached, @total())
+  reached - fraction_of(@negative.sum(each => each.whole), reached, @total())
 }
 
 // How much of the cash differences is back at `reached`. It's their share, plus any lead that

@@ -34,9 +34,9 @@ pub Problem is Shown {
   }
 }
 
-// Whether `part` is between 0 and `whole`, which may be negative.
-internal fn is_part(part: Int, whole: Int) -> Bool { min(whole, 0) <= part <= max(whole, 0) }
+// Whether `units` is between 0 and `limit`, which may be negative.
+internal fn is_in_range(units: Int, limit: Int) -> Bool { min(limit, 0) <= units <= max(limit, 0) }
 
-internal fn check_part(part: Int, whole: Int) fails Problem {
-  if not is_part(part, whole) { fail :out_of_range(whole) }
+internal fn check_in_range(units: Int, limit: Int) fails Problem {
+  if not is_in_range(units, limit) { fail :out_of_range(limit) }
 }

@@ -17,15 +17,17 @@ import ./signs {
 }
 import ./subtotal { Figure }
 
-// Exactly `units` of `figure`, which is about `part / whole` of what's left.
-internal data Portion { figure: Figure, units: Int, part: Int, whole: Int } where 0 < part <= whole
+// Exactly `units` of `figure`, which is about `numerator / denominator` of what's left.
+internal data Portion { figure: Figure, units: Int, numerator: Int, denominator: Int }
+  where 0 < numerator <= denominator
 
 // Its units are less than one from that fraction of what's `left`, and exactly that for the net. If
 // they're all that's left, the fraction leaves less than a unit of anything under twice the gross.
 internal spec fn Portion.fits(self, left: Amount) -> Bool {
-  (@units * @whole - left.figure(@figure) * @part).abs() < @whole
-    and (@figure == :gross or @units * @whole == left.net * @part)
-    and (@units != left.figure(@figure) or (2 * left.gross.abs() - 1) * (@whole - @part) < @whole)
+  (@units * @denominator - left.figure(@figure) * @numerator).abs() < @denominator
+    and (@figure == :gross or @units * @denominator == left.net * @numerator)
+    and (@units != left.figure(@figure)
+      or (2 * left.gross.abs() - 1) * (@denominator - @numerator) < @denominator)
 }
 
 // Takes `portion` off what's left of `original`, and returns the reversal.
@@ -34,9 +36,9 @@ internal fn take_off(edit left: Amount, original: Amount, portion: Portion) -> A
   proved require portion.fits(left)
   claim result.figure(portion.figure) == -portion.units and add_up(old left, result, left)
   claim is_part_of(left, old left)
-  claim if portion.part == portion.whole { is_canceled(left) }
+  claim if portion.numerator == portion.denominator { is_canceled(left) }
   claim if goes_by_what_is_left(old left, original) {
-    is_share(result, old left, -portion.part, portion.whole)
+    is_share(result, old left, -portion.numerator, portion.denominator)
   }
 
   claim if is_on_track(old left, original) { is_on_track(left, original) }
@@ -76,9 +78,9 @@ fn everything(left: Amount, portion: Portion) -> Amount {
   proved require portion.fits(left) and portion.units == left.figure(portion.figure)
   claim undoes(result, left)
   claim if is_under_twice_its_gross(left) {
-    is_share(result, left, -portion.part, portion.whole)
+    is_share(result, left, -portion.numerator, portion.denominator)
   } by {
-    all_is_a_share(result, left, portion.part, portion.whole)
+    all_is_a_share(result, left, portion.numerator, portion.denominator)
   }
 
   left.negated()
@@ -89,11 +91,12 @@ fn share_of_what_is_left(left: Amount, portion: Portion) -> Amount fails Problem
   proved require portion.fits(left)
   claim if succeeds {
     result.figure(portion.figure) == -portion.units
-      and is_share(result, left, -portion.part, portion.whole)
+      and is_share(result, left, -portion.numerator, portion.denominator)
       and is_good_start(result, left, portion)
   }
 
-  share = left.times_ratio_giving(-portion.part, portion.whole, portion.figure, -portion.units)
+  share =
+    left.times_ratio_giving(-portion.numerator, portion.denominator, portion.figure, -portion.units)
   proof share_is_good_start(share, left, portion)
   share
 }

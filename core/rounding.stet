@@ -12,12 +12,22 @@ internal fn to_units(exact: Fraction, rounding: Round) -> Int fails Problem {
   exact.rounded(mirrored(rounding)) else fail :too_large
 }
 
+// Multiplies by a fraction from 0 to 1, and rounds to a whole unit.
+internal fn fraction_of(
+  units: Int,
+  numerator: Int,
+  denominator: Int,
+  rounding: Round = :half_up,
+) -> Int {
+  units.mul_div(numerator, denominator, rounding) else panic("a fraction fits if its whole does")
+}
+
 internal fn to_multiple(units: Int, step: Int, rounding: Round) -> Int fails Problem {
   require step >= 1
   claim if succeeds { result % step == 0 and (result - units).abs() < step }
   claim if succeeds { is_rounded(result / step, units, step, rounding) }
 
-  steps = units.mul_div(1, step, mirrored(rounding)) else panic("a part fits if its whole does")
+  steps = fraction_of(units, 1, step, mirrored(rounding))
   narrow(i128(steps) * step)
 }
 

@@ -1,7 +1,7 @@
 // The part of an amount that was priced under one schedule.
 
 import json { Json }
-import ./problem { Problem, is_part }
+import ./problem { Problem, is_in_range }
 import ./schedule { Rates, Schedule }
 
 // The figure before the charges, or the one after them.
@@ -96,9 +96,9 @@ internal fn Subtotal.magnitude(self) -> i128 {
 
 // Whether it has the schedule of `whole`, and between none and all of each component.
 internal fn Subtotal.is_part_of(self, whole: Subtotal) -> Bool {
-  if @schedule != whole.schedule or not is_part(@net, whole.net) { return false }
+  if @schedule != whole.schedule or not is_in_range(@net, whole.net) { return false }
   for at, units in @charges {
-    if not is_part(units, whole.charges[at]) { return false }
+    if not is_in_range(units, whole.charges[at]) { return false }
   }
 
   true

@@ -69,7 +69,7 @@ proof fn some_gross_is_left(
 // It leaves a plain sale on track, and a cash bill with some gross for any net that's left.
 spec fn is_good_start(share: Amount, amount: Amount, portion: Portion) -> Bool {
   undoes_part_of(share, amount)
-    and (portion.part < portion.whole or undoes(share, amount))
+    and (portion.numerator < portion.denominator or undoes(share, amount))
     and (if subtotals_have_one_sign(amount) and amount.gross != 0 {
       every left: Amount {
         if add_up(amount, share, left) { can_stay_in_proportion(left, amount) }
@@ -82,14 +82,15 @@ spec fn is_good_start(share: Amount, amount: Amount, portion: Portion) -> Bool {
 
 proof fn share_is_good_start(share: Amount, amount: Amount, portion: Portion) {
   require portion.fits(amount), share.figure(portion.figure) == -portion.units
-  require is_share(share, amount, -portion.part, portion.whole)
+  require is_share(share, amount, -portion.numerator, portion.denominator)
   require if portion.figure == :net {
-    2 * (share.gross * portion.whole + amount.gross * portion.part).abs() <= portion.whole
+    2 * (share.gross * portion.denominator + amount.gross * portion.numerator).abs()
+      <= portion.denominator
   }
 
   claim is_good_start(share, amount, portion)
 
-  Portion { figure, units, part, whole } = portion
+  Portion { figure, units, numerator: part, denominator: whole } = portion
   share_undoes_part(share, amount, part, whole)
   if is_under_twice_its_gross(amount) and figure == :net and units != amount.net {
     some_gross_is_left(amount.net, -share.net, amount.gross, -share.gross, part, whole)
