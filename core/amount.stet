@@ -1,6 +1,6 @@
 // A net, its charges and their gross, in whole minor units.
 
-part proofs/amount
+part proofs/amount, proofs/terms
 
 import big
 import json { Json }
@@ -8,7 +8,7 @@ import ./cash
 import ./charge { Charge, Percent }
 import ./discount
 import ./pricing
-import ./problem { Problem, check_in_range, is_in_range }
+import ./problem { Problem, check_in_range }
 import ./ratio { Ratio }
 import ./rounding { is_percent_of, is_rounded, to_multiple }
 import ./scaling { scaled }
@@ -47,23 +47,6 @@ pub fn Amount.from_net(net: Int, schedule: Schedule) -> Amount fails Problem {
   amount
 }
 
-// Checks a charge as an invoice's reader would, from the figures on it.
-pub spec fn has_as_defined(amount: Amount, charge: Charge) -> Bool {
-  units = amount.charged(charge.name)
-  match charge.rule {
-    :flat(flat) => units == if amount.net < 0 { -flat } else { flat }
-    :percent(percentage) => {
-      base = match percentage.on {
-        :net => amount.net
-        :net_and(names) => amount.net + names.sum(name => amount.charged(name))
-        :charges(names) => names.sum(name => amount.charged(name))
-      }
-
-      is_percent_of(units, base, percentage.rate, percentage.rounding)
-    }
-  }
-}
-
 // Takes a schedule's charges out of a gross, which stays fixed. A negative gross makes a credit.
 pub fn Amount.from_gross(gross: Int, schedule: Schedule) -> Amount fails Problem {
   claim if succeeds { result.fixed == :gross and result.gross == gross }
@@ -81,15 +64,6 @@ pub fn Amount.from_gross(gross: Int, schedule: Schedule) -> Amount fails Problem
   Amount.of(:gross, [pricing.price(schedule, :gross, gross)])
 }
 
-internal fn Amount.of(fixed: Figure, take subtotals: List<Subtotal>) -> Amount fails Problem {
-  // Within this limit, any sum of components fits in an Int, even where credits hide large sales.
-  if subtotals.sum(subtotal => subtotal.magnitude()) > Int.max_value() { fail :too_large }
-
-  net = subtotals.sum(subtotal => subtotal.net)
-  gross = subtotals.sum(subtotal => subtotal.gross)
-  Amount { fixed, net, gross, subtotals }
-}
-
 // Returns the net or the gross.
 pub fn Amount.figure(self, which: Figure) -> Int {
   match which {
@@ -103,26 +77,6 @@ pub fn Amount.charge(self, name: Str) -> Int {
   claim result == @charged(name)
 
   @subtotals.sum(subtotal => subtotal.charge(name))
-}
-
-// What `charge` returns, for use in claims.
-pub spec fn Amount.charged(self, name: Str) -> Int { @subtotals.sum(each => each.charge(name)) }
-
-// The part of that total which is at one rate, as in a row of the summary. The rate is in the units
-// of a Percent, and is -1 for a flat charge.
-pub spec fn Amount.charged_at(self, name: Str, rate: Int) -> Int {
-  @subtotals.sum(each => each.charge_at(name, :only(rate)))
-}
-
-// Lets one claim cover the net, the gross and each charge.
-pub type Measure = net | gross | charge(Text)
-
-pub spec fn Amount.measured(self, measure: Measure) -> Int {
-  match measure {
-    :net => @net
-    :gross => @gross
-    :charge(name) => @charged(name)
-  }
 }
 
 // Returns every charge by its name, including those that come to 0.
@@ -156,6 +110,13 @@ pub fn Amount.charges(self) -> Map<Text, Int> {
 // then flat first, then rising rate. One whose figures are all 0 is left out.
 pub fn Amount.summary(self) -> List<SummaryRow> { summarize(@subtotals) }
 
+// Returns true if the net and every charge are 0.
+pub fn Amount.is_zero(self) -> Bool {
+  claim result == is_canceled(self)
+
+  @net == 0 and @charges().all((_, units) => units == 0)
+}
+
 // Returns the same figures, with `fixed` as the one that stays fixed from now on.
 pub fn Amount.with_fixed(take self, fixed: Figure) -> Amount {
   claim result.fixed == fixed and result.net == old @net and result.gross == old @gross
@@ -172,12 +133,6 @@ pub fn Amount.plus(self, other: Amount) -> Amount fails Problem {
 
   if other.fixed != @fixed { fail :mixed_fixed }
   Amount.of(@fixed, merged(copy @subtotals + other.subtotals))
-}
-
-pub spec fn add_up(a: Amount, b: Amount, total: Amount) -> Bool {
-  a.net + b.net == total.net
-    and a.gross + b.gross == total.gross
-    and every name: Text { a.charged(name) + b.charged(name) == total.charged(name) }
 }
 
 // Adds any number of amounts, as `plus` does. Each must have the figure `fixed` fixed.
@@ -205,6 +160,22 @@ pub fn Amount.sum(fixed: Figure, amounts: [Amount]) -> Amount fails Problem {
   }
 
   Amount.of(fixed, merged(subtotals))
+}
+
+// Returns the amount that cancels this one.
+pub fn Amount.negated(self) -> Amount {
+  claim result.fixed == @fixed and result.net == -@net and result.gross == -@gross
+  claim every name: Text { result.charged(name) == -@charged(name) }
+
+  @times(-1) catch _ { panic("the limit on an amount ignores signs") }
+}
+
+// Subtracts each component of `other`. Both amounts must have the same figure fixed.
+pub fn Amount.minus(self, other: Amount) -> Amount fails Problem {
+  claim if succeeds { result.fixed == @fixed and result.fixed == other.fixed }
+  claim if succeeds { add_up(other, result, self) }
+
+  @plus(other.negated())
 }
 
 // Multiplies every component, just as adding `count` copies would. Nothing is rounded.
@@ -250,128 +221,6 @@ pub fn Amount.times_ratio(self, numerator: Int, denominator: Int) -> Amount fail
   Amount.of(@fixed, scaled(@subtotals, @ratio(numerator, denominator)))
 }
 
-// Like `times_ratio`, but `figure` comes to `units`, which may be on either side of its exact
-// share.
-internal fn Amount.times_ratio_giving(
-  self,
-  numerator: Int,
-  denominator: Int,
-  figure: Figure,
-  units: Int,
-) -> Amount fails Problem {
-  proved require (units * denominator - @figure(figure) * numerator).abs() < denominator
-  claim if succeeds { result.fixed == @fixed and result.figure(figure) == units }
-  claim if succeeds { is_share(result, self, numerator, denominator) }
-  claim if succeeds and units * denominator == @figure(figure) * numerator {
-    2 * (result.gross * denominator - @gross * numerator).abs() <= denominator
-  }
-
-  ratio = @ratio(numerator, denominator).leaning(@figure(figure), units)
-  Amount.of(@fixed, scaled(@subtotals, ratio))
-}
-
-// Each component of `share` is less than a minor unit from that fraction of `amount`'s.
-pub spec fn is_share(share: Amount, amount: Amount, numerator: Int, denominator: Int) -> Bool {
-  (share.net * denominator - amount.net * numerator).abs() < denominator
-    and (share.gross * denominator - amount.gross * numerator).abs() < denominator
-    and every name: Text {
-      (share.charged(name) * denominator - amount.charged(name) * numerator).abs() < denominator
-    }
-}
-
-// Ties go the way of the new gross, so a credit mirrors its sale.
-fn Amount.ratio(self, numerator: Int, denominator: Int) -> Ratio {
-  Ratio.nearest(numerator, denominator, ties_go_up: @is_credit() == (numerator < 0))
-}
-
-// Goes by the gross, or in an even exchange by the first component that isn't 0.
-fn Amount.is_credit(self) -> Bool {
-  if @gross != 0 { return @gross < 0 }
-  if @net != 0 { return @net < 0 }
-  @charges().values().first_where(units => units != 0) is some(first) and first < 0
-}
-
-// Counts each schedule's components separately.
-internal fn Amount.has_nothing_negative(self) -> Bool {
-  claim if result { @net >= 0 and @gross >= 0 }
-  claim if result {
-    every measure: Measure { @measured(measure) >= 0 }
-  }
-
-  @subtotals.all(each => each.net >= 0 and each.charges.all(units => units >= 0))
-}
-
-// Each component of `part` is between zero and that of `whole`.
-pub spec fn is_part_of(part: Amount, whole: Amount) -> Bool {
-  is_within(part.net, whole.net)
-    and is_within(part.gross, whole.gross)
-    and every name: Text { is_within(part.charged(name), whole.charged(name)) }
-}
-
-pub spec fn is_within(units: Int, limit: Int) -> Bool { min(limit, 0) <= units <= max(limit, 0) }
-
-// Whether it has the schedules of `whole`, and between none and all of each component, both under
-// each schedule and in total.
-internal fn Amount.could_be_left_of(self, whole: Amount) -> Bool {
-  claim if result { is_part_of(self, whole) }
-  claim if result and whole.has_nothing_negative() { @has_nothing_negative() }
-
-  if @fixed != whole.fixed or @subtotals.size != whole.subtotals.size { return false }
-  for at, subtotal in @subtotals {
-    if not subtotal.is_part_of(whole.subtotals[at]) { return false }
-  }
-
-  limits = whole.charges()
-  is_in_range(@net, whole.net)
-    and is_in_range(@gross, whole.gross)
-    and @charges().all((name, units) => is_in_range(units, limits[name]))
-}
-
-// A discount lowers the fixed figure, raises nothing and leaves the flat charges.
-internal fn Amount.could_be_discounted_from(self, whole: Amount) -> Bool {
-  claim if result { @fixed == whole.fixed and is_part_of(self, whole) }
-  claim if result and whole.has_nothing_negative() { @has_nothing_negative() }
-
-  @figure(@fixed) < whole.figure(@fixed)
-    and @could_be_left_of(whole)
-    and @subtotals.map(each => each.flat_charges())
-      == whole.subtotals.map(each => each.flat_charges())
-}
-
-// Returns the amount that cancels this one.
-pub fn Amount.negated(self) -> Amount {
-  claim result.fixed == @fixed and result.net == -@net and result.gross == -@gross
-  claim every name: Text { result.charged(name) == -@charged(name) }
-
-  @times(-1) catch _ { panic("the limit on an amount ignores signs") }
-}
-
-// Returns 0 of each component.
-internal fn Amount.zeroed(self) -> Amount {
-  claim is_canceled(result)
-
-  @times(0) catch _ { panic("0 is never too large") }
-}
-
-// Subtracts each component of `other`. Both amounts must have the same figure fixed.
-pub fn Amount.minus(self, other: Amount) -> Amount fails Problem {
-  claim if succeeds { result.fixed == @fixed and result.fixed == other.fixed }
-  claim if succeeds { add_up(other, result, self) }
-
-  @plus(other.negated())
-}
-
-// Returns true if the net and every charge are 0.
-pub fn Amount.is_zero(self) -> Bool {
-  claim result == is_canceled(self)
-
-  @net == 0 and @charges().all((_, units) => units == 0)
-}
-
-pub spec fn is_canceled(amount: Amount) -> Bool {
-  amount.net == 0 and amount.gross == 0 and every name: Text { amount.charged(name) == 0 }
-}
-
 // Takes exactly `units` off the fixed figure. Flat charges stay. Percentage charges are worked out
 // afresh on what's left under each schedule, but neither they nor the net ever rise, and none is
 // taken below zero. For a credit, `units` is negative too.
@@ -406,30 +255,6 @@ pub fn Amount.discounted_percent(self, rate: Percent, rounding: Round = :half_up
   }
 
   @discounted(discount.percent_of(@figure(@fixed), rate, rounding))
-}
-
-// Returns how far the fixed figure would fall if it were made free, which is all that can come off.
-internal fn Amount.room(self) -> Int fails Problem {
-  @subtotals.map(subtotal => discount.room_in(subtotal, @fixed)).sum()
-}
-
-pub spec fn costs_no_more(after: Amount, before: Amount) -> Bool {
-  0 <= after.figure(before.fixed) <= before.figure(before.fixed)
-    and after.net <= before.net
-    and after.gross <= before.gross
-    and every name: Text { after.charged(name) <= before.charged(name) }
-}
-
-// Under each schedule, a net or a charge that was zero or more still is.
-pub spec fn makes_nothing_negative(after: Amount, before: Amount) -> Bool {
-  discount.none_turn_negative(after.subtotals, before.subtotals)
-}
-
-pub spec fn credits_no_more(after: Amount, before: Amount) -> Bool {
-  after.figure(before.fixed) <= 0
-    and after.net >= before.net
-    and after.gross >= before.gross
-    and every name: Text { after.charged(name) >= before.charged(name) }
 }
 
 // Returns what this amount comes to if its percentage charges are rounded on the total, and not
@@ -496,10 +321,6 @@ pub fn Amount.rounded_for_cash(self, step: Int, name: Str, rounding: Round = :ha
   Amount.of(@fixed, cash.with_difference(@subtotals, name, difference))
 }
 
-fn Amount.has_percentage(self, name: Str) -> Bool {
-  @subtotals.any(each => each.schedule.has_percentage(name))
-}
-
 // An amount prints as "1000 net + 200 VAT = 1200 gross".
 pub Amount is Shown {
   fn text(self) -> Text {
@@ -519,4 +340,63 @@ pub Amount is StandIn {
   fn from_stand_in(take saved: SavedAmount) -> Amount? {
     Amount.of(saved.fixed, merged(saved.subtotals)) catch _ { none }
   }
+}
+
+// The rest is for the package's own use.
+
+internal fn Amount.of(fixed: Figure, take subtotals: List<Subtotal>) -> Amount fails Problem {
+  // Within this limit, any sum of components fits in an Int, even where credits hide large sales.
+  if subtotals.sum(subtotal => subtotal.magnitude()) > Int.max_value() { fail :too_large }
+
+  net = subtotals.sum(subtotal => subtotal.net)
+  gross = subtotals.sum(subtotal => subtotal.gross)
+  Amount { fixed, net, gross, subtotals }
+}
+
+// Returns 0 of each component.
+internal fn Amount.zeroed(self) -> Amount {
+  claim is_canceled(result)
+
+  @times(0) catch _ { panic("0 is never too large") }
+}
+
+// Like `times_ratio`, but `figure` comes to `units`, which may be on either side of its exact
+// share.
+internal fn Amount.times_ratio_giving(
+  self,
+  numerator: Int,
+  denominator: Int,
+  figure: Figure,
+  units: Int,
+) -> Amount fails Problem {
+  proved require (units * denominator - @figure(figure) * numerator).abs() < denominator
+  claim if succeeds { result.fixed == @fixed and result.figure(figure) == units }
+  claim if succeeds { is_share(result, self, numerator, denominator) }
+  claim if succeeds and units * denominator == @figure(figure) * numerator {
+    2 * (result.gross * denominator - @gross * numerator).abs() <= denominator
+  }
+
+  ratio = @ratio(numerator, denominator).leaning(@figure(figure), units)
+  Amount.of(@fixed, scaled(@subtotals, ratio))
+}
+
+// Ties go the way of the new gross, so a credit mirrors its sale.
+fn Amount.ratio(self, numerator: Int, denominator: Int) -> Ratio {
+  Ratio.nearest(numerator, denominator, ties_go_up: @is_credit() == (numerator < 0))
+}
+
+// Goes by the gross, or in an even exchange by the first component that isn't 0.
+fn Amount.is_credit(self) -> Bool {
+  if @gross != 0 { return @gross < 0 }
+  if @net != 0 { return @net < 0 }
+  @charges().values().first_where(units => units != 0) is some(first) and first < 0
+}
+
+// Returns how far the fixed figure would fall if it were made free, which is all that can come off.
+internal fn Amount.room(self) -> Int fails Problem {
+  @subtotals.map(subtotal => discount.room_in(subtotal, @fixed)).sum()
+}
+
+fn Amount.has_percentage(self, name: Str) -> Bool {
+  @subtotals.any(each => each.schedule.has_percentage(name))
 }

@@ -8,6 +8,7 @@ import ./amount { Amount, add_up, is_canceled, is_part_of, is_share }
 import ./problem { Problem, check_in_range, is_in_range }
 import ./reversing { Portion, ends_with_its_gross, goes_by_what_is_left, is_on_track, take_off }
 import ./rounding { fraction_of }
+import ./saved { could_be_left_of }
 import ./subtotal { Figure }
 
 // What's left of an amount after its reversals so far.
@@ -158,7 +159,7 @@ pub Balance is StandIn {
     lot = saved.lot else Lot { gross: remaining.gross, items }
     if items < 0 or (items == 0 and not remaining.is_zero()) { return none }
     if items > lot.items or remaining.gross != lot.gross_left(items) { return none }
-    if not remaining.could_be_left_of(original) { return none }
+    if not could_be_left_of(remaining, original) { return none }
     Balance { remaining, items, original, lot }
   }
 }

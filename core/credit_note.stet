@@ -3,6 +3,7 @@
 import json { Json }
 import ./amount { Amount, Measure }
 import ./problem { Problem }
+import ./signs { has_nothing_negative }
 import ./subtotal { Figure }
 
 // `items` counts those that came back, so it's 0 for a refund. `reversal` is negative.
@@ -45,6 +46,6 @@ pub CreditNote is StandIn {
 
 fn could_be_one_note(lines: [CreditLine]) -> Bool {
   Set.of(lines.map(line => line.label)).size == lines.size
-    and lines.all(line => not line.is_empty() and line.reversal.negated().has_nothing_negative())
+    and lines.all(line => not line.is_empty() and has_nothing_negative(line.reversal.negated()))
     and (lines.all(line => line.items > 0) or lines.all(line => line.items == 0))
 }

@@ -6,6 +6,8 @@ import ./balance { Balance }
 import ./credit_note { CreditLine }
 import ./problem { Problem }
 import ./refusal { OrderError, OrderFault }
+import ./saved { could_be_discounted_from }
+import ./signs { has_nothing_negative }
 import ./subtotal { Figure }
 
 pub type OrderLine {
@@ -15,7 +17,7 @@ pub type OrderLine {
   balance: Balance,
 }
   claim @balance.original.fixed == @added.fixed
-  claim @balance.original.has_nothing_negative()
+  claim has_nothing_negative(@balance.original)
   claim @balance.original.net >= 0 and @balance.original.gross >= 0
   claim every measure: Measure {
     0 <= @balance.original.measured(measure) <= @added.measured(measure)
@@ -25,7 +27,7 @@ pub OrderLine is Equal
 
 internal fn OrderLine.new(label: Str, amount: Amount, items: Int) -> OrderLine fails OrderError {
   if items < 1 { fail OrderError { line: label, reason: :too_few_items } }
-  if not amount.has_nothing_negative() {
+  if not has_nothing_negative(amount) {
     fail OrderError { line: label, reason: :negative_component }
   }
 
@@ -147,10 +149,10 @@ pub OrderLine is StandIn {
 
   fn from_stand_in(take saved: SavedLine) -> OrderLine? {
     SavedLine { label, as_added, balance } = take saved
-    if not as_added.has_nothing_negative() or not balance.has_possible_lot() { return none }
+    if not has_nothing_negative(as_added) or not balance.has_possible_lot() { return none }
 
     sold = balance.original
-    if sold != as_added and not sold.could_be_discounted_from(as_added) { return none }
+    if sold != as_added and not could_be_discounted_from(sold, as_added) { return none }
     OrderLine { label, added: as_added, balance }
   }
 }

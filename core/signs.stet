@@ -2,7 +2,7 @@
 
 part proofs/signs
 
-import ./amount { Amount }
+import ./amount { Amount, Measure }
 import ./cash { is_cash_schedule }
 import ./subtotal { Subtotal }
 
@@ -20,7 +20,7 @@ internal fn signs_of(amount: Amount) -> Signs {
   claim (result == :one_sign) == subtotals_have_one_sign(amount)
   claim if result == :rounded_down_for_cash { is_under_twice_its_gross(amount) }
 
-  if amount.has_nothing_negative() or has_nothing_positive(amount) { return :one_sign }
+  if has_nothing_negative(amount) or has_nothing_positive(amount) { return :one_sign }
 
   sign = amount.gross.sign()
   if not amount.subtotals.all(each => has_sign_but_for_cash(each, sign)) { return :exchange }
@@ -30,6 +30,16 @@ internal fn signs_of(amount: Amount) -> Signs {
 
   proof components_are_bounded(amount.subtotals, sign)
   :rounded_down_for_cash
+}
+
+// Counts each schedule's components separately.
+internal fn has_nothing_negative(amount: Amount) -> Bool {
+  claim if result { amount.net >= 0 and amount.gross >= 0 }
+  claim if result {
+    every measure: Measure { amount.measured(measure) >= 0 }
+  }
+
+  amount.subtotals.all(each => each.net >= 0 and each.charges.all(units => units >= 0))
 }
 
 fn has_nothing_positive(amount: Amount) -> Bool {

@@ -1,7 +1,7 @@
 // The part of an amount that was priced under one schedule.
 
 import json { Json }
-import ./problem { Problem, is_in_range }
+import ./problem { Problem }
 import ./schedule { Rates, Schedule }
 
 // The figure before the charges, or the one after them.
@@ -92,20 +92,6 @@ internal fn Subtotal.add_at(edit self, place: Place, units: Int) fails Problem {
 // The sum of the net and the charges, taken without their signs.
 internal fn Subtotal.magnitude(self) -> i128 {
   i128(@net).abs() + @charges.sum(charge => i128(charge).abs())
-}
-
-// Whether it has the schedule of `whole`, and between none and all of each component.
-internal fn Subtotal.is_part_of(self, whole: Subtotal) -> Bool {
-  if @schedule != whole.schedule or not is_in_range(@net, whole.net) { return false }
-  for at, units in @charges {
-    if not is_in_range(units, whole.charges[at]) { return false }
-  }
-
-  true
-}
-
-internal fn Subtotal.flat_charges(self) -> List<Int> {
-  @schedule.charges.filter(charge => charge.rule is :flat(_)).map(flat => @charge(flat.name))
 }
 
 // Adds up the subtotals that share a schedule. The result is sorted by schedule, so it doesn't
