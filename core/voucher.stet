@@ -1,8 +1,8 @@
 // Shares a voucher among lines, as a discount is shared among schedules.
 
-import ./discount { share_out }
 import ./line { OrderLine }
 import ./refusal { OrderError, check_within }
+import ./sharing { share_out }
 
 // Returns the lines with `units` in all off their fixed figures.
 internal fn after_voucher(lines: [OrderLine], units: Int) -> List<OrderLine> fails OrderError {
