@@ -1,5 +1,7 @@
 // Takes a discount off a fixed figure, and lets the percentage charges follow.
 
+part proofs/discount
+
 import decimal
 import ./charge { Percent }
 import ./fraction { Fraction }
@@ -49,42 +51,24 @@ internal fn spread(subtotals: [Subtotal], fixed: Figure, units: Int) -> List<Sub
       == subtotals[..at].sum(each => each.figure(fixed)) - cuts[..at].sum()
     invariant none_turn_negative(discounted, subtotals[..at])
 
-    discounted.push(reduced(subtotal, fixed, cuts[at], is_made_free: cuts[at] == rooms[at]))
+    discounted.push(reduced(subtotal, fixed, cuts[at], rooms[at]))
   }
 
   discounted
 }
 
 fn is_refused(subtotal: Subtotal, fixed: Figure, cut: Int) -> Bool fails Problem {
-  // Charges can't overrun a fixed net, and only a negative one can take another below zero.
+  // Charges can't overrun a fixed net, and only a negative one can take another below zero. Making
+  // such a schedule free never saves the discount, as its charges only fall further. But they may
+  // then not fit, so leaving it untried would turn a `:too_large` into a `:gross_too_small`.
   if fixed == :net and subtotal.charges.all(units => units >= 0) { return false }
 
-  _ = reduced(subtotal, fixed, cut, is_made_free: false) catch :gross_too_small { return true }
+  _ = rounded_afresh(subtotal, fixed, cut) catch :gross_too_small { return true }
   false
 }
 
-// Neither the net, the gross nor any charge is higher than it was.
-internal spec fn is_lower(after: [Subtotal], before: [Subtotal]) -> Bool {
-  after.sum(each => each.net) <= before.sum(each => each.net)
-    and after.sum(each => each.gross) <= before.sum(each => each.gross)
-    and every name: Text {
-      after.sum(each => each.charge(name)) <= before.sum(each => each.charge(name))
-    }
-}
-
-// Under each schedule, a net or a charge that was zero or more still is.
-internal spec fn none_turn_negative(after: [Subtotal], before: [Subtotal]) -> Bool {
-  after.size == before.size and every at, each in before { has_no_new_negative(after[at], each) }
-}
-
-spec fn has_no_new_negative(after: Subtotal, before: Subtotal) -> Bool {
-  (before.net < 0 or after.net >= 0)
-    and after.charges.size == before.charges.size
-    and every at, units in before.charges { units < 0 or after.charges[at] >= 0 }
-}
-
-fn reduced(subtotal: Subtotal, fixed: Figure, cut: Int, is_made_free: Bool) -> Subtotal
-    fails Problem {
+// Takes `cut` off the fixed figure. The subtotal is made free if that's all its `room`.
+fn reduced(subtotal: Subtotal, fixed: Figure, cut: Int, room: Int) -> Subtotal fails Problem {
   require cut >= 0
   claim if succeeds { has_no_new_negative(result, subtotal) }
   claim if succeeds { result.figure(fixed) == subtotal.figure(fixed) - cut }
@@ -96,29 +80,43 @@ fn reduced(subtotal: Subtotal, fixed: Figure, cut: Int, is_made_free: Bool) -> S
     every name: Text { result.charge(name) <= subtotal.charge(name) }
   }
 
-  if cut > 0 { return rounded_afresh(subtotal, fixed, cut, is_made_free) }
-  if fixed == :gross or subtotal.net < 0 { return subtotal }
-  if subtotal.net == 0 { return without_leftovers(subtotal) }
-
-  // If only those with a share were rounded afresh, a larger discount could leave a larger bill. A
-  // share of 0 is never refused, though.
-  rounded_afresh(subtotal, :net, 0, is_made_free: false) catch _ { subtotal }
+  if cut == 0 { return without_share(subtotal, fixed) }
+  if cut == room { made_free(subtotal, fixed, cut) } else { rounded_afresh(subtotal, fixed, cut) }
 }
 
-fn rounded_afresh(subtotal: Subtotal, fixed: Figure, cut: Int, is_made_free: Bool) -> Subtotal
-    fails Problem {
-  units = subtotal.figure(fixed) - cut
-  charges = if is_made_free {
-    charges_when_free(subtotal)
-  } else {
-    repriced(subtotal, fixed, units)
+// Returns what becomes of a schedule when all of a discount falls on others.
+fn without_share(subtotal: Subtotal, fixed: Figure) -> Subtotal fails Problem {
+  match (fixed, subtotal.net.sign()) {
+    // If only those with a share were rounded afresh, a larger discount could leave a larger bill.
+    // A share of 0 is never refused, though.
+    (:net, 1) => rounded_afresh(subtotal, :net, 0) catch _ { subtotal }
+    (:net, 0) => without_leftovers(subtotal)
+    // Off a gross, a charge could only fall if the net rose. And a credit takes no discount.
+    else => subtotal
   }
+}
 
-  var discounted = Subtotal.new(subtotal.schedule, fixed, units, charges)
+// Its charges are those on a net of 0, and aren't worked back from the gross that's left.
+fn made_free(subtotal: Subtotal, fixed: Figure, cut: Int) -> Subtotal fails Problem {
+  with_charges(subtotal, fixed, cut, charges_when_free(subtotal))
+}
+
+fn rounded_afresh(subtotal: Subtotal, fixed: Figure, cut: Int) -> Subtotal fails Problem {
+  with_charges(subtotal, fixed, cut, repriced(subtotal, fixed, subtotal.figure(fixed) - cut))
+}
+
+// Takes `cut` off the fixed figure and lowers the charges to these, unless that would raise the net
+// or make something negative.
+fn with_charges(subtotal: Subtotal, fixed: Figure, cut: Int, take charges: List<Int>) -> Subtotal
+    fails Problem {
+  var discounted = Subtotal.new(subtotal.schedule, fixed, subtotal.figure(fixed) - cut, charges)
   if discounted.net < 0 { fail :gross_too_small }
 
   // Charges that were rounded up can fall by more than the cut, and the net would gain the rest.
-  if discounted.net > subtotal.net { discounted = cut_from_charges(subtotal, charges, cut) }
+  if discounted.net > subtotal.net {
+    discounted = cut_from_charges(subtotal, discounted.charges, cut)
+  }
+
   if any_turns_negative(subtotal.charges, discounted.charges) { fail :gross_too_small }
   discounted
 }

@@ -327,6 +327,17 @@ test "a sum's discount is refused if making the schedule free would take its cha
   expect total.discounted(1800) fails :gross_too_small
 }
 
+test "a sum's discount is too large if making a schedule free would take its charge past 64 bits" {
+  levied = Schedule.new([Charge.flat("Duty", 1), Charge.percent("Tax", 1000, :net_and(["Duty"]))])
+  exchange = Amount.from_net(1, levied).minus(Amount.from_net(0, levied).times(2))
+  expect "{exchange}" == "1 net + -1 Duty + 0 Tax = 0 gross"
+
+  // Its share is an eighth of its net, which would take the Tax below zero, but not that far.
+  total = exchange.plus(Amount.from_net(7, vat(0)))
+  expect total.times(10.pow(17)).discounted(10.pow(17)) fails :gross_too_small
+  expect total.times(10.pow(18)).discounted(10.pow(18)) fails :too_large
+}
+
 test "a schedule that would refuse a share of 0 stays as it was" {
   // Rounded afresh, its VAT would be -1.
   exchange = Amount.from_net(263, wine()).minus(Amount.from_net(0, wine()).times(2))
