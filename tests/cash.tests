@@ -116,7 +116,7 @@ test "each refusal says why" {
     == "a fixed gross can't be rounded for cash until with_fixed chooses the net"
 }
 
-type Step = Int where 1 <= it <= 500
+type CashStep = Int where 1 <= it <= 500
 
 // What a cashier would ask for.
 fn in_coins(gross: Int, step: Int, rounding: Round) -> Int {
@@ -135,7 +135,7 @@ fn in_coins(gross: Int, step: Int, rounding: Round) -> Int {
 
 test "any basket is rounded as a cashier would, and only the named charge moves" (
   lines: [Line],
-  step: Step,
+  step: CashStep,
   rounding: Round,
 ) {
   amount = basket(:net, lines)
@@ -183,7 +183,7 @@ test "a rounded amount reads back, and its items cancel it" {
 
 test "a balance on any rounded basket reads back after each return" (
   lines: [Line],
-  step: Step,
+  step: CashStep,
   rounding: Round,
 ) {
   for name in ["Rounding", "Duty", "flat 0"] {

@@ -2,7 +2,7 @@
 
 import json
 import netgross { Amount, Balance, Charge, Figure, Schedule }
-import ./samples { Line, vat, wine }
+import ./samples { Line, Reversal, vat, wine }
 
 // Returns what's given back in all, with the sign of the sale.
 fn return_singly(edit balance: Balance, count: Int) -> Amount {
@@ -166,26 +166,14 @@ test "a refund of a cash bill's net goes past the net's deadline if its charges 
   expect balance.reverse(:net, 3).gross == -1
 }
 
-// A `few` is 1 to 4, and a `share` is in 255ths of what's left.
-type Quantity = few(u8) | share(u8)
-
-// A return, if there's no figure.
-data Run { figure: Figure?, quantity: Quantity, repeats: Int } where 1 <= repeats <= 30
+// One reversal that's made again and again, of a few units or else of a share.
+data Run { reversal: Reversal, is_few: Bool, repeats: Int } where 1 <= repeats <= 30
 
 type Runs = List<Run> where it.size <= 6
 type Items = Int where 1 <= it <= 2000
 
 fn Run.step(self, edit balance: Balance) -> Amount {
-  left = if @figure is some(figure) { balance.remaining.figure(figure) } else { balance.items }
-  wanted = match @quantity {
-    :few(count) => left.sign() * min(count % 4 + 1, left.abs())
-    :share(share) => Int(i128(left) * share / 255)
-  }
-
-  figure = @figure else return balance.reverse_items(wanted)
-  reversal = balance.reverse(figure, wanted)
-  expect reversal.figure(figure) == -wanted
-  reversal
+  @reversal.make(edit balance, if @is_few { :few } else { :share })
 }
 
 // The net and each charge of `part`, beside those of `whole`.
@@ -265,8 +253,13 @@ test "nor one whose first return rounds every tiny charge up, and every large on
     with_fees(each(24, 74, 5024), List.filled_by(12, at => if at % 2 == 0 { 1 } else { large }))
   expect sale.times_ratio(1, 50).charge("010") == 1
 
-  first = Run { figure: none, quantity: :few(0), repeats: 1 }
-  rest = Run { figure: each(none, :net, :gross), quantity: :few(0), repeats: 30 }
+  first = Run { reversal: Reversal { figure: none, size: 0 }, is_few: true, repeats: 1 }
+  rest = Run {
+    reversal: Reversal { figure: each(none, :net, :gross), size: 0 },
+    is_few: true,
+    repeats: 30,
+  }
+
   expect_no_drift(sale, 50, [first, rest, rest, rest, rest])
 }
 
@@ -327,8 +320,13 @@ test "nor one whose first return rounds up all its fees and all its differences"
   share = sale.times_ratio(1, 50)
   expect share.charge("007") * 50 > fee and share.charge("007 cash") * 50 < -difference
 
-  first = Run { figure: none, quantity: :few(0), repeats: 1 }
-  rest = Run { figure: each(none, :net, :gross), quantity: :few(3), repeats: 30 }
+  first = Run { reversal: Reversal { figure: none, size: 0 }, is_few: true, repeats: 1 }
+  rest = Run {
+    reversal: Reversal { figure: each(none, :net, :gross), size: 3 },
+    is_few: true,
+    repeats: 30,
+  }
+
   expect_no_drift(sale, 50, [first, rest, rest], limit: 3)
 }
 

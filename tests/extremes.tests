@@ -4,7 +4,7 @@ import netgross { Amount, Balance, Charge, Figure, Percent, Schedule }
 type Natural = Int where it >= 0
 type Positive = Int where it >= 1
 
-type Step =
+type Operation =
   | add(units: Int, flat: Natural, rate: Natural, rounding: Round)
   | times(Int)
   | times_ratio(Int, Positive)
@@ -15,8 +15,8 @@ type Step =
   | round_once
   | round_for_cash(Int, Round)
 
-fn after(amount: Amount, step: Step) -> Amount {
-  match step {
+fn after(amount: Amount, operation: Operation) -> Amount {
+  match operation {
     :add(units, flat, rate, rounding) => {
       schedule = Schedule.new([
         Charge.flat("Duty", flat),
@@ -42,10 +42,10 @@ fn after(amount: Amount, step: Step) -> Amount {
   }
 }
 
-test "any numbers are either refused or add up, and never panic" (steps: [Step]) {
+test "any numbers are either refused or add up, and never panic" (operations: [Operation]) {
   var amount = Amount.sum(:gross, [])
-  for step in steps {
-    amount = after(amount, step) catch _ { continue }
+  for operation in operations {
+    amount = after(amount, operation) catch _ { continue }
     expect amount.net + amount.charge("Duty") + amount.charge("VAT") == amount.gross
     expect amount.minus(amount).is_zero()
     expect json.decode<Amount>(json.encode(amount)) == amount

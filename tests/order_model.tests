@@ -4,7 +4,7 @@ import json
 import netgross { Amount, Balance, CreditLine, CreditNote, Figure, Order, Percent, Schedule }
 import ./samples { Kind, Line, Price, charges_when_free, rounded_up, two_bags }
 
-// With only a few, steps often name the same line.
+// With only a few, calls often name the same line.
 type Label = a | b | c | d
 type Count = Int where -1 <= it <= 4
 type Labels = List<Label> where it.size <= 3
@@ -25,7 +25,7 @@ type Bundle = List<Goods> where 1 <= it.size <= 2
 // A few units, or a number of 200ths of what there is.
 type Units = few(Count) | share(u8)
 
-type Step =
+type Call =
   | add(Label, Bundle, Count)
   | voucher(Units, Labels?)
   | percent(u8, Labels?, Round)
@@ -155,9 +155,9 @@ fn Model.left(self, on: Labels?, figure: Figure) -> Int {
 }
 
 // It may fail partway, so it's run on a copy.
-fn Model.run(edit self, step: Step) -> List<CreditLine>? {
+fn Model.run(edit self, call: Call) -> List<CreditLine>? {
   zeros = @lines.map(_ => 0)
-  match step {
+  match call {
     :add(label, bundle, items) => {
       amount = Amount.sum(@fixed, bundle.map(goods => goods.amount(@fixed)))
       if @is_credited or items < 1 or not is_sale(amount) or @covered(none).has(label.name) {
@@ -203,9 +203,9 @@ fn Model.run(edit self, step: Step) -> List<CreditLine>? {
   none
 }
 
-// The model only turns the step's shares into units.
-fn run(edit order: Order, step: Step, model: Model) -> CreditNote? {
-  match step {
+// The model only turns the call's shares into units.
+fn run(edit order: Order, call: Call, model: Model) -> CreditNote? {
+  match call {
     :add(label, bundle, items) => order.add_line(
       label.name,
       Amount.sum(model.fixed, bundle.map(goods => goods.amount(model.fixed))),
@@ -257,26 +257,26 @@ fn expect_rules_hold(order: Order, before: Order, notes: [CreditNote]) {
   }
 }
 
-test "an order agrees with a plain list of balances, and reads back after every step" (
+test "an order agrees with a plain list of balances, and reads back after every call" (
   fixed: Figure,
   opening: [(Bundle, Count); 3],
   voucher: Units,
-  steps: [Step],
+  calls: [Call],
 ) {
-  // Most lists of steps would otherwise credit the order before several lines could share a
+  // Most lists of calls would otherwise credit the order before several lines could share a
   // voucher.
-  first = List.filled_by(3, at => Step.add(Label.all[at], opening[at].0, max(opening[at].1, 1)))
+  first = List.filled_by(3, at => Call.add(Label.all[at], opening[at].0, max(opening[at].1, 1)))
   var order = Order.new(fixed), model = Model { fixed }, notes = List<CreditNote>()
-  for step in first + [Step.voucher(voucher, none)] + steps {
+  for call in first + [Call.voucher(voucher, none)] + calls {
     before = order
     var next = copy model
-    credits = next.run(step) catch _ {
-      expect run(edit order, step, model) fails _
+    credits = next.run(call) catch _ {
+      expect run(edit order, call, model) fails _
       expect order == before
       continue
     }
 
-    if run(edit order, step, model) is some(note) {
+    if run(edit order, call, model) is some(note) {
       expect note.lines == credits and json.decode<CreditNote>(json.encode(note)) == note
       expect_total(note.total, note.lines.map(line => line.reversal))
       notes.push(note)

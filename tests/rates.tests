@@ -1,7 +1,7 @@
 // Shares and reversals of a sum of many schedules, where tax could move from one rate to another.
 
-import netgross { Amount, Balance, Base, Charge, Figure, Percent, Schedule, SummaryRow }
-import ./samples { Line, basket, summary_text }
+import netgross { Amount, Balance, Base, Charge, Percent, Schedule, SummaryRow }
+import ./samples { Line, Reversal, basket, summary_text }
 
 // Each line has its own shipping, and so its own schedule.
 fn shipped(count: Int, on: Base = :net) -> Amount {
@@ -169,16 +169,13 @@ test "so is each row's charge in a share of any basket, even one with credits" (
   }
 }
 
-// A return, if there's no figure. Its size is in 2,000ths of the items, or of what's left.
-data Step { figure: Figure?, size: u8 }
-
-type Steps = List<Step> where 1 <= it.size <= 3
+type Reversals = List<Reversal> where 1 <= it.size <= 3
 
 // These are README.md's limits.
 test "no run of reversals takes a row far from its share" (
   ranges: Ranges,
   count: Count,
-  steps: Steps,
+  reversals: Reversals,
 ) {
   unrounded = sum_of(ranges, count)
   for (sale, charge_limit, figure_limit) in [
@@ -188,12 +185,7 @@ test "no run of reversals takes a row far from its share" (
   ] {
     var balance = Balance.new(sale, items: 2000)
     for done in 0..7 {
-      Step { figure, size } = steps[done % steps.size]
-      _ = match figure {
-        none => balance.reverse_items(size)
-        some(which) => balance.reverse(which, balance.remaining.figure(which) * size / 2000)
-      }
-
+      _ = reversals[done % reversals.size].make(edit balance, :small)
       given = sale.minus(balance.remaining)
       expect_rows_near(given, sale, given.gross, sale.gross, ranges, charge_limit, figure_limit)
     }

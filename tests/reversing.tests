@@ -1,6 +1,6 @@
 import json
 import netgross { Amount, Balance, Figure }
-import ./samples { Line, basket, has_nothing_negative, vat, wine }
+import ./samples { Line, Reversal, basket, has_nothing_negative, vat, wine }
 
 test "three returns cancel an amount that doesn't divide by three" {
   var balance = Balance.new(Amount.from_gross(1000, vat(20)), items: 3)
@@ -64,49 +64,43 @@ test "the largest amount can be reversed" {
   expect balance.reverse_items(Int.max_value() - 1).gross == 1 - Int.max_value()
 }
 
-// Each number is a share of what's left, in 255ths.
-type Step = items(u8) | units(Figure, u8)
-
-fn take_step(edit balance: Balance, step: Step) -> Amount {
-  match step {
-    :items(share) => balance.reverse_items(balance.items * share / 255)
-    :units(figure, share) => balance.reverse(figure, balance.remaining.figure(figure) * share / 255)
-  }
-}
-
 test "any mix of reversals cancels once all the items are back" (
   fixed: Figure,
   lines: [Line],
-  steps: [Step],
+  reversals: [Reversal],
 ) {
   var total = basket(fixed, lines)
   var balance = Balance.new(total, items: 100)
-  for step in steps { total = total.plus(take_step(edit balance, step)) }
+  for reversal in reversals { total = total.plus(reversal.make(edit balance, :share)) }
 
   expect total.plus(balance.reverse_items(balance.items)).is_zero()
 }
 
-test "a first reversal is the amount's plain share" (fixed: Figure, lines: [Line], step: Step) {
+test "a first reversal is the amount's plain share" (
+  fixed: Figure,
+  lines: [Line],
+  first: Reversal,
+) {
   amount = basket(fixed, lines)
   var balance = Balance.new(amount, items: 255)
-  reversal = take_step(edit balance, step)
-  (part, whole) = match step {
-    :items(count) => (Int(count), 255)
-    :units(figure, _) => (reversal.figure(figure).abs(), amount.figure(figure).abs())
+  given = first.make(edit balance, :share)
+  (part, whole) = match first.figure {
+    none => (Int(first.size), 255)
+    some(figure) => (given.figure(figure).abs(), amount.figure(figure).abs())
   }
 
-  expect reversal == if part == 0 { amount.times(0) } else { amount.times_ratio(-part, whole) }
+  expect given == if part == 0 { amount.times(0) } else { amount.times_ratio(-part, whole) }
 }
 
 test "saving a balance between reversals changes none of them" (
   fixed: Figure,
   lines: [Line; 3],
-  steps: [Step],
+  reversals: [Reversal],
 ) {
   var kept = Balance.new(basket(fixed, lines), items: 100), saved = json.encode(kept)
-  for step in steps {
+  for reversal in reversals {
     var opened = json.decode<Balance>(saved)
-    expect take_step(edit opened, step) == take_step(edit kept, step)
+    expect reversal.make(edit opened, :share) == reversal.make(edit kept, :share)
 
     saved = json.encode(opened)
   }
@@ -123,11 +117,11 @@ test "a return between two refunds leaves nothing for the last item" {
 test "a refund never charges, or gives back more of a component than was paid" (
   fixed: Figure,
   lines: [Line],
-  steps: [Step],
+  reversals: [Reversal],
 ) {
   var balance = Balance.new(Amount.sum(fixed, lines.map(line => line.sale(fixed))), items: 100)
-  for step in steps {
-    refund = take_step(edit balance, step).negated()
+  for reversal in reversals {
+    refund = reversal.make(edit balance, :share).negated()
     expect has_nothing_negative(refund) and has_nothing_negative(balance.remaining)
   }
 }

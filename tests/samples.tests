@@ -1,6 +1,8 @@
 // Schedules and amounts for the other tests. Their rates are made up.
 
-import netgross { Amount, Base, Charge, Figure, Order, OrderError, Percent, Percentage, Schedule }
+import netgross {
+  Amount, Balance, Base, Charge, Figure, Order, OrderError, Percent, Percentage, Schedule,
+}
 
 pub fn vat(rate: Percent, rounding: Round = :half_up) -> Schedule {
   Schedule.new([Charge.percent("VAT", rate, rounding: rounding)])
@@ -126,6 +128,32 @@ pub fn Line.amount(self, fixed: Figure) -> Amount {
 
 pub fn basket(fixed: Figure, lines: [Line]) -> Amount {
   Amount.sum(fixed, lines.map(line => line.amount(fixed)))
+}
+
+// A reversal to generate. It's a return, if there's no figure.
+pub data Reversal { figure: Figure?, size: u8 }
+
+// How a reversal's size is read.
+pub type Scale =
+  // It takes 1 to 4, or all that's left if that's less.
+  | few
+  // It takes that many items, or 2,000ths of what's left of its figure.
+  | small
+  // It takes that many 255ths of what's left.
+  | share
+
+pub fn Reversal.make(self, edit balance: Balance, scale: Scale) -> Amount {
+  left = if @figure is some(figure) { balance.remaining.figure(figure) } else { balance.items }
+  wanted = match scale {
+    :few => left.sign() * min(@size % 4 + 1, left.abs())
+    :small => if @figure is none { Int(@size) } else { left * @size / 2000 }
+    :share => Int(i128(left) * @size / 255)
+  }
+
+  figure = @figure else return balance.reverse_items(wanted)
+  reversal = balance.reverse(figure, wanted)
+  expect reversal.figure(figure) == -wanted
+  reversal
 }
 
 // What an invoice's reader would make a percentage, from the figures on it.
