@@ -9,7 +9,7 @@ test "the largest remainders are rounded up, and the earlier wins a tie" {
   expect givens_of(give_gross(components_of([0, 5, 5], [0, 1, 1]), 1)) == [0, 2, 1]
 }
 
-test "where some are ahead, the one that can wait longest goes short" {
+test "where some components are ahead, the one that can wait longest goes short" {
   // The shares are 0.1, 0.1, 10.1 and 100.7, so the last is about to be due another unit.
   components = components_of([1, 1, 100, 1000], [1, 1, 0, 0])
   expect givens_of(give_gross(components, 109)) == [1, 1, 9, 100]
@@ -20,12 +20,12 @@ test "a refund of the net takes the nearest gross" {
   expect givens_of(give_net(components, 509)) == [565, 267, 167]
 }
 
-test "even if one charge then goes short" {
+test "a refund of the net takes the nearest gross, even if one charge then goes short" {
   components = components_of([10, 1, 1, 10_000], [1, 1, 1, 1900])
   expect givens_of(give_net(components, 2)) == [3, 1, 1, 2999]
 }
 
-test "but not if several would" {
+test "a refund of the net goes on to its deadline if several charges would go short" {
   components = components_of([10, 1, 1, 1, 50, 50], [1, 1, 1, 1, 7, 7])
   expect givens_of(give_net(components, 1)) == [2, 1, 1, 1, 14, 14]
 }
@@ -48,7 +48,7 @@ test "from any state at all, a refund is exact and takes nothing back" (
   }
 }
 
-test "so is one of a sale with cash differences, and a refund of the net leaves some gross" (
+test "a refund with cash differences is exact, and one of the net leaves some gross" (
   net: (u8, u8),
   charges: [(Bool, u8, u8)],
   share: u8,

@@ -58,7 +58,7 @@ fn is_disliked(taker: Taker, cut: Int) -> Bool {
   (taker.dislikes >> ((taker.room.units() - cut) % 8)) & 1 == 1
 }
 
-test "even if the rooms add up to several Ints" {
+test "units are shared out even if the rooms add up to several Ints" {
   rooms = List.filled(9, Int.max_value() / 2) + [0]
   expect share_out(1, rooms, (_, _) => false) == [1, 0, 0, 0, 0, 0, 0, 0, 0, 0]
 }

@@ -63,7 +63,7 @@ fn expect_credited(before: Order) {
   expect order == before
 }
 
-test "nor after a refund, even on another line" {
+test "no line or voucher is taken after a refund, even one on another line" {
   var order = mixed_order()
   expect listed(order.refund_line("seat", :net, 100)) == ["0 seat: -100 net + -5 VAT = -105 gross"]
   expect_credited(order)

@@ -86,13 +86,13 @@ test "none of a discount falls on a flat fee or a credit" {
   expect total.discounted(600) == Amount.from_gross(600, vat(20)).plus(other)
 }
 
-test "nor on fees with no net, which keep their own rounding" {
+test "none of a discount falls on fees with no net, which keep their own rounding" {
   fees = Amount.from_net(0, with_duty(each(267, 268))).times(each(10, -10))
   total = Amount.from_net(1000, vat(20)).plus(fees)
   expect total.discounted_percent(100).minus(fees).is_zero()
 }
 
-test "nor on an exchange that leaves either figure negative" {
+test "none of a discount falls on an exchange that leaves either figure negative" {
   negative_net = Amount.from_gross(3, vat(20)).times(10).minus(Amount.from_gross(27, vat(20)))
   negative_gross = Amount.from_gross(500, wine()).minus(Amount.from_gross(320, wine()).times(2))
   expect negative_net.net < 0 < negative_net.gross and negative_gross.gross < 0 < negative_gross.net
@@ -137,14 +137,14 @@ test "a small discount doesn't bring back a charge that the lines rounded away" 
   expect "{screws.discounted(1)}" == "1999 net + 0 VAT = 1999 gross"
 }
 
-test "nor does it levy another charge on one that the lines rounded away" {
+test "a discount doesn't levy another charge on one that the lines rounded away" {
   screws = Amount.from_net(9, stacked()).times(1000)
   expect "{screws}" == "9000 net + 0 Federal + 1000 Local + 0 Surcharge = 10000 gross"
   expect "{screws.discounted(1000)}"
     == "8000 net + 0 Federal + 760 Local + 0 Surcharge = 8760 gross"
 }
 
-test "nor does it leave room for such a charge in a fixed gross" {
+test "a discount leaves no room in a fixed gross for a charge that the lines rounded away" {
   schedule = Schedule.new([Charge.percent("A", 5), Charge.percent("B", 10)])
   screws = Amount.from_gross(10, schedule).times(1000)
   expect "{screws}" == "9000 net + 0 A + 1000 B = 10000 gross"
@@ -163,7 +163,7 @@ test "a discount off the net rounds every schedule afresh, even one that gets no
   }
 }
 
-test "off the gross, a schedule that gets no share stays as it was" {
+test "a schedule that gets no share of a discount off the gross stays as it was" {
   total = Amount.from_gross(9000, vat(5)).plus(Amount.from_gross(3, vat(20)).times(1000))
   expect "{total}" == "10571 net + 1429 VAT = 12000 gross"
   expect "{total.discounted(1)}" == "10570 net + 1429 VAT = 11999 gross"
@@ -288,7 +288,7 @@ test "what's made free keeps its flat charges, and no charge is higher than it w
   expect two_bags().negated().discounted(-10) == two_bags().discounted(10).negated()
 }
 
-test "so such bags don't stop a discount on a sum" {
+test "things whose charge was rounded away don't stop a discount on a sum" {
   total = Amount.from_gross(100_000, vat(20)).plus(two_bags())
   expect "{total.discounted(95_000)}"
     == "4175 net + 20 Duty + 0 Cess + 0 GST + 0 PST + 835 VAT = 5030 gross"
@@ -305,7 +305,7 @@ test "a discount that would take a charge below zero is refused" {
   expect sliver().times(sign).discounted(5 * sign).is_zero()
 }
 
-test "in a sum, that schedule is made free, and the others share the rest" {
+test "in a sum, a schedule is made free if its share would take a charge below zero" {
   total = sliver().plus(Amount.from_gross(95, vat(20)))
   expect "{total.discounted(80)}" == "17 net + 0 A + 0 B + 0 C + 3 VAT = 20 gross"
   expect total.negated().discounted(-80) == total.discounted(80).negated()
@@ -437,7 +437,7 @@ test "a discounted line is as if it were priced lower, unless its net would rise
   expect_discount_leads_to(lower, amount)
 }
 
-test "so is each small gross with stacked charges" {
+test "a discounted gross with stacked charges is as if priced lower, unless its net would rise" {
   for gross in 3..1000 {
     amount = Amount.from_gross(gross, stacked())
     for units in 1..=3 {
@@ -446,7 +446,7 @@ test "so is each small gross with stacked charges" {
   }
 }
 
-test "no discount changes nothing" (fixed: Figure, lines: [Line]) {
+test "a discount of 0 changes nothing" (fixed: Figure, lines: [Line]) {
   total = basket(fixed, lines)
   expect total.discounted(0) == total and total.discounted_percent(0) == total
 }

@@ -20,7 +20,7 @@ test "200 single returns of cheap items get their VAT back" {
   expect sale.minus(given).plus(balance.reverse_items(800)).is_zero()
 }
 
-test "so do 200 small refunds" {
+test "200 small refunds get their VAT back" {
   sale = Amount.from_net(2000, vat(20))
   var balance = Balance.new(sale, items: 1000)
   for _ in 0..200 { expect balance.reverse(:gross, 2).gross == -2 }
@@ -29,7 +29,7 @@ test "so do 200 small refunds" {
   expect given.gross == 400 and 65 <= given.charge("VAT") <= 68
 }
 
-test "and 200 returns whose gross needs no rounding" {
+test "200 returns whose gross needs no rounding get their VAT back" {
   var balance = Balance.new(Amount.from_gross(2000, vat(20)), items: 1000)
   given = return_singly(edit balance, 200)
   expect given.gross == 400 and 65 <= given.charge("VAT") <= 68
@@ -107,7 +107,7 @@ test "200 small refunds of a bill that's rounded down for cash get their VAT bac
   expect balance.reverse(:net, sign * 1601).plus(bill).minus(given.times(sign)).is_zero()
 }
 
-test "single returns of such a bill give back each tax's share" {
+test "single returns of a bill that's rounded down for cash give back each tax's share" {
   taxes = Schedule.new([Charge.percent("GST", 5), Charge.percent("QST", 9.975)])
   bill = Amount.from_net(80_532, taxes).rounded_for_cash(5, "Rounding")
   expect "{bill}" == "80532 net + 4027 GST + 8033 QST + -2 Rounding = 92590 gross"
@@ -118,7 +118,7 @@ test "single returns of such a bill give back each tax's share" {
   expect 1407 <= given.charge("GST") <= 1412 and 2809 <= given.charge("QST") <= 2814
 }
 
-test "the last of its gross waits for the last of its net" {
+test "the last of a cash bill's gross waits for the last of its net" {
   bill = Amount.from_net(120, vat(8.1)).rounded_for_cash(100, "Rounding")
   expect "{bill}" == "120 net + -30 Rounding + 10 VAT = 100 gross"
 
@@ -129,13 +129,13 @@ test "the last of its gross waits for the last of its net" {
   expect balance.reverse(:net, 1).gross == -1 and balance.remaining.is_zero()
 }
 
-test "items of a multiple of such a bill come back as they were priced" {
+test "items of a multiple of a cash bill come back as they were priced" {
   bill = Amount.from_net(500, wine()).rounded_for_cash(100, each("Rounding", "Duty"))
   var balance = Balance.new(bill.times(7), items: 7)
   for count in [1, 3, 2, 1] { expect balance.reverse_items(count) == bill.times(-count) }
 }
 
-test "a bill whose difference is as large as its gross still goes by what's left" {
+test "a bill whose cash difference is as large as its gross is reversed by what's left" {
   bill = Amount.from_net(130, vat(20)).rounded_for_cash(100, "Rounding", :down).discounted(37)
   expect "{bill}" == "93 net + -56 Rounding + 19 VAT = 56 gross"
 
@@ -146,7 +146,7 @@ test "a bill whose difference is as large as its gross still goes by what's left
   }
 }
 
-test "a first return that takes all of its gross cancels it" {
+test "a first return that takes all of a cash bill's gross cancels it" {
   bill = Amount.from_net(each(130, -130), Schedule.new([])).rounded_for_cash(100, "Rounding")
   var balance = Balance.new(bill, items: 1000)
   expect balance.reverse_items(996) == bill.negated() and bill.gross.abs() == 100
@@ -238,7 +238,7 @@ fn Fee.units(self) -> Int {
   }
 }
 
-test "nor an amount with many charges of very different sizes" (
+test "no mix of reversals takes many charges of very different sizes two units from their share" (
   net: Fee,
   fees: Fees,
   items: Items,
@@ -247,7 +247,7 @@ test "nor an amount with many charges of very different sizes" (
   expect_no_drift(with_fees(net.units(), fees.map(fee => fee.units())), items, runs)
 }
 
-test "nor one whose first return rounds every tiny charge up, and every large one down" {
+test "a sale doesn't drift after a first return that rounds tiny charges up and large ones down" {
   large = each(49, 99, 4999)
   sale =
     with_fees(each(24, 74, 5024), List.filled_by(12, at => if at % 2 == 0 { 1 } else { large }))
@@ -263,7 +263,7 @@ test "nor one whose first return rounds every tiny charge up, and every large on
   expect_no_drift(sale, 50, [first, rest, rest, rest, rest])
 }
 
-test "nor the largest amount" (runs: Runs) {
+test "no mix of reversals takes the largest amount two units from its share" (runs: Runs) {
   net = each(3, Int.max_value() / 2)
   expect_no_drift(with_fees(net, [1, Int.max_value() - net - 3, 2]), Int.max_value(), runs)
 }
@@ -302,7 +302,7 @@ fn with_differences(sale: Amount, differences: [Int]) -> Amount {
 type Pairs = List<(Fee, Fee)> where it.size <= 8
 
 // With no `extra`, the differences are as large as they may be.
-test "nor one with many differences, which together are almost as large as its gross" (
+test "a cash bill doesn't drift, even with many differences that are almost as large as its gross" (
   pairs: Pairs,
   extra: Fee,
   items: Items,
@@ -314,7 +314,7 @@ test "nor one with many differences, which together are almost as large as its g
   expect_no_drift(with_differences(with_fees(net, fees), differences), items, runs, limit: 3)
 }
 
-test "nor one whose first return rounds up all its fees and all its differences" {
+test "a cash bill doesn't drift after a first return that rounds up all its fees and differences" {
   (fee, difference) = each((51, 1), (1, 51), (1, 1))
   sale = with_differences(with_fees(1374, List.filled(8, fee)), List.filled(8, difference))
   share = sale.times_ratio(1, 50)
@@ -330,7 +330,7 @@ test "nor one whose first return rounds up all its fees and all its differences"
   expect_no_drift(sale, 50, [first, rest, rest], limit: 3)
 }
 
-test "nor the largest such bill" (runs: Runs) {
+test "no mix of reversals takes the largest cash bill three units from its share" (runs: Runs) {
   difference = each(1, Int.max_value() / 3 - 1)
   sale = with_fees(Int.max_value() - difference - 3, [1, 2])
   expect_no_drift(with_differences(sale, [difference]), Int.max_value(), runs, limit: 3)

@@ -60,7 +60,7 @@ test "half of an even exchange cancels half of its credit" {
   expect "{exchange.negated().times_ratio(1, 2)}" == "11 net + -11 VAT = 0 gross"
 }
 
-test "but if every total is 0, a row can miss its mirror" {
+test "in half of an exchange whose totals are all 0, a summary row can miss its mirror" {
   exchange = Amount.from_net(101, vat(0)).minus(Amount.from_net(101, Schedule.new([])))
   expect summary_text(exchange.times_ratio(1, 2)) == "VAT 0%: 0 on 50"
   expect summary_text(exchange.negated().times_ratio(1, 2)) == "VAT 0%: 0 on -51"

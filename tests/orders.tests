@@ -41,7 +41,7 @@ test "a line that's refused is named, and changes nothing" {
   expect order == mixed_order()
 }
 
-test "the total may be the largest amount" {
+test "an order's total may be the largest amount" {
   var order = mixed_order()
   order.add_line("lamp", Amount.from_gross(Int.max_value() - 12_200, vat(20)))
   expect order.as_added().gross == Int.max_value()

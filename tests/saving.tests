@@ -20,7 +20,7 @@ test "a balance is written with its count of items" {
   expect json.encode(balance) == saved and json.decode<Balance>(saved) == balance
 }
 
-test "and once it's partly reversed, with its original and the gross that its items share" {
+test "a partly reversed balance is written with its original and the gross that its items share" {
   var balance = Balance.new(Amount.from_net(500, wine()), items: 3)
   _ = balance.reverse_items(1)
   saved = `{"remaining":`
@@ -74,7 +74,7 @@ test "a saved balance can't have a negative count of items" {
   expect json.decode<Balance>(saved.replace(`"items":3`, `"items":-1`)) fails json.Error { .. }
 }
 
-test "nor money left once all its items are back" {
+test "a saved balance can't have money left once all its items are back" {
   var balance = Balance.new(Amount.from_net(500, wine()), items: 3)
   damaged = json.encode(balance).replace(`"items":3`, `"items":0`)
   expect json.decode<Balance>(damaged) fails json.Error { .. }
@@ -83,7 +83,7 @@ test "nor money left once all its items are back" {
   expect json.decode<Balance>(json.encode(balance)) == balance
 }
 
-test "nor a gross that its returns wouldn't have left" {
+test "a saved balance can't have a gross that its returns wouldn't have left" {
   var balance = Balance.new(Amount.from_net(500, wine()), items: 3)
   _ = balance.reverse_items(1)
   lot = each(
@@ -108,7 +108,7 @@ fn read_balance(remaining: Amount, original: Amount) -> Balance {
   )
 }
 
-test "nor anything that its original didn't have" {
+test "a saved balance can't have anything that its original didn't have" {
   bottle = Amount.from_net(500, wine())
   glass = Amount.from_net(200, vat(20))
   original = each(
@@ -122,21 +122,21 @@ test "nor anything that its original didn't have" {
   expect read_balance(bottle.plus(glass), original) fails json.Error { .. }
 }
 
-test "one that was edited to be out of proportion catches up" {
+test "a saved balance that was edited to be out of proportion catches up" {
   var balance =
     read_balance(Amount.from_net(100, wine()).times(2), Amount.from_net(500, wine()).times(2))
   expect "{balance.reverse(:gross, 100)}" == "0 net + -100 Duty + 0 VAT = -100 gross"
   expect "{balance.reverse_items(2)}" == "-200 net + -434 Duty + -146 VAT = -780 gross"
 }
 
-test "so does a bill for cash that drifted under an earlier version" {
+test "a saved cash bill that drifted under an earlier version catches up" {
   bill = Amount.from_net(2001, vat(20)).rounded_for_cash(5, "Rounding")
   var balance = read_balance(bill.minus(Amount.from_net(2, vat(20)).times(200)), bill)
   expect "{balance.reverse(:net, 2)}" == "-2 net + 0 Rounding + -80 VAT = -82 gross"
   expect "{balance.reverse(:gross, 1918)}" == "-1599 net + 1 Rounding + -320 VAT = -1918 gross"
 }
 
-test "and one that was left with some net but no gross can still be canceled" {
+test "a saved cash bill that was left with some net but no gross can still be canceled" {
   bill = Amount.from_net(130, Schedule.new([])).rounded_for_cash(100, "Rounding")
   left = Amount.from_net(2, Schedule.new([])).rounded_for_cash(100, "Rounding")
   var refunded = read_balance(left, bill), returned = read_balance(left, bill)

@@ -36,7 +36,7 @@ test "an order is written with its lines and its totals" {
   expect json.encode(order) == saved and json.decode<Order>(saved) == order
 }
 
-test "so is a credit note" {
+test "a credit note is written with its lines and its total" {
   var order = wine_order()
   note = order.return_items([("wine", 2)])
   reversal = json.encode(bottles().negated())
@@ -69,14 +69,14 @@ test "a saved line is refused if no vouchers could have left it" {
   expect json.decode<Order>(saved_order(as_added, as_sold)) fails json.Error { .. }
 }
 
-test "or if a charge fell though its fixed figure didn't" {
+test "a saved line is refused if a charge fell though its fixed figure didn't" {
   saved = saved_order(Amount.from_net(3, vat(20)).times(10), Amount.from_net(30, vat(20)))
   expect json.decode<Order>(saved.replace(`"fixed":"gross"`, `"fixed":"net"`)) fails json.Error {
     ..,
   }
 }
 
-test "or if it never had an item, or its items share more than it was sold for" {
+test "a saved line is refused if it never had an item, or its items share more than it sold for" {
   (amount, items) =
     each((bottles().times(0), `"items":0`), (bottles(), `"items":2,"lot":{"gross":3996,"items":4}`))
 
@@ -124,7 +124,7 @@ test "a saved credit note is refused if no return or refund could have given it"
   expect json.decode<CreditNote>(saved_note(lines)) fails json.Error { .. }
 }
 
-test "or if its total isn't the sum of its lines" {
+test "a saved credit note is refused if its total isn't the sum of its lines" {
   var order = mixed_order()
   note = order.refund(1000)
   saved = each(

@@ -16,7 +16,7 @@ test "a flat charge's row has no rate or base" {
   ]
 }
 
-test "rows go by name, then flat first, then rising rate" {
+test "a summary's rows go by name, then flat first, then rising rate" {
   flats = Schedule.new([Charge.flat("duty", 1), Charge.flat("VAT", 7), Charge.flat("Duty", 3)])
   schedules = [vat(100), vat(7.25), wine(), vat(0), flats]
   total = Amount.sum(:net, schedules.map(schedule => Amount.from_net(400, schedule)))
@@ -29,7 +29,7 @@ test "a summary rounds nothing afresh" {
   expect summary_text(Amount.from_net(2, vat(20)).times(1000)) == "VAT 20%: 0 on 2000"
 }
 
-test "a row is left out only if all its figures are 0" {
+test "a summary leaves out a row only if all its figures are 0" {
   exchange = Amount.from_net(3, vat(20)).times(10).minus(Amount.from_net(30, vat(20)))
   expect summary_text(exchange) == "VAT 20%: 4 on 0"
   expect summary_text(Amount.from_net(500, wine()).times(0)) == ""

@@ -25,7 +25,7 @@ test "a voucher is shared by the lines, each at its own rate" {
     == "VAT 0%: 0 on 1836; VAT 5%: 184 on 3672; VAT 20%: 918 on 4590"
 }
 
-test "a percentage is of the named lines together, and the earlier line wins a tie" {
+test "a percentage voucher is of the named lines together, and the earlier line wins a tie" {
   var order = Order.new(:net)
   for label in ["a", "b", "c"] { order.add_line(label, Amount.from_net(333, vat(20))) }
   order.add_line("delivery", Amount.from_net(499, vat(20)))
@@ -49,7 +49,7 @@ test "a voucher goes by how far each line is above a free thing" {
   expect summary_text(order.as_sold()) == "Duty: 801; VAT 20%: 666 on 3325"
 }
 
-test "it can make every line free, but can't be more than that, or negative" {
+test "a voucher can make every line free, but can't be more than that, or negative" {
   var order = wine_order()
   units = each(3531, -1, Int.max_value(), Int.min_value())
   expect refusal(() => order.apply_voucher(units))
@@ -98,7 +98,7 @@ test "a voucher can't name an unknown line, or one line twice" {
   expect order == mixed_order()
 }
 
-test "a line that gets no share keeps its own rounding" {
+test "a line that gets no share of a voucher keeps its own rounding" {
   cheap = Amount.from_net(3, vat(20)).times(1000)
   var order = order_of([Amount.from_net(9000, vat(5)), cheap])
   order.apply_voucher(1)
@@ -115,7 +115,7 @@ test "a voucher off a line's net rounds all its schedules afresh, even one that 
   expect summary_text(order.as_sold()) == "VAT 5%: 450 on 8999; VAT 20%: 600 on 3000"
 }
 
-test "a line with several schedules takes one share" {
+test "a line with several schedules takes one share of a voucher" {
   hamper = Amount.from_gross(920, wine()).plus(Amount.from_gross(400, vat(5)))
   var order = order_of([hamper, Amount.from_gross(3000, vat(20))])
   order.apply_voucher(400)
@@ -142,7 +142,7 @@ test "two small bags don't block a voucher" {
   expect afresh.as_sold().gross == 20
 }
 
-test "a voucher that's too small for that is refused" {
+test "a voucher is refused if it's too small to make free a line that refuses its share" {
   var order = order_of([Amount.from_gross(6, vat(20)), Amount.from_gross(6, rounded_up(6))])
   before = order
   units = each(2..=5)
@@ -154,20 +154,20 @@ test "a voucher that's too small for that is refused" {
   expect cuts(order) == [0, 6]
 }
 
-test "of two such lines, the earlier is made free first" {
+test "of two lines that refuse their shares, the earlier is made free first" {
   bag = Amount.from_gross(2, rounded_up(2))
   var order = order_of([bag, bag])
   order.apply_voucher(2, on: ["b", "a"])
   expect cuts(order) == [2, 0]
 }
 
-test "a share that would make a charge negative counts as refused" {
+test "a line refuses a share of a voucher that would make a charge negative" {
   var order = order_of([sliver(), Amount.from_gross(95, vat(20))])
   order.apply_voucher(80)
   expect cuts(order) == [5, 75] and order.lines[0].as_sold().is_zero()
 }
 
-test "within one line, only the schedule of that charge is made free" {
+test "within one line, a voucher makes free only the schedule that refuses its share" {
   var order = order_of([sliver().plus(Amount.from_gross(95, vat(20)))])
   order.apply_voucher(80)
   expect sold(order) == ["17 net + 0 A + 0 B + 0 C + 3 VAT = 20 gross"]

@@ -1,16 +1,18 @@
+// Rounding on the total, and the report that compares that with rounding each line.
+
 import netgross { Amount, Charge, Figure, Percent, Schedule }
 import ./samples {
   Drafts, Line, Price, Rate, SignedPrice, basket, schedule_of, vat, whole_rate, with_duty,
 }
 
-test "with a fixed net, the difference shows in the gross" {
+test "with a fixed net, the rounding difference shows in the gross" {
   report = Amount.from_net(333, vat(20)).times(3).rounding_report()
   expect "{report.by_line}" == "999 net + 201 VAT = 1200 gross"
   expect "{report.on_total}" == "999 net + 200 VAT = 1199 gross"
   expect "{report.difference}" == "0 net + 1 VAT = 1 gross"
 }
 
-test "with a fixed gross, the difference shows in the net" {
+test "with a fixed gross, the rounding difference shows in the net" {
   report = Amount.from_gross(99, vat(20)).times(10).rounding_report()
   expect "{report.on_total}" == "825 net + 165 VAT = 990 gross"
   expect "{report.difference}" == "-5 net + 5 VAT = 0 gross"
@@ -18,11 +20,11 @@ test "with a fixed gross, the difference shows in the net" {
 
 expect Amount.sum(:net, []).rounding_report().difference.is_zero()
 
-test "a single line has no difference" (fixed: Figure, line: Line) {
+test "a single line has no rounding difference" (fixed: Figure, line: Line) {
   expect line.amount(fixed).rounding_report().difference.is_zero()
 }
 
-test "a total that was rounded once has no difference" (fixed: Figure, lines: [Line]) {
+test "a total that was rounded once has no rounding difference" (fixed: Figure, lines: [Line]) {
   expect basket(fixed, lines).rounded_once().rounding_report().difference.is_zero()
 }
 
@@ -53,7 +55,9 @@ test "a tax that several schedules share is rounded once" (lines: [(SignedPrice,
   expect rounded.charge("VAT") == (total.net + total.charge("Duty")).mul_div(1, 5, :half_up)
 }
 
-test "so is one that's taken out of fixed grosses" (lines: [(Price, u8)]) {
+test "a tax that several schedules take out of fixed grosses is rounded once" (
+  lines: [(Price, u8)],
+) {
   total = Amount.sum(
     :gross,
     lines.map(((extra, duty)) => Amount.from_gross(400 + extra, with_duty(duty))),
@@ -87,17 +91,17 @@ test "two rates of one tax are rounded apart" {
   expect total.rounded_once().charge("VAT") == 0
 }
 
-test "so are two rates that differ in their last place" {
+test "two rates that differ in their last place are rounded apart" {
   total = Amount.from_net(2, vat(20)).plus(Amount.from_net(2, vat(20.000001)))
   expect total.rounded_once().charge("VAT") == 0
 }
 
-test "so are two ways of rounding one tax" {
+test "two ways of rounding one tax are rounded apart" {
   total = Amount.from_net(11, vat(10, :up)).plus(Amount.from_net(15, vat(10, :half_up)))
   expect total.rounded_once().charge("VAT") == 4
 }
 
-test "so are two taxes at one rate" {
+test "two taxes at one rate are rounded apart" {
   schedule = Schedule.new([Charge.percent("State", 10), Charge.percent("City", 10)])
   expect "{Amount.from_net(7, schedule).times(2).rounded_once()}"
     == "14 net + 1 State + 1 City = 16 gross"

@@ -32,7 +32,7 @@ test "a refund gives back the tax at each rate" {
   expect has_base(reduced, 298, 302) and has_base(standard, 298, 302)
 }
 
-test "so do three smaller refunds" {
+test "three small refunds give back the tax at each rate" {
   var balance = Balance.new(shipped(200))
   for _ in 0..3 { _ = balance.reverse(:net, 200) }
 
@@ -40,7 +40,7 @@ test "so do three smaller refunds" {
   expect 13 <= reduced.charge <= 17 and 58 <= standard.charge <= 62
 }
 
-test "so does a share of 1,000 lines" {
+test "a share of 1,000 lines has the tax at each rate" {
   (reduced, standard) = vat_rows(shipped(1000).times_ratio(3, 100))
   expect reduced.charge == 75 and standard.charge == 300
 }
@@ -51,7 +51,7 @@ test "a share keeps the base at each rate" {
   expect standard.charge == 250 and has_base(standard, 1248, 1252)
 }
 
-test "even if the shipping is taxed" {
+test "a share keeps the base at each rate, even if the shipping is taxed" {
   (reduced, standard) = vat_rows(shipped(200, :net_and(["Shipping"])).times_ratio(1, 8))
   expect reduced.charge == 187 and has_base(reduced, 3735, 3740)
   expect standard.charge == 750 and has_base(standard, 3747, 3753)
@@ -156,7 +156,7 @@ test "any share is within a unit of each row's charge, and of each figure in its
   expect total.negated().times_ratio(numerator, Int(below) + 1) == share.negated()
 }
 
-test "so is each row's charge in a share of any basket, even one with credits" (
+test "a share of any basket, even one with credits, is within a unit of each row's charge" (
   lines: [Line],
   numerator: i16,
   below: u16,
@@ -192,7 +192,7 @@ test "no run of reversals takes a row far from its share" (
   }
 }
 
-test "nor does a long run of small ones, on many lines" {
+test "a long run of single returns on many lines takes no row far from its share" {
   ranges = [Tier.reduced, :standard].map(rate => {
     Range { rate, is_shipping_taxed: true, has_surcharge: true, net: 100, step: 0 }
   })
