@@ -77,10 +77,10 @@ table method_for(signs: Signs, is_first: Bool, is_last: Bool) -> Method {
 fn everything(left: Amount, portion: Portion) -> Amount {
   proved require portion.fits(left) and portion.units == left.figure(portion.figure)
   claim undoes(result, left)
+
+  // If too little would be left of each component to make a unit, all of it is still a fair share.
   claim if is_under_twice_its_gross(left) {
     is_share(result, left, -portion.numerator, portion.denominator)
-  } by {
-    all_is_a_share(result, left, portion.numerator, portion.denominator)
   }
 
   left.negated()

@@ -178,8 +178,6 @@ proof fn step_stays_on_track(
     if add_up(left, reversal, later) { can_stay_in_proportion(later, original) }
   } by {
     keeping_up_is_the_same(before, names, left, original)
-    prove is_part_of(later, original)
-    prove describe(after, names, original, later)
 
     // The new components have given just the gross that the amount has.
     prove after.sum(each => each.given) == original.gross.abs() - later.gross.abs()

@@ -41,15 +41,6 @@ proof fn share_undoes_part(share: Amount, left: Amount, part: Int, whole: Int) {
   }
 }
 
-// If too little would be left of each component to make a unit, all of it is still a fair share.
-proof fn all_is_a_share(all: Amount, amount: Amount, part: Int, whole: Int) {
-  require undoes(all, amount), is_under_twice_its_gross(amount), 0 < part <= whole
-  require (2 * amount.gross.abs() - 1) * (whole - part) < whole
-  claim is_share(all, amount, -part, whole)
-
-  prove every name: Text { amount.charged(name).abs() * (whole - part) < whole }
-}
-
 // A unit of such a net is worth more than half a unit of the gross.
 proof fn some_gross_is_left(
   net: Int,
