@@ -46,6 +46,7 @@ internal fn spread(subtotals: [Subtotal], fixed: Figure, units: Int) -> List<Sub
 
   cuts = share_out(units, rooms, (at, cut) => is_refused(subtotals[at], fixed, cut))
   var discounted = List<Subtotal>()
+  discounted.reserve(subtotals.size)
   for at, subtotal in subtotals {
     invariant discounted.sum(each => each.figure(fixed))
       == subtotals[..at].sum(each => each.figure(fixed)) - cuts[..at].sum()
@@ -101,7 +102,7 @@ fn made_free(subtotal: Subtotal, fixed: Figure, cut: Int) -> Subtotal fails Prob
   with_charges(subtotal, fixed, cut, charges_when_free(subtotal))
 }
 
-fn rounded_afresh(subtotal: Subtotal, fixed: Figure, cut: Int) -> Subtotal fails Problem {
+inline fn rounded_afresh(subtotal: Subtotal, fixed: Figure, cut: Int) -> Subtotal fails Problem {
   with_charges(subtotal, fixed, cut, repriced(subtotal, fixed, subtotal.figure(fixed) - cut))
 }
 

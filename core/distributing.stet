@@ -76,6 +76,10 @@ fn split(cells: [Cell], left: [Subtotal], units: Int, level: Int = 0) -> List<In
   if cells.size == 1 { return [units] }
 
   groups = cells.chunks_by(cell => [cell.rate, cell.kind, cell.owner][level])
+
+  // allow(deep-input): there are three levels
+  if groups.size == 1 { return split(cells, left, units, level + 1) }
+
   before = groups.map(group => together(group, left))
   after = give_gross(before, units)
   var shares = List<Int>()
