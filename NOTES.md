@@ -52,8 +52,9 @@ None.
 
 ### Discounts and vouchers
 - The most that can come off is what makes a line or a schedule free. It then has no net, and keeps
-  its flat charges and what's levied on them, rounded once, with none higher than it was. Nothing
-  can come off one whose net or fixed figure is a credit, so 100% off such a sum may be refused.
+  its flat charges and what's levied on them, rounded once, with none higher than it was. In a
+  sale, nothing can come off a schedule whose net or fixed figure is negative, so 100% off such a
+  sum may be refused.
 - A percentage off a fixed gross is of all of it, flat charges included. A voucher goes by the lines
   that there are, as earlier vouchers left them, and an empty list of labels names none.
 - Schedules share a discount, and lines a voucher, in proportion to the most that can come off each.
